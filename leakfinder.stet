@@ -1,3 +1,23 @@
 // Finds slow leaks in the gauge readings of a long test.
 
 pub module
+
+import ./analysis/input
+import ./analysis/runs
+
+pub type Level = input.Level
+pub type Count = input.Count
+pub type Reading = input.Reading
+pub type Problem = input.Problem
+pub type Run = runs.Run
+
+pub data Report { runs: List<Run> }
+
+// Analyzes one gauge. The readings have to be in order of time, and the restarts needn't be.
+pub fn analyze(operations: [Text], readings: [Reading], restarts: [Moment] = []) -> Report
+    fails Problem {
+  input.check_names(operations)
+  input.check_readings(readings, operations.size)
+
+  Report { runs: runs.split(readings, restarts) }
+}

@@ -1,0 +1,46 @@
+// Splits the readings at restarts.
+
+import ./input { Reading }
+
+// The readings of one life of the process, which are `readings[start..end]`.
+pub data Run { start: Size, end: Size } where start < end
+
+// Whether no restart falls between two times, or on either of them.
+pub spec fn is_unbroken(restarts: [Moment], from: Moment, to: Moment) -> Bool {
+  every restart in restarts { restart < from or restart > to }
+}
+
+// A reading with the same time as a restart could be from either side of it, so it's in no run.
+pub fn split(readings: [Reading], restarts: [Moment]) -> List<Run> {
+  claim every run in result {
+    run.end <= readings.size
+      and is_unbroken(restarts, readings[run.start].at, readings[run.end - 1].at)
+  }
+
+  in_order = restarts.sorted()
+  var runs = List<Run>(), start = 0
+  while start < readings.size {
+    decreases readings.size - start
+
+    next_restart = first_from(in_order, readings[start].at)
+    var end = start
+    while end < readings.size and is_before(readings[end].at, next_restart) { end += 1 }
+    if end > start { runs.push(Run { start, end }) }
+    start = max(end, start + 1)
+  }
+
+  runs
+}
+
+fn first_from(in_order: [Moment], from: Moment) -> Moment? {
+  require in_order.is_sorted()
+  claim every restart in in_order {
+    restart < from or (result is some(first) and first <= restart)
+  }
+
+  in_order.get(in_order.partition_point(restart => restart < from))
+}
+
+fn is_before(at: Moment, restart: Moment?) -> Bool {
+  if restart is some(end) { at < end } else { true }
+}
