@@ -2,6 +2,7 @@
 
 pub module
 
+import ./analysis/floor
 import ./analysis/input
 import ./analysis/runs
 
@@ -11,7 +12,8 @@ pub type Reading = input.Reading
 pub type Problem = input.Problem
 pub type Run = runs.Run
 
-pub data Report { runs: List<Run> }
+// The low points are positions in the list of readings.
+pub data Report { runs: List<Run>, low_points: List<Size> }
 
 // Analyzes one gauge. The readings have to be in order of time, and the restarts needn't be.
 pub fn analyze(operations: [Text], readings: [Reading], restarts: [Moment] = []) -> Report
@@ -19,5 +21,7 @@ pub fn analyze(operations: [Text], readings: [Reading], restarts: [Moment] = [])
   input.check_names(operations)
   input.check_readings(readings, operations.size)
 
-  Report { runs: runs.split(readings, restarts) }
+  lives = runs.split(readings, restarts)
+  floors = floor.find(readings, lives)
+  Report { runs: lives, low_points: floors.flat_map(each => each.low_points) }
 }

@@ -1,0 +1,129 @@
+// Finds the floor of each run: the readings that show what the gauge never gave back.
+
+import ./input { Level, Reading }
+import ./runs { Run }
+
+// With this many cycles, their troughs are enough to follow the floor, however shallow they are.
+const many_cycles = 16
+
+// The low points are positions in the list of readings, in order.
+pub data Floor { run: Run, low_points: List<Size> }
+
+// A run's low points before its unfinished cycle is cut off, as positions within the run.
+// `longest_excursion` counts the readings from one low point to the next, where the gauge seemed to
+// settle higher in between and then came down.
+data Draft { lows: List<Size>, has_cycles: Bool, longest_excursion: Int }
+
+pub fn find(readings: [Reading], runs: [Run]) -> List<Floor> {
+  drafts = runs.map(run => draft(readings[run.start..run.end].map(reading => reading.level)))
+
+  // A short run may end before its first collection, so the other runs say how long one can take.
+  longest_excursion = drafts.map(each => each.longest_excursion).max() else 0
+  longest_cycle =
+    drafts.filter(each => each.has_cycles).map(each => widest_gap(each.lows)).max() else 0
+
+  var floors = List<Floor>()
+  for i, run in runs {
+    cycle = if drafts[i].has_cycles {
+      longest_excursion
+    } else {
+      max(longest_excursion, longest_cycle)
+    }
+
+    lows = without_unfinished_cycle(drafts[i].lows, run.end - run.start, cycle)
+    floors.push(Floor { run, low_points: lows.map(low => run.start + low) })
+  }
+
+  floors
+}
+
+fn draft(levels: [Level]) -> Draft {
+  bottoms = troughs(levels)
+  has_cycles = is_cycling(levels, bottoms)
+  candidates: List<Size> = if has_cycles { bottoms } else { List.filled_by(levels.size, i => i) }
+  is_kept = never_undercut(candidates.map(at => levels[at]))
+
+  var lows = List<Size>(), longest_excursion = 0
+  for i, at in candidates {
+    if not is_kept[i] { continue }
+    if i > 0 and not is_kept[i - 1] {
+      longest_excursion = max(longest_excursion, at - (lows.last() else 0))
+    }
+
+    lows.push(at)
+  }
+
+  Draft { lows, has_cycles, longest_excursion }
+}
+
+// Where each fall ended. A fall that's still under way at the last reading hasn't ended.
+fn troughs(levels: [Level]) -> List<Size> {
+  var found = List<Size>(), fell_to: Size? = none
+  for i in 1..levels.size {
+    if levels[i] < levels[i - 1] {
+      fell_to = i
+    } else if (levels[i] > levels[i - 1] or i == levels.size - 1) and fell_to.take() is some(at) {
+      found.push(at)
+    }
+  }
+
+  found
+}
+
+// A gauge that mostly just climbs, as a count of handles may, is its own floor. Its few dips would
+// give too few low points.
+fn is_cycling(levels: [Level], bottoms: [Size]) -> Bool {
+  [first, .., last] = bottoms else return false
+  if (last - first) * 3 < levels.size { return false }
+
+  var gained = 0.0, given_back = 0.0
+  for i in 1..levels.size {
+    change = F64(levels[i] - levels[i - 1])
+    if change > 0 { gained += change } else { given_back -= change }
+  }
+
+  bottoms.size >= many_cycles or given_back >= gained / 10
+}
+
+// Says which levels the gauge never went far below afterward. This drops the troughs of minor
+// collections, which climb until a major one clears them. Dips of the size of the noise don't
+// count, since keeping only the levels that are never undercut would turn noise into a rise.
+fn never_undercut(levels: [Level]) -> List<Bool> {
+  allowance = 4 * typical_bend(levels)  // For normal noise, this is over six standard deviations.
+  var is_kept = List.filled(levels.size, true), lowest_later = Int.max_value()
+  for i, level in reverse levels {
+    lowest_later = min(lowest_later, level)
+    is_kept[i] = F64(level - lowest_later) <= allowance
+  }
+
+  is_kept
+}
+
+// The median change of slope, which measures noise and ignores both a trend and rare collections.
+fn typical_bend(levels: [Level]) -> F64 {
+  if levels.size < 3 { return 0 }
+  var bends = List.filled_by(levels.size - 2, i => {
+    (F64(levels[i + 2] - levels[i + 1]) - F64(levels[i + 1] - levels[i])).abs()
+  })
+
+  bends.sort_by(bend => bend)
+  bends[(bends.size - 1) / 2]
+}
+
+fn widest_gap(lows: [Size]) -> Int {
+  var widest = 0
+  for i in 1..lows.size { widest = max(widest, lows[i] - lows[i - 1]) }
+  widest
+}
+
+// Nothing has undercut a run's last low points, but perhaps only because the run ended first. So
+// they're dropped back to the end of the last long cycle, unless the next one is far overdue.
+// Cycles vary, and a heap that doubles makes each twice as long as the last.
+fn without_unfinished_cycle(lows: [Size], run_size: Int, cycle: Int) -> [Size] {
+  var last_end = 0
+  for i in 1..lows.size {
+    if (lows[i] - lows[i - 1]) * 2 >= cycle { last_end = i }
+  }
+
+  if run_size - 1 - lows[last_end] <= 2 * cycle { lows[..=last_end] } else { lows }
+}
