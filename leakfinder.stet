@@ -3,6 +3,7 @@
 pub module
 
 import ./analysis/floor
+import ./analysis/groups
 import ./analysis/input
 import ./analysis/runs
 
@@ -12,8 +13,13 @@ pub type Reading = input.Reading
 pub type Problem = input.Problem
 pub type Run = runs.Run
 
-// The low points are positions in the list of readings.
-pub data Report { runs: List<Run>, low_points: List<Size> }
+pub data Report {
+  runs: List<Run>,
+  // Positions in the list of readings.
+  low_points: List<Size>,
+  // Operations that always ran in the same proportion share a group. Any other that ran is alone.
+  groups: List<List<Text>>,
+}
 
 // Analyzes one gauge. The readings have to be in order of time, and the restarts needn't be.
 pub fn analyze(operations: [Text], readings: [Reading], restarts: [Moment] = []) -> Report
@@ -23,5 +29,10 @@ pub fn analyze(operations: [Text], readings: [Reading], restarts: [Moment] = [])
 
   lives = runs.split(readings, restarts)
   floors = floor.find(readings, lives)
-  Report { runs: lives, low_points: floors.flat_map(each => each.low_points) }
+  alike = groups.find(runs.counts_within(readings, lives, operations.size))
+  Report {
+    runs: lives,
+    low_points: floors.flat_map(each => each.low_points),
+    groups: alike.map(group => group.map(operation => operations[operation])),
+  }
 }

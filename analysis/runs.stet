@@ -1,6 +1,6 @@
 // Splits the readings at restarts.
 
-import ./input { Reading }
+import ./input { Count, Reading }
 
 // The readings of one life of the process, which are `readings[start..end]`.
 pub data Run { start: Size, end: Size } where start < end
@@ -43,4 +43,17 @@ fn first_from(in_order: [Moment], from: Moment) -> Moment? {
 
 fn is_before(at: Moment, restart: Moment?) -> Bool {
   if restart is some(end) { at < end } else { true }
+}
+
+// Each operation's counts, without those of a run's first reading. Some of that work was done
+// before the restart, and nothing says how much.
+pub fn counts_within(readings: [Reading], runs: [Run], operation_count: Size) -> List<List<Count>> {
+  var counts = List.filled(operation_count, List<Count>())
+  for run in runs {
+    for reading in readings[run.start + 1..run.end] {
+      for operation, count in reading.counts { counts[operation].push(count) }
+    }
+  }
+
+  counts
 }
