@@ -1,8 +1,49 @@
-import leakfinder { Reading }
+import leakfinder { Count, Reading }
+import random
 
 pub fn minute(n: Int) -> Moment { Moment.epoch() + 1m * n }
 
 // One reading a minute, with no operations.
 pub fn gauge(levels: [Int]) -> List<Reading> {
   List.filled_by(levels.size, i => Reading { at: minute(i), level: levels[i], counts: [] })
+}
+
+pub const operations: List<Text> = ["browse", "search", "checkout"]
+
+// Each minute's counts, which vary at random around the given rates.
+pub fn traffic(seed: Int, minutes: Size, rates: [Int] = [600, 200, 50]) -> List<List<Count>> {
+  var rng = random.new(seed)
+  List.filled_by(minutes, _ => rates.map(rate => Count(rng.between(0, 2 * rate))))
+}
+
+// Reads the heap of a service once a minute. Its garbage is collected every 5 to 12 minutes, and
+// each reading is off by normal noise. `retained` says what can't be collected, given the minute
+// and how often each operation has run so far.
+pub fn soak(
+  seed: Int,
+  counts: [List<Count>],
+  noise: F64,
+  retained: fn(F64, [F64]) -> F64,
+) -> List<Reading> {
+  var rng = random.new(seed + 1_000_000), done = counts[0].map(_ => 0.0)
+  var readings = List<Reading>(), garbage = 0.0, next_collection = 0
+  for i, row in counts {
+    for operation, count in row { done[operation] += F64(count) }
+    garbage += 5e7 * (0.5 + rng.float())
+    if i == next_collection {
+      garbage = 0
+      next_collection += rng.between(5, 12)
+    }
+
+    level = 1e9 + retained(F64(i), done) + garbage + noise * rng.normal()
+    readings.push(Reading { at: minute(i), level: whole(level), counts: row })
+  }
+
+  readings
+}
+
+pub fn whole(number: F64) -> Int { number.round().to_int() else panic("too large for a test") }
+
+pub fn is_within(found: F64, percent: F64, of: F64) -> Bool {
+  found.is_near(of, of * percent / 100)
 }

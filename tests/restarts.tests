@@ -1,5 +1,5 @@
 import leakfinder { Run, analyze }
-import ./helpers { gauge, minute }
+import ./helpers { gauge, is_within, minute, operations, soak, traffic }
 
 test "restarts split the readings, in whatever order they're given" {
   restarts = [minute(3) + 1s, minute(99), minute(1) + 1s, minute(-5), minute(1) + 2s]
@@ -23,4 +23,25 @@ test "two readings share a run exactly when no restart is between them" (times: 
       expect runs.count(run => run.start <= from and to < run.end) == if is_broken { 0 } else { 1 }
     }
   }
+}
+
+test "a floor that's higher after each restart isn't a leak" {
+  restarts = List.filled_by(9, i => minute(100 * (i + 1)) - 1s)
+  readings = soak(1, traffic(1, 1000), 1e4, (time, _) => 1e7 * (time / 100).floor())
+  expect analyze(operations, readings, restarts).verdict is :steady
+}
+
+test "a leak is found though restarts keep clearing it" {
+  restarts = List.filled_by(9, i => minute(100 * (i + 1)) - 1s)
+  readings = soak(1, traffic(1, 1000), 1e4, (time, _) => 1e4 * time.floor_mod(100))
+  expect analyze(operations, readings, restarts).verdict is :leak(leak)
+    and is_within(leak.per_hour, 5, of: 6e5)
+}
+
+test "moving each run up by its own amount changes nothing" (shifts: [u32; 3]) {
+  restarts = [minute(100) - 1s, minute(200) - 1s]
+  readings = soak(2, traffic(2, 300), 1e4, (_, done) => 100 * done[1])
+  var shifted = copy readings
+  for i, edit reading in shifted { reading.level += shifts[i / 100] }
+  expect analyze(operations, shifted, restarts) == analyze(operations, readings, restarts)
 }

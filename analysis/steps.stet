@@ -1,0 +1,44 @@
+// Joins low points into steps, which are all that a trend is measured from.
+
+import ./floor { Floor }
+import ./input { Reading }
+import ./runs { Run }
+
+// From one low point to a later one of the same run. Both are positions in the list of readings.
+pub data Step { run: Run, from: Size, to: Size }
+
+pub fn Step.rise(self, readings: [Reading]) -> Int { readings[@to].level - readings[@from].level }
+
+pub fn Step.seconds(self, readings: [Reading]) -> F64 {
+  (readings[@to].at - readings[@from].at).float_seconds()
+}
+
+// How often an operation ran during the step.
+pub fn Step.calls(self, readings: [Reading], operation: Size) -> F64 {
+  readings[@from + 1..=@to].sum(reading => F64(reading.counts[operation]))
+}
+
+// If there would be more than about `wanted` steps, each uses the lowest of several low points.
+pub fn join(readings: [Reading], floors: [Floor], wanted: Size) -> List<Step> {
+  require wanted > 0
+
+  stride = max(1, floors.sum(floor => floor.low_points.size) / wanted)
+  var steps = List<Step>()
+  for floor in floors {
+    lows = thinned(readings, floor.low_points, stride)
+    for i in 1..lows.size {
+      steps.push(Step { run: floor.run, from: lows[i - 1], to: lows[i] })
+    }
+  }
+
+  steps
+}
+
+// The blocks are of even size, since the lowest of a short last block would tend to be higher.
+fn thinned(readings: [Reading], lows: [Size], stride: Int) -> List<Size> {
+  blocks = min(lows.size, max(2, lows.size / stride))
+  List.filled_by(blocks, i => {
+    block = lows[i * lows.size / blocks..(i + 1) * lows.size / blocks]
+    block.min_by(low => readings[low].level) else panic("there are no more blocks than low points")
+  })
+}

@@ -1,0 +1,41 @@
+import leakfinder { Reading, analyze }
+import random
+import ./helpers { gauge, is_within, operations, soak, traffic, whole }
+
+test "a leak far smaller than the garbage is found and measured" {
+  seed = each(0..10)
+  readings = soak(seed, traffic(seed, 1000), 1e5, (_, done) => 40 * done[2])
+  expect analyze(operations, readings).verdict is :leak(leak)
+    and is_within(leak.per_hour, 20, of: 40 * 50 * 60)
+}
+
+test "a noisy level floor is steady" {
+  seed = each(0..20)
+  expect analyze(operations, soak(seed, traffic(seed, 1000), 1e5, (_, _) => 0)).verdict is :steady
+}
+
+test "a floor that wanders at random isn't a leak" {
+  var rng = random.new(each(0..20)), level = 1e6
+  levels = List.filled_by(300, _ => {
+    level += 100 * rng.normal()
+    whole(level)
+  })
+
+  expect analyze([], gauge(levels)).verdict is not :leak(_)
+}
+
+test "handles that are never closed are a leak, with no cycles and no operations" {
+  expect analyze([], gauge(List.filled_by(50, i => 20 + i))).verdict is :leak(leak)
+    and is_within(leak.per_hour, 0.001, of: 60)
+}
+
+test "a gauge that never moves is steady" { expect analyze([], gauge([7; 20])).verdict is :steady }
+
+test "too few low points are never called healthy" {
+  expect analyze([], gauge(List.filled(each(0..5), 7))).verdict is :undecided(:too_few_low_points)
+}
+
+test "a long climb after a few level cycles isn't called healthy" {
+  levels = List.filled_by(100, i => if i < 50 { i % 5 } else { i - 50 })
+  expect analyze([], gauge(levels)).verdict is :undecided(:unfinished_cycle)
+}
