@@ -18,6 +18,10 @@ pub type Doubt = trend.Doubt
 pub type Verdict =
   // The floor stayed where it was, or fell.
   | steady
+  // The floor rose and then stopped, as it does when a cache has filled.
+  | leveled_off
+  // The floor is still rising, but ever more slowly. A longer test would show whether it stops.
+  | filling
   // The floor keeps rising.
   | leak(Leak)
   // The readings don't show which it is. This isn't a clean bill of health.
@@ -48,6 +52,8 @@ pub fn analyze(operations: [Text], readings: [Reading], restarts: [Moment] = [])
   alike = groups.find(runs.counts_within(readings, lives, operations.size))
   verdict: Verdict = match trend.judge(readings, floors, alike) {
     :steady => :steady
+    :leveled_off => :leveled_off
+    :filling => :filling
     :undecided(doubt) => :undecided(doubt)
     :growing(growth) => :leak(Leak { per_hour: growth.per_second() * 3600 })
   }

@@ -93,7 +93,10 @@ fn never_undercut(levels: [Level]) -> List<Bool> {
   var is_kept = List.filled(levels.size, true), lowest_later = Int.max_value()
   for i, level in reverse levels {
     lowest_later = min(lowest_later, level)
-    is_kept[i] = F64(level - lowest_later) <= allowance
+
+    // The start of a climb that's dropped goes with it, though it's within the allowance.
+    leads_up = level > lowest_later and not is_kept[i + 1] and i > 0 and levels[i - 1] < level
+    is_kept[i] = F64(level - lowest_later) <= allowance and not leads_up
   }
 
   is_kept

@@ -59,7 +59,7 @@ pub fn System.fit(self, allowed: [Size]) -> Fit {
   // Rounding can make a column look useful when it isn't. It's set aside until the fit changes.
   var set_aside = List<Size>()
   while @steepest(allowed, best, set_aside) is some(column) {
-    if @adding(best, column) is some(next) and @error_of(next) < error {
+    if @adding(copy best, column) is some(next) and @error_of(next) < error {
       error = @error_of(next)
       best = next
       set_aside.clear()

@@ -1,5 +1,5 @@
 // Explains the rise of each step as a nonnegative blend of columns: one for each group of
-// operations, and one for the time that passed.
+// operations, one for the time that passed, and one for each shape of warm-up.
 //
 // Two kinds of noise disturb a floor. Jitter moves one low point, so the next step takes it back.
 // Drift stays. Mistaking drift for jitter makes chance look like a trend, and the opposite mistake
@@ -9,6 +9,7 @@ import math
 import ./input { Reading }
 import ./least_squares { Fit, System }
 import ./steps { Step }
+import ./warm_up
 
 // The mixes that are tried, as a typical step's drift over a low point's jitter, in variance.
 const drift_ratios = [1000.0, 3, 0.5, 0.1, 0.02, 0.004, 0.0008, 0.0001, 0]
@@ -16,10 +17,18 @@ const drift_ratios = [1000.0, 3, 0.5, 0.1, 0.02, 0.004, 0.0008, 0.0001, 0]
 // Less drift is only believed if it fits this much better, in twice the log of the likelihood.
 const drift_margin = 4.0
 
+// Two levels of `Model.evidence`. Chance seldom gives the first, and hardly ever the second.
+pub const slight_evidence = 6.0
+pub const clear_evidence = 12.0
+
 pub type Model {
   pub readonly steps: List<Step>,
   pub readonly rises: List<F64>,
   pub readonly group_count: Size,
+  // The columns for all shapes of warm-up, for the quick ones, and for those that ease off.
+  pub readonly warm_ups: List<Size>,
+  pub readonly quick_warm_ups: List<Size>,
+  pub readonly easing_warm_ups: List<Size>,
   columns: List<List<F64>>,
   noise: Noise,
 }
@@ -28,14 +37,36 @@ pub type Model {
 data Noise { system: System, least_error: F64, log_determinant: F64 }
 
 pub fn Model.new(readings: [Reading], groups: [List<Size>], take steps: List<Step>) -> Model {
+  require steps.any(step => step.seconds(readings) > 0)
+
   rises = steps.map(step => F64(step.rise(readings)))
   seconds = steps.map(step => step.seconds(readings))
   var columns = groups.map(group => steps.map(step => step.calls(readings, group[0])))
   columns.push(seconds)
 
+  // Each run starts cold, and is taken to warm up in the same way.
+  ages = steps.map(step => step.ages(readings))
+  run_seconds = ages.max_by(age => age.1)?.1 else panic("there is a step")
+  var warm_ups = List<Size>(), quick_warm_ups = List<Size>(), easing_warm_ups = List<Size>()
+  for curve in warm_up.curves(run_seconds) {
+    warm_ups.push(columns.size)
+    if curve.is_quick(run_seconds) { quick_warm_ups.push(columns.size) }
+    if curve is :easing(_) { easing_warm_ups.push(columns.size) }
+    columns.push(ages.map(((from, to)) => curve.filled(to) - curve.filled(from)))
+  }
+
   mixes = drift_ratios.map(ratio => Noise(steps, seconds, ratio, columns, rises))
   noise = likeliest(mixes, List.filled_by(columns.size, i => i), steps.size)
-  Model { steps, rises, group_count: groups.size, columns, noise }
+  Model {
+    steps,
+    rises,
+    group_count: groups.size,
+    warm_ups,
+    quick_warm_ups,
+    easing_warm_ups,
+    columns,
+    noise,
+  }
 }
 
 // The columns that stand for operations, which come first.
@@ -47,13 +78,16 @@ pub fn Model.time(self) -> Size { @group_count }
 // The columns that would be a leak.
 pub fn Model.sources(self) -> List<Size> { @groups() + [@time()] }
 
+// How long each step took.
+pub fn Model.seconds(self) -> [F64] { @columns[@time()] }
+
 // A column's sum over all of the steps.
 pub fn Model.total(self, column: Size) -> F64 { math.sum(@columns[column]) }
 
 pub fn Model.fit(self, columns: [Size]) -> Fit { @noise.system.fit(columns) }
 
-// How strongly the steps favor one fit over another. It's on the scale of chi-squared, so chance
-// seldom gives 4 and hardly ever 16. It's negative if the first is the worse fit.
+// How strongly the steps favor one fit over another, on the scale of chi-squared. It's negative if
+// the first is the worse fit.
 pub fn Model.evidence(self, fit: Fit, over: Fit) -> F64 {
   freedom = max(0, @steps.size - fit.weights.count(weight => weight > 0) - 1)
   F64(freedom) * ((over.error + @noise.least_error) / (fit.error + @noise.least_error)).ln()
@@ -65,6 +99,37 @@ pub fn Model.rises_from(self, fit: Fit, columns: [Size]) -> List<F64> {
     math.sum_of(columns, column => fit.weights[column] * @columns[column][step])
   })
 }
+
+// The evidence that the floor's rise is slowing down, beyond a quick warm-up.
+pub fn Model.bend(self) -> F64 {
+  -@evidence(@fit(@sources() + @quick_warm_ups), over: @fit(@sources() + @warm_ups))
+}
+
+// How far the floor could seem to rise by chance: its largest fall, allowing for several runs.
+pub fn Model.jitter(self) -> F64 {
+  runs = @steps.chunks_by(step => step.run.start).size
+  -min(0, @rises.min_by(rise => rise) else 0) * F64(runs).sqrt()
+}
+
+// The positions of the steps that hold the last quarter of each run's total of some amount.
+pub fn Model.last_quarter(self, amounts: [F64]) -> List<Size> {
+  var late = List<Size>(), start = 0
+  for run in @steps.chunks_by(step => step.run.start) {
+    end = start + run.size
+    var left = math.sum(amounts[start..end]) / 4
+    for i in reverse start..end {
+      if left <= 0 { break }
+      late.push(i)
+      left -= amounts[i]
+    }
+
+    start = end
+  }
+
+  late
+}
+
+pub fn sum_at(amounts: [F64], positions: [Size]) -> F64 { math.sum_of(positions, i => amounts[i]) }
 
 // Steps that share a low point share its jitter, so their covariance is tridiagonal. Dividing by
 // its Cholesky factor leaves rows whose noise is independent.

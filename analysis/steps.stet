@@ -13,6 +13,12 @@ pub fn Step.seconds(self, readings: [Reading]) -> F64 {
   (readings[@to].at - readings[@from].at).float_seconds()
 }
 
+// The seconds from the run's first reading to the step's start and to its end.
+pub fn Step.ages(self, readings: [Reading]) -> (F64, F64) {
+  start = readings[@run.start].at
+  ((readings[@from].at - start).float_seconds(), (readings[@to].at - start).float_seconds())
+}
+
 // How often an operation ran during the step.
 pub fn Step.calls(self, readings: [Reading], operation: Size) -> F64 {
   readings[@from + 1..=@to].sum(reading => F64(reading.counts[operation]))
@@ -41,4 +47,10 @@ fn thinned(readings: [Reading], lows: [Size], stride: Int) -> List<Size> {
     block = lows[i * lows.size / blocks..(i + 1) * lows.size / blocks]
     block.min_by(low => readings[low].level) else panic("there are no more blocks than low points")
   })
+}
+
+// The steps that start after some part of the longest run's time.
+pub fn after(readings: [Reading], steps: [Step], part: F64) -> List<Step> {
+  longest = steps.map(step => step.ages(readings).1).max_by(age => age) else return []
+  steps.filter(step => step.ages(readings).0 >= part * longest)
 }

@@ -2,9 +2,9 @@
 
 import math
 import ./floor { Floor }
+import ./growth { Growth }
 import ./input { Reading }
-import ./least_squares { Fit }
-import ./model { Model }
+import ./model { Model, clear_evidence, slight_evidence, sum_at }
 import ./steps { Step }
 
 const fewest_steps = 4
@@ -12,9 +12,7 @@ const fewest_steps = 4
 // More steps than this would cost time and add little, unless there are many costs to fit.
 const fine_steps = 1000
 const steps_per_group = 10
-
-// The evidence that growth needs, before an allowance for each column that was picked to show it.
-const clear_evidence = 12.0
+const coarse_steps = 16
 
 // Why the readings don't settle the question.
 pub table Doubt      | explanation: Str {
@@ -23,46 +21,70 @@ pub table Doubt      | explanation: Str {
   unclear_growth     | "the floor rose, but too unevenly to call it a leak"
 }
 
-// The fit that shows a leak, and the model that it belongs to.
-pub data Growth { model: Model, fit: Fit }
-
-pub fn Growth.per_second(self) -> F64 {
-  math.sum(@model.rises_from(@fit, @model.sources())) / @model.total(@model.time())
-}
-
-pub type Trend = steady | growing(Growth) | undecided(Doubt)
+pub type Trend = steady | leveled_off | filling | growing(Growth) | undecided(Doubt)
 
 pub fn judge(readings: [Reading], floors: [Floor], groups: [List<Size>]) -> Trend {
   fine = steps.join(readings, floors, max(fine_steps, steps_per_group * groups.size))
-  if fine.size < fewest_steps { return :undecided(:too_few_low_points) }
+  if not is_enough(fine, readings, fewest_steps) { return :undecided(:too_few_low_points) }
 
   model = Model(readings, groups, fine)
-  if leak_fit(model) is some(fit) { return :growing(Growth { model, fit }) }
-  if math.sum(model.rises) > jitter(model) { return :undecided(:unclear_growth) }
+  if growth.find(model) is some(found) { return :growing(found) }
+  if second_look(readings, floors, groups, model) is some(found) { return :growing(found) }
   if has_long_unfinished_cycles(readings, floors) { return :undecided(:unfinished_cycle) }
-  :steady
+  without_leak(model)
 }
 
-// With few steps, many operations can fit anything, so time alone gets a try as well.
-fn leak_fit(model: Model) -> Fit? {
-  fit = model.fit(model.sources())
-  nothing = model.fit([])
-  if is_clear(model, fit, nothing) or is_clear(model, model.fit([model.time()]), nothing) {
-    fit
-  } else {
-    none
+fn is_enough(steps: [Step], readings: [Reading], fewest: Int) -> Bool {
+  steps.size >= fewest and steps.any(step => step.seconds(readings) > 0)
+}
+
+// A large, ragged warm-up fits no curve and drowns a small leak, so this tries the later steps
+// alone. A floor that climbs in stairs only looks even from afar, so it tries longer steps too.
+fn second_look(
+  readings: [Reading],
+  floors: [Floor],
+  groups: [List<Size>],
+  whole: Model,
+) -> Growth? {
+  coarse = steps.join(readings, floors, coarse_steps)
+  views = [
+    steps.after(readings, whole.steps, 0.25),
+    steps.after(readings, whole.steps, 0.5),
+    coarse,
+    steps.after(readings, coarse, 0.25),
+  ]
+
+  for view in views {
+    if not is_enough(view, readings, 2 * fewest_steps) { continue }
+    if growth.find_again(Model(readings, groups, view), whole) is some(found) { return found }
   }
+
+  none
 }
 
-fn is_clear(model: Model, fit: Fit, over: Fit) -> Bool {
-  picked = fit.weights[..=model.time()].count(weight => weight > 0)
-  model.evidence(fit, over) > clear_evidence + 2 * F64(picked) * F64(model.group_count + 1).ln()
-}
+// Describes a floor that shows no clear leak.
+fn without_leak(model: Model) -> Trend {
+  late = model.last_quarter(model.seconds())
+  rise = math.sum(model.rises)
+  late_rise = sum_at(model.rises, late)
+  jitter = model.jitter()
 
-// How far the floor could seem to rise by chance: its largest fall, allowing for several runs.
-fn jitter(model: Model) -> F64 {
-  runs = model.steps.chunks_by(step => step.run.start).size
-  -min(0, model.rises.min_by(rise => rise) else 0) * F64(runs).sqrt()
+  warm_ups = if model.bend() > clear_evidence { model.warm_ups } else { model.quick_warm_ups }
+  cache = model.fit(warm_ups)
+  late_filling = sum_at(model.rises_from(cache, warm_ups), late)
+  hint_of_leak = model.evidence(model.fit([model.time()] + warm_ups), over: cache)
+  if hint_of_leak > slight_evidence or late_rise > 2 * late_filling + jitter {
+    return :undecided(:unclear_growth)
+  }
+
+  if rise <= 2 * jitter and model.evidence(cache, over: model.fit([])) < clear_evidence {
+    return :steady
+  }
+
+  // Either the rise can be seen, or the fit has a large one that the jitter could be hiding.
+  is_rising =
+    late_rise > max(jitter, rise / 1000) or min(late_filling, late_rise + jitter) > rise.abs() / 20
+  if is_rising { :filling } else { :leveled_off }
 }
 
 // Whether over a third of the readings come after their run's last low point and end above it.

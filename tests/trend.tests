@@ -39,3 +39,8 @@ test "a long climb after a few level cycles isn't called healthy" {
   levels = List.filled_by(100, i => if i < 50 { i % 5 } else { i - 50 })
   expect analyze([], gauge(levels)).verdict is :undecided(:unfinished_cycle)
 }
+
+test "a floor that climbs in even stairs is a leak" {
+  stair = each(1, 1_048_576)
+  expect analyze([], gauge(List.filled_by(1000, i => i / 100 * stair))).verdict is :leak(_)
+}

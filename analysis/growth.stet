@@ -1,0 +1,75 @@
+// Looks for continuing growth that warm-up can't account for.
+
+import math
+import ./least_squares { Fit }
+import ./model { Model, clear_evidence, slight_evidence, sum_at }
+
+// The fit that shows a leak, its model, and the warm-up columns that it had to be told from.
+pub data Growth { model: Model, fit: Fit, warm_ups: List<Size> }
+
+// The part of each step's rise that leaked.
+pub fn Growth.leaked(self) -> List<F64> { @model.rises_from(@fit, @model.sources()) }
+
+pub fn Growth.per_second(self) -> F64 { math.sum(@leaked()) / @model.total(@model.time()) }
+
+// Growth always has to stand out from a quick warm-up.
+pub fn find(model: Model) -> Growth? { beyond(model, model.quick_warm_ups, clear_evidence) }
+
+// Looks at another view of the steps of `whole`. Each look is one more chance to be fooled, so this
+// asks for more evidence. The view may also miss where the floor bends, so growth has to stand out
+// from a cache as slow as the one that best fits the whole.
+pub fn find_again(view: Model, whole: Model) -> Growth? {
+  var known = copy view.quick_warm_ups
+  if whole.bend() > slight_evidence {
+    best = whole.easing_warm_ups.find_min_by(column => whole.fit([column]).error)
+      else panic("there are easing curves")
+    known.extend(view.easing_warm_ups.first_items(best + 2))
+  }
+
+  beyond(view, known, clear_evidence + slight_evidence)
+}
+
+// Other slow warm-ups than the known ones only count if the floor bends, since a slow enough cache
+// could account for any straight line.
+fn beyond(model: Model, known: [Size], evidence_needed: F64) -> Growth? {
+  warm_ups = if model.bend() > slight_evidence { model.warm_ups[..] } else { known }
+  warm_up_only = model.fit(warm_ups)
+
+  // With few steps, many operations can fit anything, so time alone gets a try as well.
+  is_clear = [model.sources(), [model.time()]].any(sources => {
+    fit = model.fit(sources + warm_ups)
+    picked = sources.count(column => fit.weights[column] > 0)
+    for_picking = 2 * F64(picked) * F64(sources.size).ln()
+    model.evidence(fit, over: warm_up_only) > evidence_needed + for_picking
+  })
+
+  if not is_clear { return none }
+  growth = Growth { model, fit: simplest_fit(model, warm_ups), warm_ups: copy warm_ups }
+  if lasts_to_the_end(growth) { growth } else { none }
+}
+
+// Warm-up and time would each take a little of the operations' growth by chance, so they're left
+// out unless they're needed.
+fn simplest_fit(model: Model, warm_ups: [Size]) -> Fit {
+  full = model.fit(model.sources() + warm_ups)
+  for columns in [model.groups(), model.groups() + warm_ups, model.sources()] {
+    fit = model.fit(columns)
+    if -model.evidence(fit, over: full) < clear_evidence and fit.error <= 2 * full.error {
+      return fit
+    }
+  }
+
+  full
+}
+
+// A cache that starts to fill midway has no curve, and fits as a leak. So this looks at the steps
+// that hold the last quarter of the supposed leak, where the floor has to rise much as the fit
+// says, and more from the leak than from warm-up.
+fn lasts_to_the_end(growth: Growth) -> Bool {
+  leaked = growth.leaked()
+  late = growth.model.last_quarter(leaked)
+  late_leak = sum_at(leaked, late)
+  late_warm_up = sum_at(growth.model.rises_from(growth.fit, growth.warm_ups), late)
+  late_rise = sum_at(growth.model.rises, late) - late_warm_up
+  late_leak > late_warm_up and late_rise + growth.model.jitter() > late_leak / 3
+}
