@@ -45,7 +45,7 @@ fn beyond(model: Model, known: [Size], evidence_needed: F64) -> Growth? {
 
   if not is_clear { return none }
   growth = Growth { model, fit: simplest_fit(model, warm_ups), warm_ups: copy warm_ups }
-  if lasts_to_the_end(growth) { growth } else { none }
+  if lasts_to_the_end(growth) and lifts_the_lowest(growth) { growth } else { none }
 }
 
 // Warm-up and time would each take a little of the operations' growth by chance, so they're left
@@ -72,4 +72,28 @@ fn lasts_to_the_end(growth: Growth) -> Bool {
   late_warm_up = sum_at(growth.model.rises_from(growth.fit, growth.warm_ups), late)
   late_rise = sum_at(growth.model.rises, late) - late_warm_up
   late_leak > late_warm_up and late_rise + growth.model.jitter() > late_leak / 3
+}
+
+// A reading seldom comes just as a collection ends, so troughs scatter above the true floor, and
+// more widely as the peaks grow. That lifts their average. A leak lifts the lowest of them too,
+// even once half of it is taken off.
+fn lifts_the_lowest(growth: Growth) -> Bool {
+  leaked = growth.leaked()
+  warm_up = growth.model.rises_from(growth.fit, growth.warm_ups)
+  var lift = 0.0
+  for run in growth.model.runs() {
+    total = sum_at(leaked, run)
+    var level = 0.0, so_far = 0.0, lowest_early = 0.0, lowest_late = F64.infinity()
+    for step in run {
+      level += growth.model.rises[step] - warm_up[step] - leaked[step] / 2
+      so_far += leaked[step]
+      if so_far <= total / 4 { lowest_early = min(lowest_early, level) }
+      if so_far >= total * 3 / 4 { lowest_late = min(lowest_late, level) }
+    }
+
+    // A run that leaked more has more to say.
+    lift += total * (lowest_late - lowest_early)
+  }
+
+  lift > 0
 }

@@ -105,25 +105,32 @@ pub fn Model.bend(self) -> F64 {
   -@evidence(@fit(@sources() + @quick_warm_ups), over: @fit(@sources() + @warm_ups))
 }
 
+// The positions of each run's steps.
+pub fn Model.runs(self) -> List<List<Size>> {
+  var runs = List<List<Size>>()
+  for i, step in @steps {
+    if i == 0 or step.run != @steps[i - 1].run { runs.push([]) }
+    runs[runs.size - 1].push(i)
+  }
+
+  runs
+}
+
 // How far the floor could seem to rise by chance: its largest fall, allowing for several runs.
 pub fn Model.jitter(self) -> F64 {
-  runs = @steps.chunks_by(step => step.run.start).size
-  -min(0, @rises.min_by(rise => rise) else 0) * F64(runs).sqrt()
+  -min(0, @rises.min_by(rise => rise) else 0) * F64(@runs().size).sqrt()
 }
 
 // The positions of the steps that hold the last quarter of each run's total of some amount.
 pub fn Model.last_quarter(self, amounts: [F64]) -> List<Size> {
-  var late = List<Size>(), start = 0
-  for run in @steps.chunks_by(step => step.run.start) {
-    end = start + run.size
-    var left = math.sum(amounts[start..end]) / 4
-    for i in reverse start..end {
+  var late = List<Size>()
+  for run in @runs() {
+    var left = sum_at(amounts, run) / 4
+    for step in reverse run {
       if left <= 0 { break }
-      late.push(i)
-      left -= amounts[i]
+      late.push(step)
+      left -= amounts[step]
     }
-
-    start = end
   }
 
   late

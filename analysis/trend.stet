@@ -1,6 +1,7 @@
 // Decides what the floor is doing.
 
 import math
+import ./cycles
 import ./floor { Floor }
 import ./growth { Growth }
 import ./input { Reading }
@@ -24,6 +25,16 @@ pub table Doubt      | explanation: Str {
 pub type Trend = steady | leveled_off | filling | growing(Growth) | undecided(Doubt)
 
 pub fn judge(readings: [Reading], floors: [Floor], groups: [List<Size>]) -> Trend {
+  trend = estimate(readings, floors, groups)
+  if trend is :growing(_)
+      and floors.all(floor => cycles.returns_to_floor(readings[floor.run.start..floor.run.end])) {
+    return :undecided(:unfinished_cycle)
+  }
+
+  trend
+}
+
+fn estimate(readings: [Reading], floors: [Floor], groups: [List<Size>]) -> Trend {
   fine = steps.join(readings, floors, max(fine_steps, steps_per_group * groups.size))
   if not is_enough(fine, readings, fewest_steps) { return :undecided(:too_few_low_points) }
 

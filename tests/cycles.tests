@@ -1,0 +1,62 @@
+import leakfinder { Verdict, analyze }
+import ./helpers { gauge, minute, whole }
+
+fn verdict(levels: [Int]) -> Verdict { analyze([], gauge(levels)).verdict }
+
+test "peaks may grow as high as a level can go" {
+  levels = List.filled_by(124, i => if i % 2 == 0 { 1 } else { Int.max_value() >> (61 - i / 2) })
+  expect verdict(levels) is :steady
+}
+
+test "cycles may keep getting longer" {
+  var levels = List<Int>()
+  for cycle in 1..=9 { levels += List.filled_by(1 << cycle, i => 500 + 1000 * i) }
+  expect verdict(levels.first_items(520 + 50 * each(0..=10))) is not :leak(_)
+}
+
+test "a last cycle that dwarfs the rest is undecided" {
+  levels = List.filled_by(1000, i => if i < 20 { 1000 * (i % 5) } else { 1000 * (i - 20) })
+  expect verdict(levels) is :undecided(:unfinished_cycle)
+}
+
+test "minor collections that climb between major ones aren't a leak, wherever the test stops" {
+  levels = List.filled_by(61 + 7 * each(0..60), i => 100_000 * (i % 3) + 1000 * (i % 60 / 3))
+  expect verdict(levels) is not :leak(_)
+}
+
+test "a leak is found beneath both kinds of collection" {
+  levels = List.filled_by(1000, i => 100_000 * (i % 3) + 1000 * (i % 60 / 3) + i)
+  expect verdict(levels) is :leak(leak) and leak.per_hour.is_near(60, 0.01)
+}
+
+test "a leak that begins after level cycles is still found" {
+  expect verdict(List.filled_by(1000, i => 1000 * (i % 5) + max(0, i - 400))) is :leak(_)
+}
+
+test "a last run that ends before its first collection isn't a leak" {
+  levels = List.filled_by(801 + 9 * each(0..11), i => 1000 * (i % 100))
+  expect analyze([], gauge(levels), [minute(800) - 1s]).verdict is :steady
+}
+
+test "growing peaks aren't a leak though the readings miss the floor" {
+  period = each(4.62, 7.31, 11.77)
+  levels = List.filled_by(4000, i => whole((F64(i) / period).floor_mod(1) * (1e7 + 25e3 * F64(i))))
+  expect verdict(levels) is not :leak(_)
+}
+
+type Heights = List<u32> where 1 <= it.size <= 6
+
+test "any cycles that end on one floor aren't a leak" (
+  floor: u32,
+  cycles: List<Heights>,
+  last: u8,
+) {
+  var levels: List<Int> = [floor, Int(floor) + 1, floor]
+  for heights in cycles {
+    levels += heights.map(height => Int(floor) + height)
+    levels.push(floor)
+  }
+
+  levels += List.filled_by(last, i => Int(floor) + 1000 * i)
+  expect verdict(levels) is not :leak(_)
+}
