@@ -2,11 +2,16 @@
 
 pub module
 
+import ./analysis/blame
 import ./analysis/floor
 import ./analysis/groups
+import ./analysis/growth { Growth }
 import ./analysis/input
 import ./analysis/runs
 import ./analysis/trend
+import ./analysis/least_squares
+
+pub type Cost = least_squares.Weight
 
 pub type Level = input.Level
 pub type Count = input.Count
@@ -14,6 +19,9 @@ pub type Reading = input.Reading
 pub type Problem = input.Problem
 pub type Run = runs.Run
 pub type Doubt = trend.Doubt
+pub type Standing = blame.Standing
+pub type Suspect = blame.Suspect
+pub type Background = blame.Background
 
 pub type Verdict =
   // The floor stayed where it was, or fell.
@@ -30,6 +38,14 @@ pub type Verdict =
 pub data Leak {
   // How fast the floor rises under the test's average workload, in the gauge's unit.
   per_hour: F64,
+  // One for each of the report's groups, with the likeliest first.
+  suspects: List<Suspect>,
+  background: Background,
+}
+
+// The suspects that are confirmed or possible, with the likeliest first.
+pub fn Leak.culprits(self) -> List<Suspect> {
+  @suspects.filter(suspect => suspect.standing is :confirmed | :possible)
 }
 
 pub data Report {
@@ -55,7 +71,7 @@ pub fn analyze(operations: [Text], readings: [Reading], restarts: [Moment] = [])
     :leveled_off => :leveled_off
     :filling => :filling
     :undecided(doubt) => :undecided(doubt)
-    :growing(growth) => :leak(Leak { per_hour: growth.per_second() * 3600 })
+    :growing(found) => :leak(describe(found, operations, readings, alike))
   }
 
   Report {
@@ -63,5 +79,14 @@ pub fn analyze(operations: [Text], readings: [Reading], restarts: [Moment] = [])
     runs: lives,
     low_points: floors.flat_map(each => each.low_points),
     groups: alike.map(group => group.map(operation => operations[operation])),
+  }
+}
+
+fn describe(found: Growth, operations: [Text], readings: [Reading], alike: [List<Size>]) -> Leak {
+  suspects = blame.suspects(found, readings, operations, alike)
+  Leak {
+    per_hour: found.per_second() * 3600,
+    suspects: suspects.sorted_by(suspect => (Int(suspect.standing), -suspect.share)),
+    background: blame.background(found),
   }
 }

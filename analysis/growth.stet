@@ -1,16 +1,32 @@
 // Looks for continuing growth that warm-up can't account for.
 
 import math
+import ./input { Reading }
 import ./least_squares { Fit }
 import ./model { Model, clear_evidence, slight_evidence, sum_at }
 
-// The fit that shows a leak, its model, and the warm-up columns that it had to be told from.
-pub data Growth { model: Model, fit: Fit, warm_ups: List<Size> }
+pub data Growth {
+  model: Model,
+  // The warm-up columns that the leak had to be told from.
+  warm_ups: List<Size>,
+  // The best fit to those and all the sources, and one nearly as good that uses fewer of them.
+  full_fit: Fit,
+  fit: Fit,
+}
 
 // The part of each step's rise that leaked.
 pub fn Growth.leaked(self) -> List<F64> { @model.rises_from(@fit, @model.sources()) }
 
-pub fn Growth.per_second(self) -> F64 { math.sum(@leaked()) / @model.total(@model.time()) }
+pub fn Growth.total(self) -> F64 {
+  math.sum_of(@model.sources(), column => @fit.weights[column] * @model.total(column))
+}
+
+pub fn Growth.per_second(self) -> F64 { @total() / @model.total(@model.time()) }
+
+// How often an operation ran while the leak was measured.
+pub fn Growth.calls(self, readings: [Reading], operation: Size) -> F64 {
+  math.sum_of(@model.steps, step => step.calls(readings, operation))
+}
 
 // Growth always has to stand out from a quick warm-up.
 pub fn find(model: Model) -> Growth? { beyond(model, model.quick_warm_ups, clear_evidence) }
@@ -44,14 +60,15 @@ fn beyond(model: Model, known: [Size], evidence_needed: F64) -> Growth? {
   })
 
   if not is_clear { return none }
-  growth = Growth { model, fit: simplest_fit(model, warm_ups), warm_ups: copy warm_ups }
+  full_fit = model.fit(model.sources() + warm_ups)
+  fit = simplest_fit(model, warm_ups, full_fit)
+  growth = Growth { model, warm_ups: copy warm_ups, full_fit, fit }
   if lasts_to_the_end(growth) and lifts_the_lowest(growth) { growth } else { none }
 }
 
 // Warm-up and time would each take a little of the operations' growth by chance, so they're left
 // out unless they're needed.
-fn simplest_fit(model: Model, warm_ups: [Size]) -> Fit {
-  full = model.fit(model.sources() + warm_ups)
+fn simplest_fit(model: Model, warm_ups: [Size], full: Fit) -> Fit {
   for columns in [model.groups(), model.groups() + warm_ups, model.sources()] {
     fit = model.fit(columns)
     if -model.evidence(fit, over: full) < clear_evidence and fit.error <= 2 * full.error {

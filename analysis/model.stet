@@ -86,6 +86,13 @@ pub fn Model.total(self, column: Size) -> F64 { math.sum(@columns[column]) }
 
 pub fn Model.fit(self, columns: [Size]) -> Fit { @noise.system.fit(columns) }
 
+// The best fit in which one of the columns has at least the given weight.
+pub fn Model.fit_with_least(self, columns: [Size], column: Size, weight: F64) -> Fit {
+  var fit = @noise.system.less(column, weight).fit(columns)
+  fit.weights[column] += weight
+  fit
+}
+
 // How strongly the steps favor one fit over another, on the scale of chi-squared. It's negative if
 // the first is the worse fit.
 pub fn Model.evidence(self, fit: Fit, over: Fit) -> F64 {

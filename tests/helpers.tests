@@ -1,4 +1,4 @@
-import leakfinder { Count, Reading }
+import leakfinder { Count, Leak, Reading, Report }
 import random
 
 pub fn minute(n: Int) -> Moment { Moment.epoch() + 1m * n }
@@ -46,4 +46,9 @@ pub fn whole(number: F64) -> Int { number.round().to_int() else panic("too large
 
 pub fn is_within(found: F64, percent: F64, of: F64) -> Bool {
   found.is_near(of, of * percent / 100)
+}
+
+pub fn leak_in(report: Report) -> Leak {
+  :leak(leak) = report.verdict else panic("expected a leak")
+  leak
 }
