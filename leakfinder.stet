@@ -4,8 +4,8 @@ pub module
 
 import ./analysis/blame
 import ./analysis/floor
+import ./analysis/forecast
 import ./analysis/groups
-import ./analysis/growth { Growth }
 import ./analysis/input
 import ./analysis/runs
 import ./analysis/trend
@@ -22,6 +22,7 @@ pub type Doubt = trend.Doubt
 pub type Standing = blame.Standing
 pub type Suspect = blame.Suspect
 pub type Background = blame.Background
+pub type Forecast = forecast.Forecast
 
 pub type Verdict =
   // The floor stayed where it was, or fell.
@@ -41,6 +42,8 @@ pub data Leak {
   // One for each of the report's groups, with the likeliest first.
   suspects: List<Suspect>,
   background: Background,
+  // This is none if no limit was given.
+  forecast: Forecast?,
 }
 
 // The suspects that are confirmed or possible, with the likeliest first.
@@ -58,8 +61,13 @@ pub data Report {
 }
 
 // Analyzes one gauge. The readings have to be in order of time, and the restarts needn't be.
-pub fn analyze(operations: [Text], readings: [Reading], restarts: [Moment] = []) -> Report
-    fails Problem {
+// `limit` is the level at which the resource runs out, which a forecast needs.
+pub fn analyze(
+  operations: [Text],
+  readings: [Reading],
+  restarts: [Moment] = [],
+  limit: Level? = none,
+) -> Report fails Problem {
   input.check_names(operations)
   input.check_readings(readings, operations.size)
 
@@ -71,7 +79,15 @@ pub fn analyze(operations: [Text], readings: [Reading], restarts: [Moment] = [])
     :leveled_off => :leveled_off
     :filling => :filling
     :undecided(doubt) => :undecided(doubt)
-    :growing(found) => :leak(describe(found, operations, readings, alike))
+    :growing(growth) => {
+      suspects = blame.suspects(growth, readings, operations, alike)
+      :leak(Leak {
+        per_hour: growth.per_second() * 3600,
+        suspects: suspects.sorted_by(suspect => (Int(suspect.standing), -suspect.share)),
+        background: blame.background(growth),
+        forecast: limit.map(level => forecast.until(level, growth, readings, floors)),
+      })
+    }
   }
 
   Report {
@@ -79,14 +95,5 @@ pub fn analyze(operations: [Text], readings: [Reading], restarts: [Moment] = [])
     runs: lives,
     low_points: floors.flat_map(each => each.low_points),
     groups: alike.map(group => group.map(operation => operations[operation])),
-  }
-}
-
-fn describe(found: Growth, operations: [Text], readings: [Reading], alike: [List<Size>]) -> Leak {
-  suspects = blame.suspects(found, readings, operations, alike)
-  Leak {
-    per_hour: found.per_second() * 3600,
-    suspects: suspects.sorted_by(suspect => (Int(suspect.standing), -suspect.share)),
-    background: blame.background(found),
   }
 }

@@ -7,7 +7,9 @@ import ./runs { Run }
 const many_cycles = 16
 
 // The low points are positions in the list of readings, in order.
-pub data Floor { run: Run, low_points: List<Size> }
+pub data Floor { run: Run, low_points: List<Size> } where not low_points.is_empty()
+
+pub fn Floor.last_low(self) -> Size { @low_points[@low_points.size - 1] }
 
 // A run's low points before its unfinished cycle is cut off, as positions within the run.
 // `longest_excursion` counts the readings from one low point to the next, where the gauge seemed to

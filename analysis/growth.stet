@@ -23,6 +23,19 @@ pub fn Growth.total(self) -> F64 {
 
 pub fn Growth.per_second(self) -> F64 { @total() / @model.total(@model.time()) }
 
+// What the fitted costs say leaked from the first of some readings to the last.
+pub fn Growth.leaked_over(self, readings: [Reading]) -> F64 {
+  var leaked = 0.0
+  for i in 1..readings.size {
+    leaked += @fit.weights[@model.time()] * (readings[i].at - readings[i - 1].at).float_seconds()
+    for column, operation in @model.counted {
+      leaked += @fit.weights[column] * F64(readings[i].counts[operation])
+    }
+  }
+
+  leaked
+}
+
 // How often an operation ran while the leak was measured.
 pub fn Growth.calls(self, readings: [Reading], operation: Size) -> F64 {
   math.sum_of(@model.steps, step => step.calls(readings, operation))

@@ -24,7 +24,8 @@ pub const clear_evidence = 12.0
 pub type Model {
   pub readonly steps: List<Step>,
   pub readonly rises: List<F64>,
-  pub readonly group_count: Size,
+  // For each group's column, the operation whose counts it holds. The others are in proportion.
+  pub readonly counted: List<Size>,
   // The columns for all shapes of warm-up, for the quick ones, and for those that ease off.
   pub readonly warm_ups: List<Size>,
   pub readonly quick_warm_ups: List<Size>,
@@ -41,7 +42,8 @@ pub fn Model.new(readings: [Reading], groups: [List<Size>], take steps: List<Ste
 
   rises = steps.map(step => F64(step.rise(readings)))
   seconds = steps.map(step => step.seconds(readings))
-  var columns = groups.map(group => steps.map(step => step.calls(readings, group[0])))
+  counted = groups.map(group => group[0])
+  var columns = counted.map(operation => steps.map(step => step.calls(readings, operation)))
   columns.push(seconds)
 
   // Each run starts cold, and is taken to warm up in the same way.
@@ -57,23 +59,14 @@ pub fn Model.new(readings: [Reading], groups: [List<Size>], take steps: List<Ste
 
   mixes = drift_ratios.map(ratio => Noise(steps, seconds, ratio, columns, rises))
   noise = likeliest(mixes, List.filled_by(columns.size, i => i), steps.size)
-  Model {
-    steps,
-    rises,
-    group_count: groups.size,
-    warm_ups,
-    quick_warm_ups,
-    easing_warm_ups,
-    columns,
-    noise,
-  }
+  Model { steps, rises, counted, warm_ups, quick_warm_ups, easing_warm_ups, columns, noise }
 }
 
 // The columns that stand for operations, which come first.
-pub fn Model.groups(self) -> List<Size> { List.filled_by(@group_count, i => i) }
+pub fn Model.groups(self) -> List<Size> { List.filled_by(@counted.size, i => i) }
 
 // The column for growth that goes on whatever the operations do.
-pub fn Model.time(self) -> Size { @group_count }
+pub fn Model.time(self) -> Size { @counted.size }
 
 // The columns that would be a leak.
 pub fn Model.sources(self) -> List<Size> { @groups() + [@time()] }

@@ -101,7 +101,7 @@ fn without_leak(model: Model) -> Trend {
 // Whether over a third of the readings come after their run's last low point and end above it.
 fn has_long_unfinished_cycles(readings: [Reading], floors: [Floor]) -> Bool {
   unfinished = floors.sum(floor => {
-    last_low = floor.low_points.last() else return 0
+    last_low = floor.last_low()
     last = floor.run.end - 1
     if readings[last].level > readings[last_low].level { last - last_low } else { 0 }
   })

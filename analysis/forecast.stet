@@ -1,0 +1,65 @@
+// Says when a leak will use up the resource.
+
+import ./floor { Floor }
+import ./growth { Growth }
+import ./input { Level, Reading }
+
+// Both times count from the last reading, and suppose the test's average workload and no restart.
+pub data Forecast {
+  // Until the peaks reach the limit. A resource with a hard limit, such as handles, runs out then.
+  peaks_reach_limit: Duration,
+  // Until the floor does. A heap that's collected whenever it fills lasts until then at most.
+  floor_reaches_limit: Duration,
+}
+
+pub fn until(limit: Level, growth: Growth, readings: [Reading], floors: [Floor]) -> Forecast {
+  last = floors.last() else panic("a leak was measured in some run")
+  longest = floors.max_by(floor => age(readings, floor, floor.run.end - 1)) else last
+
+  // A process that was just restarted hasn't yet warmed up or shown its peaks, but an older one
+  // has.
+  level = floor_at_end(growth, readings, last) + warm_up_to_come(growth, readings, last, longest)
+  peaks = max(peak_height(growth, readings, last), peak_height(growth, readings, longest))
+  Forecast {
+    peaks_reach_limit: time_to_use(F64(limit) - level - peaks, growth.per_second()),
+    floor_reaches_limit: time_to_use(F64(limit) - level, growth.per_second()),
+  }
+}
+
+fn age(readings: [Reading], floor: Floor, at: Size) -> Duration {
+  readings[at].at - readings[floor.run.start].at
+}
+
+// The last low point, and what has leaked since.
+fn floor_at_end(growth: Growth, readings: [Reading], floor: Floor) -> F64 {
+  low = floor.last_low()
+  F64(readings[low].level) + growth.leaked_over(readings[low..floor.run.end])
+}
+
+// How much the older run's floor rose once it was the younger's age, apart from what leaked.
+fn warm_up_to_come(growth: Growth, readings: [Reading], younger: Floor, older: Floor) -> F64 {
+  so_far = age(readings, younger, younger.last_low())
+  from =
+    older.low_points.last_where(low => age(readings, older, low) <= so_far) else older.low_points[0]
+  to = older.last_low()
+  max(0, F64(readings[to].level - readings[from].level) - growth.leaked_over(readings[from..=to]))
+}
+
+// How far the highest peak in a run's second half stood above its floor. The first half is left out
+// because start-up often has a peak that never comes again.
+fn peak_height(growth: Growth, readings: [Reading], floor: Floor) -> F64 {
+  var highest = 0.0
+  for i in (floor.run.start + floor.run.end) / 2..floor.run.end {
+    // An earlier peak would be higher now, by what has leaked since.
+    if i > floor.run.start { highest += growth.leaked_over(readings[i - 1..=i]) }
+    highest = max(highest, F64(readings[i].level))
+  }
+
+  max(0, highest - floor_at_end(growth, readings, floor))
+}
+
+// A time too long for a Duration, which holds 36,000 years, is given as the longest one.
+fn time_to_use(room: F64, per_second: F64) -> Duration {
+  if room <= 0 { return 0s }
+  Duration.from_float_seconds(room / per_second) else Duration.from_seconds(Int.max_value())
+}

@@ -1,0 +1,53 @@
+import leakfinder { Forecast, Level, Reading, analyze }
+import ./helpers { gauge, is_within, leak_in, minute, operations, soak, traffic }
+
+fn forecast(levels: [Int], limit: Level, restarts: [Moment] = []) -> Forecast {
+  leak_in(analyze([], gauge(levels), restarts, limit)).forecast else panic("there's a limit")
+}
+
+// The floor rises by 10 a minute, and the peaks are 4,000 above it.
+fn sawtooth(age: Int) -> Int { 10 * age + 1000 * (age % 5) }
+
+fn is_about(time: Duration, minutes: Int) -> Bool { (time - 1m * minutes).abs() < 1s }
+
+test "the peaks reach the limit before the floor does" {
+  found = forecast(List.filled_by(203, sawtooth), 10_020)
+  expect is_about(found.floor_reaches_limit, 800) and is_about(found.peaks_reach_limit, 400)
+}
+
+test "a limit that's been passed leaves no time" {
+  found = forecast(List.filled_by(203, sawtooth), 1000)
+  expect found == Forecast { peaks_reach_limit: 0s, floor_reaches_limit: 0s }
+}
+
+test "a limit that's ages away is as good as forever" {
+  expect forecast(List.filled_by(203, sawtooth), Int.max_value()).peaks_reach_limit
+    > 24h * 365 * 30_000
+}
+
+test "there's no forecast without a limit" {
+  expect leak_in(analyze([], gauge(List.filled_by(203, sawtooth)))).forecast is none
+}
+
+test "after a restart, the forecast allows for the cache and the peaks that are still to come" {
+  levels = List.filled_by(403, i => sawtooth(i % 400) + 100 * min(i % 400, 40))
+  found = forecast(levels, 20_020, [minute(400) - 1s])
+  expect is_within(found.floor_reaches_limit.float_seconds() / 60, 4, of: 1600)
+  expect is_within(found.peaks_reach_limit.float_seconds() / 60, 5, of: 1200)
+}
+
+test "the forecast comes true when the test goes on" {
+  seed = each(0..5)
+  counts = traffic(seed, 5000)
+  readings = soak(seed, counts, 1e4, (_, done) => 200 * done[2])
+  leak = leak_in(analyze(operations, readings[..1000], limit: 1_040_000_000))
+
+  var checkouts = 0, minutes = 0
+  while 200 * checkouts < 40_000_000 {
+    checkouts += counts[minutes][2]
+    minutes += 1
+  }
+
+  expect leak.forecast is some(found)
+    and is_within(found.floor_reaches_limit.float_seconds() / 60, 10, of: F64(minutes - 1000))
+}
