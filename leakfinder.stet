@@ -7,6 +7,7 @@ import ./analysis/floor
 import ./analysis/forecast
 import ./analysis/groups
 import ./analysis/input
+import ./analysis/plan
 import ./analysis/runs
 import ./analysis/trend
 import ./analysis/least_squares
@@ -23,6 +24,9 @@ pub type Standing = blame.Standing
 pub type Suspect = blame.Suspect
 pub type Background = blame.Background
 pub type Forecast = forecast.Forecast
+pub type Plan = plan.Plan
+pub type Phase = plan.Phase
+pub type Rate = plan.Rate
 
 pub type Verdict =
   // The floor stayed where it was, or fell.
@@ -44,6 +48,8 @@ pub data Leak {
   background: Background,
   // This is none if no limit was given.
   forecast: Forecast?,
+  // A workload that would separate the remaining suspects, or none if that's been done.
+  plan: Plan?,
 }
 
 // The suspects that are confirmed or possible, with the likeliest first.
@@ -73,7 +79,8 @@ pub fn analyze(
 
   lives = runs.split(readings, restarts)
   floors = floor.find(readings, lives)
-  alike = groups.find(runs.counts_within(readings, lives, operations.size))
+  counts = runs.counts_within(readings, lives, operations.size)
+  alike = groups.find(counts)
   verdict: Verdict = match trend.judge(readings, floors, alike) {
     :steady => :steady
     :leveled_off => :leveled_off
@@ -81,11 +88,19 @@ pub fn analyze(
     :undecided(doubt) => :undecided(doubt)
     :growing(growth) => {
       suspects = blame.suspects(growth, readings, operations, alike)
+      background = blame.background(growth)
       :leak(Leak {
         per_hour: growth.per_second() * 3600,
         suspects: suspects.sorted_by(suspect => (Int(suspect.standing), -suspect.share)),
-        background: blame.background(growth),
+        background,
         forecast: limit.map(level => forecast.until(level, growth, readings, floors)),
+        plan: plan.design(
+          operations,
+          plan.roles(suspects, alike, operations.size),
+          plan.rates_per_minute(counts, readings, lives),
+          background.standing,
+          plan.phase_length(growth, floors, readings),
+        ),
       })
     }
   }

@@ -58,8 +58,9 @@ fn peak_height(growth: Growth, readings: [Reading], floor: Floor) -> F64 {
   max(0, highest - floor_at_end(growth, readings, floor))
 }
 
+fn time_to_use(room: F64, per_second: F64) -> Duration { duration(max(0, room) / per_second) }
+
 // A time too long for a Duration, which holds 36,000 years, is given as the longest one.
-fn time_to_use(room: F64, per_second: F64) -> Duration {
-  if room <= 0 { return 0s }
-  Duration.from_float_seconds(room / per_second) else Duration.from_seconds(Int.max_value())
+pub fn duration(seconds: F64) -> Duration {
+  Duration.from_float_seconds(seconds) else Duration.from_seconds(Int.max_value())
 }

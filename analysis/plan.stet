@@ -1,0 +1,105 @@
+// Designs a workload that would separate the remaining suspects.
+
+import math
+import ./blame { Standing, Suspect }
+import ./floor { Floor }
+import ./forecast
+import ./growth { Growth }
+import ./input { Count, Reading }
+import ./runs { Run }
+
+// A phase that came only once, at the start, could be taken for warm-up.
+const rounds = 3
+
+// A phase has room for this many low points, even if its lighter load makes cycles a little longer.
+const cycles_per_phase = 20
+
+// In a phase, the leak would lift the floor by this many times its largest chance fall.
+const rise_over_jitter = 3
+
+pub data Rate { operation: Text, per_minute: F64 }
+
+// The mix has each operation to run, at its average rate in the first test. `suspect` is the one
+// that the phase tries. It's none in the last phase, which shows what leaks without any of them.
+pub data Phase { suspect: Text?, mix: List<Rate> }
+
+// Run the phases in turn, `rounds` times over and without a restart, and analyze the new readings.
+pub data Plan { phases: List<Phase>, phase_length: Duration, rounds: Int }
+
+// What becomes of an operation in the plan.
+pub type Role =
+  // It has a phase of its own, and is left out of the others.
+  | tried
+  // It's cleared, so it runs throughout and keeps the load realistic.
+  | kept
+  // It never ran, or it's known to leak and would only add noise.
+  | dropped
+
+table role(standing: Standing, is_alone: Bool) -> Role {
+  :cleared   | _    => :kept
+  :confirmed | true => :dropped
+  _          | _    => :tried
+}
+
+// Each operation's role, given one suspect for each group.
+pub fn roles(suspects: [Suspect], groups: [List<Size>], operation_count: Size) -> List<Role> {
+  List.filled_by(operation_count, operation => {
+    at = groups.find_where(group => group.has(operation)) else return :dropped
+    role(suspects[at].standing, groups[at].size == 1)
+  })
+}
+
+// Returns none if there's nothing left to separate. There's one role for each operation.
+pub fn design(
+  operations: [Text],
+  roles: [Role],
+  per_minute: [F64],
+  background: Standing,
+  phase_length: Duration,
+) -> Plan? {
+  if not roles.has(:tried) and background != :possible { return none }
+
+  var phases = List<Phase>()
+  for operation in 0..roles.size {
+    if roles[operation] != :tried { continue }
+    phases.push(Phase {
+      suspect: operations[operation],
+      mix: mix(operations, roles, per_minute, operation),
+    })
+  }
+
+  phases.push(Phase { suspect: none, mix: mix(operations, roles, per_minute, none) })
+  Plan { phases, phase_length, rounds }
+}
+
+fn mix(operations: [Text], roles: [Role], per_minute: [F64], suspect: Size?) -> List<Rate> {
+  var rates = List<Rate>()
+  for operation in 0..roles.size {
+    if roles[operation] == :kept or operation == suspect {
+      rates.push(Rate { operation: operations[operation], per_minute: per_minute[operation] })
+    }
+  }
+
+  rates
+}
+
+// Each operation's average rate, given its counts within the runs.
+pub fn rates_per_minute(counts: [List<Count>], readings: [Reading], runs: [Run]) -> List<F64> {
+  seconds =
+    math.sum_of(runs, run => (readings[run.end - 1].at - readings[run.start].at).float_seconds())
+  counts.map(own => math.sum_of(own, count => F64(count)) / seconds * 60)
+}
+
+// Long enough for a suspect that's behind the whole leak to show it, in whole minutes.
+pub fn phase_length(growth: Growth, floors: [Floor], readings: [Reading]) -> Duration {
+  gaps = floors.sum(floor => floor.low_points.size - 1)
+  seconds = math.sum_of(floors, floor => {
+    (readings[floor.last_low()].at - readings[floor.low_points[0]].at).float_seconds()
+  })
+
+  for_cycles = cycles_per_phase * seconds / F64(gaps)
+
+  // Levels are whole numbers, so even a floor that never falls is uncertain by 1.
+  for_rise = rise_over_jitter * (growth.model.jitter() + 1) / growth.per_second()
+  forecast.duration(max(for_cycles, for_rise)).round_up(1m)
+}

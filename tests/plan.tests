@@ -1,0 +1,62 @@
+import leakfinder { Count, Plan, analyze }
+import ./helpers { is_within, leak_in, operations, soak, traffic, whole }
+
+fn plan_for(counts: [List<Count>], retained: fn(F64, [F64]) -> F64) -> Plan? {
+  leak_in(analyze(operations, soak(1, counts, 1e4, retained))).plan
+}
+
+// Each minute's counts when the plan is carried out.
+fn follow(plan: Plan) -> List<List<Count>> {
+  var counts = List<List<Count>>()
+  for _ in 0..plan.rounds {
+    for phase in plan.phases {
+      row = operations.map(name => {
+        Count(whole(phase.mix.first_where(rate => rate.operation == name)?.per_minute else 0))
+      })
+
+      counts.grow_by(plan.phase_length / 1m, row)
+    }
+  }
+
+  counts
+}
+
+test "there's no plan once the culprit is known" {
+  expect plan_for(traffic(1, 600), (_, done) => 2000 * done[2]) is none
+}
+
+test "each suspect runs without the others, beside the operations that were cleared" {
+  var counts = traffic(1, 600)
+  for edit row in counts { row[0] = 3 * row[2] }
+  plan = plan_for(counts, (_, done) => 2000 * done[2]) else panic("two suspects remain")
+  expect plan.phases.map(phase => phase.suspect) == ["browse", "checkout", none]
+  expect plan.phases.map(phase => phase.mix.map(rate => rate.operation).join(" "))
+    == ["browse search", "search checkout", "search"]
+  expect is_within(plan.phases[0].mix[0].per_minute, 10, of: 150)
+}
+
+test "following the plan finds the culprit in a group" {
+  guilty = each(0..3)
+  cost = each(30.0, 3000.0)
+  counts = traffic(each(0..3), 600).map(row => [3, 2, 1][..].map(part => Count(part * row[2])))
+  plan = plan_for(counts, (_, done) => cost * done[guilty]) else panic("three suspects remain")
+
+  leak = leak_in(analyze(operations, soak(2, follow(plan), 1e4, (_, done) => cost * done[guilty])))
+  expect leak.culprits() is [culprit]
+    and culprit.operations == [operations[guilty]]
+    and culprit.standing == :confirmed
+  expect leak.plan is none
+}
+
+test "following the plan exposes a timer that hid behind an unvarying load" {
+  plan =
+    plan_for(List.filled(600, [6, 2, 1]), (time, _) => 1e4 * time) else panic("all are suspect")
+  leak = leak_in(analyze(operations, soak(2, follow(plan), 1e4, (time, _) => 1e4 * time)))
+  expect leak.background.standing == :confirmed and leak.culprits().is_empty()
+}
+
+test "operations that the noise kept from being cleared are tried without the known culprit" {
+  plan = plan_for(traffic(1, 600), (_, done) => 200 * done[2]) else panic("two suspects remain")
+  expect plan.phases.map(phase => phase.mix.map(rate => rate.operation).join(" "))
+    == ["browse", "search", ""]
+}
