@@ -2,17 +2,17 @@
 
 pub module
 
+part summary
+
 import ./analysis/blame
 import ./analysis/floor
 import ./analysis/forecast
 import ./analysis/groups
 import ./analysis/input
+import ./analysis/least_squares
 import ./analysis/plan
 import ./analysis/runs
 import ./analysis/trend
-import ./analysis/least_squares
-
-pub type Cost = least_squares.Weight
 
 pub type Level = input.Level
 pub type Count = input.Count
@@ -22,6 +22,7 @@ pub type Run = runs.Run
 pub type Doubt = trend.Doubt
 pub type Standing = blame.Standing
 pub type Suspect = blame.Suspect
+pub type Cost = least_squares.Weight
 pub type Background = blame.Background
 pub type Forecast = forecast.Forecast
 pub type Plan = plan.Plan
