@@ -6,15 +6,28 @@ import ./runs { Run }
 // With this many cycles, their troughs are enough to follow the floor, however shallow they are.
 const many_cycles = 16
 
-// The low points are positions in the list of readings, in order.
-pub data Floor { run: Run, low_points: List<Size> } where not low_points.is_empty()
+pub data Floor {
+  run: Run,
+  // Positions in the list of readings, in order.
+  low_points: List<Size>,
+  // How many more there would have been, if the gauge hadn't gone lower afterward.
+  undercut: Int,
+  // Whether nothing that the gauge settled at was lower than the last.
+  ends_lowest: Bool,
+} where not low_points.is_empty()
 
 pub fn Floor.last_low(self) -> Size { @low_points[@low_points.size - 1] }
 
 // A run's low points before its unfinished cycle is cut off, as positions within the run.
 // `longest_excursion` counts the readings from one low point to the next, where the gauge seemed to
 // settle higher in between and then came down.
-data Draft { lows: List<Size>, has_cycles: Bool, longest_excursion: Int }
+data Draft {
+  lows: List<Size>,
+  has_cycles: Bool,
+  longest_excursion: Int,
+  undercut: Int,
+  ends_lowest: Bool,
+}
 
 pub fn find(readings: [Reading], runs: [Run]) -> List<Floor> {
   drafts = runs.map(run => draft(readings[run.start..run.end].map(reading => reading.level)))
@@ -33,7 +46,12 @@ pub fn find(readings: [Reading], runs: [Run]) -> List<Floor> {
     }
 
     lows = without_unfinished_cycle(drafts[i].lows, run.end - run.start, cycle)
-    floors.push(Floor { run, low_points: lows.map(low => run.start + low) })
+    floors.push(Floor {
+      run,
+      low_points: lows.map(low => run.start + low),
+      undercut: drafts[i].undercut,
+      ends_lowest: drafts[i].ends_lowest,
+    })
   }
 
   floors
@@ -55,7 +73,9 @@ fn draft(levels: [Level]) -> Draft {
     lows.push(at)
   }
 
-  Draft { lows, has_cycles, longest_excursion }
+  last = levels[candidates[candidates.size - 1]]
+  ends_lowest = candidates.all(at => levels[at] >= last)
+  Draft { lows, has_cycles, longest_excursion, undercut: candidates.size - lows.size, ends_lowest }
 }
 
 // Where each fall ended. A fall that's still under way at the last reading hasn't ended.

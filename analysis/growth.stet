@@ -23,6 +23,12 @@ pub fn Growth.total(self) -> F64 {
 
 pub fn Growth.per_second(self) -> F64 { @total() / @model.total(@model.time()) }
 
+// Whether most of the growth came in one step, as when an operation sets something up on first use.
+pub fn Growth.is_one_off(self) -> Bool {
+  total = @total()
+  @leaked().any(leaked => leaked > total / 2)
+}
+
 // What the fitted costs say leaked from the first of some readings to the last.
 pub fn Growth.leaked_over(self, readings: [Reading]) -> F64 {
   var leaked = 0.0

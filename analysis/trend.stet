@@ -36,13 +36,23 @@ pub fn judge(readings: [Reading], floors: [Floor], groups: [List<Size>]) -> Tren
 
 fn estimate(readings: [Reading], floors: [Floor], groups: [List<Size>]) -> Trend {
   fine = steps.join(readings, floors, max(fine_steps, steps_per_group * groups.size))
-  if not is_enough(fine, readings, fewest_steps) { return :undecided(:too_few_low_points) }
+  if not is_enough(fine, readings, fewest_steps) {
+    return if is_falling(floors) { :steady } else { :undecided(:too_few_low_points) }
+  }
 
   model = Model(readings, groups, fine)
-  if growth.find(model) is some(found) { return :growing(found) }
+  first_look = growth.find(model)
+  if first_look is some(found) and not found.is_one_off() { return :growing(found) }
   if second_look(readings, floors, groups, model) is some(found) { return :growing(found) }
+  if first_look is not none { return :undecided(:unclear_growth) }
   if has_long_unfinished_cycles(readings, floors) { return :undecided(:unfinished_cycle) }
   without_leak(model)
+}
+
+// A floor that keeps falling undercuts all of its low points but the last, however long it's
+// watched.
+fn is_falling(floors: [Floor]) -> Bool {
+  floors.all(floor => floor.ends_lowest) and floors.any(floor => floor.undercut > fewest_steps)
 }
 
 fn is_enough(steps: [Step], readings: [Reading], fewest: Int) -> Bool {
@@ -67,7 +77,8 @@ fn second_look(
 
   for view in views {
     if not is_enough(view, readings, 2 * fewest_steps) { continue }
-    if growth.find_again(Model(readings, groups, view), whole) is some(found) { return found }
+    found = growth.find_again(Model(readings, groups, view), whole) else continue
+    if not found.is_one_off() { return found }
   }
 
   none
