@@ -88,19 +88,20 @@ pub fn analyze(
     :filling => :filling
     :undecided(doubt) => :undecided(doubt)
     :growing(growth) => {
+      per_second = growth.per_second(readings, lives)
       suspects = blame.suspects(growth, readings, operations, alike)
       background = blame.background(growth)
       :leak(Leak {
-        per_hour: growth.per_second() * 3600,
+        per_hour: per_second * 3600,
         suspects: suspects.sorted_by(suspect => (Int(suspect.standing), -suspect.share)),
         background,
-        forecast: limit.map(level => forecast.until(level, growth, readings, floors)),
+        forecast: limit.map(level => forecast.until(level, growth, per_second, readings, floors)),
         plan: plan.design(
           operations,
           plan.roles(suspects, alike, operations.size),
-          plan.rates_per_minute(counts, readings, lives),
+          plan.rates_per_minute(counts, runs.seconds(readings, lives)),
           background.standing,
-          plan.phase_length(growth, floors, readings),
+          plan.phase_length(growth, per_second, readings, floors),
         ),
       })
     }

@@ -12,7 +12,13 @@ pub data Forecast {
   floor_reaches_limit: Duration,
 }
 
-pub fn until(limit: Level, growth: Growth, readings: [Reading], floors: [Floor]) -> Forecast {
+pub fn until(
+  limit: Level,
+  growth: Growth,
+  per_second: F64,
+  readings: [Reading],
+  floors: [Floor],
+) -> Forecast {
   last = floors.last() else panic("a leak was measured in some run")
   longest = floors.max_by(floor => age(readings, floor, floor.run.end - 1)) else last
 
@@ -21,8 +27,8 @@ pub fn until(limit: Level, growth: Growth, readings: [Reading], floors: [Floor])
   level = floor_at_end(growth, readings, last) + warm_up_to_come(growth, readings, last, longest)
   peaks = max(peak_height(growth, readings, last), peak_height(growth, readings, longest))
   Forecast {
-    peaks_reach_limit: time_to_use(F64(limit) - level - peaks, growth.per_second()),
-    floor_reaches_limit: time_to_use(F64(limit) - level, growth.per_second()),
+    peaks_reach_limit: time_to_use(F64(limit) - level - peaks, per_second),
+    floor_reaches_limit: time_to_use(F64(limit) - level, per_second),
   }
 }
 

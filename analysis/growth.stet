@@ -4,6 +4,7 @@ import math
 import ./input { Reading }
 import ./least_squares { Fit }
 import ./model { Model, clear_evidence, slight_evidence, sum_at }
+import ./runs { Run }
 
 pub data Growth {
   model: Model,
@@ -12,6 +13,8 @@ pub data Growth {
   // The best fit to those and all the sources, and one nearly as good that uses fewer of them.
   full_fit: Fit,
   fit: Fit,
+  // How clearly the leak stands out.
+  evidence: F64,
 }
 
 // The part of each step's rise that leaked.
@@ -21,7 +24,11 @@ pub fn Growth.total(self) -> F64 {
   math.sum_of(@model.sources(), column => @fit.weights[column] * @model.total(column))
 }
 
-pub fn Growth.per_second(self) -> F64 { @total() / @model.total(@model.time()) }
+// The rate under the whole test's average workload, though the fit may have used just part of it.
+pub fn Growth.per_second(self, readings: [Reading], lives: [Run]) -> F64 {
+  math.sum_of(lives, run => @leaked_over(readings[run.start..run.end]))
+    / runs.seconds(readings, lives)
+}
 
 // Whether most of the growth came in one step, as when an operation sets something up on first use.
 pub fn Growth.is_one_off(self) -> Bool {
@@ -68,21 +75,25 @@ pub fn find_again(view: Model, whole: Model) -> Growth? {
 // could account for any straight line.
 fn beyond(model: Model, known: [Size], evidence_needed: F64) -> Growth? {
   warm_ups = if model.bend() > slight_evidence { model.warm_ups[..] } else { known }
-  warm_up_only = model.fit(warm_ups)
 
   // With few steps, many operations can fit anything, so time alone gets a try as well.
-  is_clear = [model.sources(), [model.time()]].any(sources => {
-    fit = model.fit(sources + warm_ups)
-    picked = sources.count(column => fit.weights[column] > 0)
-    for_picking = 2 * F64(picked) * F64(sources.size).ln()
-    model.evidence(fit, over: warm_up_only) > evidence_needed + for_picking
-  })
+  evidence = max(
+    evidence_for(model, model.sources(), warm_ups),
+    evidence_for(model, [model.time()], warm_ups),
+  )
 
-  if not is_clear { return none }
+  if evidence < evidence_needed { return none }
   full_fit = model.fit(model.sources() + warm_ups)
   fit = simplest_fit(model, warm_ups, full_fit)
-  growth = Growth { model, warm_ups: copy warm_ups, full_fit, fit }
+  growth = Growth { model, warm_ups: copy warm_ups, full_fit, fit, evidence }
   if lasts_to_the_end(growth) and lifts_the_lowest(growth) { growth } else { none }
+}
+
+// The evidence that some of the sources leak, less what picking the best of them gives by chance.
+fn evidence_for(model: Model, sources: [Size], warm_ups: [Size]) -> F64 {
+  fit = model.fit(sources + warm_ups)
+  picked = sources.count(column => fit.weights[column] > 0)
+  model.evidence(fit, over: model.fit(warm_ups)) - 2 * F64(picked) * F64(sources.size).ln()
 }
 
 // Warm-up and time would each take a little of the operations' growth by chance, so they're left

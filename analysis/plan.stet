@@ -6,7 +6,6 @@ import ./floor { Floor }
 import ./forecast
 import ./growth { Growth }
 import ./input { Count, Reading }
-import ./runs { Run }
 
 // A phase that came only once, at the start, could be taken for warm-up.
 const rounds = 3
@@ -83,15 +82,18 @@ fn mix(operations: [Text], roles: [Role], per_minute: [F64], suspect: Size?) -> 
   rates
 }
 
-// Each operation's average rate, given its counts within the runs.
-pub fn rates_per_minute(counts: [List<Count>], readings: [Reading], runs: [Run]) -> List<F64> {
-  seconds =
-    math.sum_of(runs, run => (readings[run.end - 1].at - readings[run.start].at).float_seconds())
+// Each operation's average rate, given its counts over some seconds.
+pub fn rates_per_minute(counts: [List<Count>], seconds: F64) -> List<F64> {
   counts.map(own => math.sum_of(own, count => F64(count)) / seconds * 60)
 }
 
 // Long enough for a suspect that's behind the whole leak to show it, in whole minutes.
-pub fn phase_length(growth: Growth, floors: [Floor], readings: [Reading]) -> Duration {
+pub fn phase_length(
+  growth: Growth,
+  per_second: F64,
+  readings: [Reading],
+  floors: [Floor],
+) -> Duration {
   gaps = floors.sum(floor => floor.low_points.size - 1)
   seconds = math.sum_of(floors, floor => {
     (readings[floor.last_low()].at - readings[floor.low_points[0]].at).float_seconds()
@@ -100,6 +102,6 @@ pub fn phase_length(growth: Growth, floors: [Floor], readings: [Reading]) -> Dur
   for_cycles = cycles_per_phase * seconds / F64(gaps)
 
   // Levels are whole numbers, so even a floor that never falls is uncertain by 1.
-  for_rise = rise_over_jitter * (growth.model.jitter() + 1) / growth.per_second()
+  for_rise = rise_over_jitter * (growth.model.jitter() + 1) / per_second
   forecast.duration(max(for_cycles, for_rise)).round_up(1m)
 }

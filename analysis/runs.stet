@@ -1,5 +1,6 @@
 // Splits the readings at restarts.
 
+import math
 import ./input { Count, Reading }
 
 // The readings of one life of the process, which are `readings[start..end]`.
@@ -56,4 +57,9 @@ pub fn counts_within(readings: [Reading], runs: [Run], operation_count: Size) ->
   }
 
   counts
+}
+
+// The time that the runs cover, without the gaps between them.
+pub fn seconds(readings: [Reading], runs: [Run]) -> F64 {
+  math.sum_of(runs, run => (readings[run.end - 1].at - readings[run.start].at).float_seconds())
 }

@@ -41,10 +41,13 @@ fn estimate(readings: [Reading], floors: [Floor], groups: [List<Size>]) -> Trend
   }
 
   model = Model(readings, groups, fine)
-  first_look = growth.find(model)
-  if first_look is some(found) and not found.is_one_off() { return :growing(found) }
-  if second_look(readings, floors, groups, model) is some(found) { return :growing(found) }
-  if first_look is not none { return :undecided(:unclear_growth) }
+  findings = look_for_growth(readings, floors, groups, model)
+  if findings.filter(each => not each.is_one_off()).max_by(each => each.evidence)
+      is some(clearest) {
+    return :growing(clearest)
+  }
+
+  if not findings.is_empty() { return :undecided(:unclear_growth) }
   if has_long_unfinished_cycles(readings, floors) { return :undecided(:unfinished_cycle) }
   without_leak(model)
 }
@@ -59,14 +62,15 @@ fn is_enough(steps: [Step], readings: [Reading], fewest: Int) -> Bool {
   steps.size >= fewest and steps.any(step => step.seconds(readings) > 0)
 }
 
-// A large, ragged warm-up fits no curve and drowns a small leak, so this tries the later steps
-// alone. A floor that climbs in stairs only looks even from afar, so it tries longer steps too.
-fn second_look(
+// A large warm-up never fits a curve exactly, and what's left over drowns a small leak or blurs its
+// costs. So this also tries the later steps alone. A floor that climbs in stairs only looks even
+// from afar, so it tries longer steps too.
+fn look_for_growth(
   readings: [Reading],
   floors: [Floor],
   groups: [List<Size>],
   whole: Model,
-) -> Growth? {
+) -> List<Growth> {
   coarse = steps.join(readings, floors, coarse_steps)
   views = [
     steps.after(readings, whole.steps, 0.25),
@@ -75,13 +79,16 @@ fn second_look(
     steps.after(readings, coarse, 0.25),
   ]
 
+  var findings = List<Growth>()
+  if growth.find(whole) is some(found) { findings.push(found) }
   for view in views {
     if not is_enough(view, readings, 2 * fewest_steps) { continue }
-    found = growth.find_again(Model(readings, groups, view), whole) else continue
-    if not found.is_one_off() { return found }
+    if growth.find_again(Model(readings, groups, view), whole) is some(found) {
+      findings.push(found)
+    }
   }
 
-  none
+  findings
 }
 
 // Describes a floor that shows no clear leak.

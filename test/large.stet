@@ -1,0 +1,38 @@
+// Analyzes a week of readings, one a second, with 50 operations, a restart each day and one leak.
+import leakfinder { Count, Reading }
+import random
+
+fn main() -> u8 {
+  operations = List.filled_by(50, i => "operation {i}")
+  var rng = random.new(1), readings = List<Reading>(), restarts = List<Moment>()
+  var cache = 0, leaked = 0, garbage = 0
+  for second in 0..7 * 86_400 {
+    at = Moment.epoch() + 1s * second
+    if second % 86_400 == 0 {
+      restarts.push(at - 1ms)
+      cache = 0
+      leaked = 0
+    }
+
+    counts = operations.map(_ => Count(rng.below(20)))
+    cache += (500_000_000 - cache) / 2000
+    leaked += 24 * counts[17]
+    garbage += 20_000 * counts.sum()
+    if garbage > 200_000_000 { garbage = rng.below(20_000) }
+    readings.push(Reading { at, level: cache + leaked + garbage, counts })
+  }
+
+  started = Clock.monotonic()
+  report = leakfinder.analyze(operations, readings, restarts, limit: 1_000_000_000) catch e {
+    Log.line("{e}")
+    return 1
+  }
+
+  Console.print("{report.summary("bytes")}\nThat took {Clock.monotonic() - started}.")
+  is_right = report.verdict is :leak(leak)
+    and leak.per_hour.is_near(24 * 9.5 * 3600, 20_000)
+    and leak.culprits() is [culprit]
+    and culprit.operations == ["operation 17"]
+    and culprit.standing == :confirmed
+  if is_right { 0 } else { 1 }
+}
