@@ -5,6 +5,7 @@ pub module
 part summary
 
 import ./analysis/blame
+import ./analysis/cycles
 import ./analysis/floor
 import ./analysis/forecast
 import ./analysis/groups
@@ -75,6 +76,19 @@ pub fn analyze(
   restarts: [Moment] = [],
   limit: Level? = none,
 ) -> Report fails Problem {
+  // No run spans a restart.
+  claim if succeeds {
+    every run in result.runs {
+      run.end <= readings.size
+        and runs.is_unbroken(restarts, readings[run.start].at, readings[run.end - 1].at)
+    }
+  }
+
+  // A gauge that returns to its floor is never called a leak.
+  claim if succeeds and result.verdict is :leak(_) {
+    any run in result.runs { not cycles.keeps_its_floor(readings[run.start..run.end]) }
+  }
+
   input.check_names(operations)
   input.check_readings(readings, operations.size)
 

@@ -12,8 +12,8 @@ pub data Floor {
   low_points: List<Size>,
   // How many more there would have been, if the gauge hadn't gone lower afterward.
   undercut: Int,
-  // Whether nothing that the gauge settled at was lower than the last.
-  ends_lowest: Bool,
+  // Whether the gauge settled lowest at the end, and highest in the first half.
+  has_fallen: Bool,
 } where not low_points.is_empty()
 
 pub fn Floor.last_low(self) -> Size { @low_points[@low_points.size - 1] }
@@ -26,10 +26,12 @@ data Draft {
   has_cycles: Bool,
   longest_excursion: Int,
   undercut: Int,
-  ends_lowest: Bool,
+  has_fallen: Bool,
 }
 
 pub fn find(readings: [Reading], runs: [Run]) -> List<Floor> {
+  claim result.size == runs.size and every i, floor in result { floor.run == runs[i] }
+
   drafts = runs.map(run => draft(readings[run.start..run.end].map(reading => reading.level)))
 
   // A short run may end before its first collection, so the other runs say how long one can take.
@@ -50,7 +52,7 @@ pub fn find(readings: [Reading], runs: [Run]) -> List<Floor> {
       run,
       low_points: lows.map(low => run.start + low),
       undercut: drafts[i].undercut,
-      ends_lowest: drafts[i].ends_lowest,
+      has_fallen: drafts[i].has_fallen,
     })
   }
 
@@ -61,7 +63,8 @@ fn draft(levels: [Level]) -> Draft {
   bottoms = troughs(levels)
   has_cycles = is_cycling(levels, bottoms)
   candidates: List<Size> = if has_cycles { bottoms } else { List.filled_by(levels.size, i => i) }
-  is_kept = never_undercut(candidates.map(at => levels[at]))
+  settled = candidates.map(at => levels[at])
+  is_kept = never_undercut(settled)
 
   var lows = List<Size>(), longest_excursion = 0
   for i, at in candidates {
@@ -73,9 +76,13 @@ fn draft(levels: [Level]) -> Draft {
     lows.push(at)
   }
 
-  last = levels[candidates[candidates.size - 1]]
-  ends_lowest = candidates.all(at => levels[at] >= last)
-  Draft { lows, has_cycles, longest_excursion, undercut: candidates.size - lows.size, ends_lowest }
+  Draft {
+    lows,
+    has_cycles,
+    longest_excursion,
+    undercut: candidates.size - lows.size,
+    has_fallen: has_fallen(settled),
+  }
 }
 
 // Where each fall ended. A fall that's still under way at the last reading hasn't ended.
@@ -133,6 +140,11 @@ fn typical_bend(levels: [Level]) -> F64 {
 
   bends.sort_by(bend => bend)
   bends[(bends.size - 1) / 2]
+}
+
+fn has_fallen(levels: [Level]) -> Bool {
+  levels.last() == levels.min()
+    and levels.first_items(levels.size.ceil_div(2)).max() == levels.max()
 }
 
 fn widest_gap(lows: [Size]) -> Int {

@@ -25,6 +25,13 @@ pub table Doubt      | explanation: Str {
 pub type Trend = steady | leveled_off | filling | growing(Growth) | undecided(Doubt)
 
 pub fn judge(readings: [Reading], floors: [Floor], groups: [List<Size>]) -> Trend {
+  require every floor in floors { floor.run.end <= readings.size }
+  claim if every floor in floors {
+    cycles.keeps_its_floor(readings[floor.run.start..floor.run.end])
+  } {
+    result is not :growing(_)
+  }
+
   trend = estimate(readings, floors, groups)
   if trend is :growing(_)
       and floors.all(floor => cycles.returns_to_floor(readings[floor.run.start..floor.run.end])) {
@@ -55,7 +62,7 @@ fn estimate(readings: [Reading], floors: [Floor], groups: [List<Size>]) -> Trend
 // A floor that keeps falling undercuts all of its low points but the last, however long it's
 // watched.
 fn is_falling(floors: [Floor]) -> Bool {
-  floors.all(floor => floor.ends_lowest) and floors.any(floor => floor.undercut > fewest_steps)
+  floors.all(floor => floor.has_fallen) and floors.any(floor => floor.undercut > fewest_steps)
 }
 
 fn is_enough(steps: [Step], readings: [Reading], fewest: Int) -> Bool {

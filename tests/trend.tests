@@ -44,3 +44,8 @@ test "a floor that climbs in even stairs is a leak" {
   stair = each(1, 1_048_576)
   expect analyze([], gauge(List.filled_by(1000, i => i / 100 * stair))).verdict is :leak(_)
 }
+
+test "a single major collection at the end isn't enough to call a gauge healthy" {
+  levels = List.filled_by(62, i => 100_000 * (i % 3) + 1000 * (i % 60 / 3))
+  expect analyze([], gauge(levels)).verdict is :undecided(:too_few_low_points)
+}
