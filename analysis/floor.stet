@@ -16,6 +16,10 @@ pub data Floor {
   has_fallen: Bool,
 } where not low_points.is_empty()
 
+pub spec fn Floor.is_within_run(self) -> Bool {
+  every low in @low_points { @run.start <= low < @run.end }
+}
+
 pub fn Floor.last_low(self) -> Size { @low_points[@low_points.size - 1] }
 
 // A run's low points before its unfinished cycle is cut off, as positions within the run.
@@ -31,6 +35,7 @@ data Draft {
 
 pub fn find(readings: [Reading], runs: [Run]) -> List<Floor> {
   claim result.size == runs.size and every i, floor in result { floor.run == runs[i] }
+  claim every floor in result { floor.is_within_run() }
 
   drafts = runs.map(run => draft(readings[run.start..run.end].map(reading => reading.level)))
 
@@ -60,6 +65,8 @@ pub fn find(readings: [Reading], runs: [Run]) -> List<Floor> {
 }
 
 fn draft(levels: [Level]) -> Draft {
+  claim every low in result.lows { low < levels.size }
+
   bottoms = troughs(levels)
   has_cycles = is_cycling(levels, bottoms)
   candidates: List<Size> = if has_cycles { bottoms } else { List.filled_by(levels.size, i => i) }
@@ -87,6 +94,8 @@ fn draft(levels: [Level]) -> Draft {
 
 // Where each fall ended. A fall that's still under way at the last reading hasn't ended.
 fn troughs(levels: [Level]) -> List<Size> {
+  claim every at in result { at < levels.size }
+
   var found = List<Size>(), fell_to: Size? = none
   for i in 1..levels.size {
     if levels[i] < levels[i - 1] {

@@ -18,10 +18,26 @@ pub fn split(readings: [Reading], restarts: [Moment]) -> List<Run> {
       and is_unbroken(restarts, readings[run.start].at, readings[run.end - 1].at)
   }
 
+  // Nothing but a restart parts two readings.
+  claim if input.is_in_order(readings) {
+    every i in 1..readings.size {
+      if is_unbroken(restarts, readings[i - 1].at, readings[i].at) {
+        any run in result { run.start < i < run.end }
+      }
+    }
+  }
+
   in_order = restarts.sorted()
   var runs = List<Run>(), start = 0
   while start < readings.size {
     decreases readings.size - start
+    invariant if input.is_in_order(readings) {
+      every i in 1..min(start + 1, readings.size) {
+        if is_unbroken(restarts, readings[i - 1].at, readings[i].at) {
+          any run in runs { run.start < i < run.end }
+        }
+      }
+    }
 
     next_restart = first_from(in_order, readings[start].at)
     var end = start
@@ -38,6 +54,8 @@ fn first_from(in_order: [Moment], from: Moment) -> Moment? {
   claim every restart in in_order {
     restart < from or (result is some(first) and first <= restart)
   }
+
+  claim if result is some(first) { first >= from and in_order.has(first) }
 
   in_order.get(in_order.partition_point(restart => restart < from))
 }

@@ -27,6 +27,14 @@ pub fn Step.calls(self, readings: [Reading], operation: Size) -> F64 {
 // If there would be more than about `wanted` steps, each uses the lowest of several low points.
 pub fn join(readings: [Reading], floors: [Floor], wanted: Size) -> List<Step> {
   require wanted > 0
+  proved require every floor in floors { floor.is_within_run() }
+
+  // Both ends of each step are in one of the runs.
+  claim every step in result {
+    (any floor in floors { floor.run == step.run })
+      and step.run.start <= step.from < step.run.end
+      and step.run.start <= step.to < step.run.end
+  }
 
   stride = max(1, floors.sum(floor => floor.low_points.size) / wanted)
   var steps = List<Step>()
@@ -42,6 +50,8 @@ pub fn join(readings: [Reading], floors: [Floor], wanted: Size) -> List<Step> {
 
 // The blocks are of even size, since the lowest of a short last block would tend to be higher.
 fn thinned(readings: [Reading], lows: [Size], stride: Int) -> List<Size> {
+  claim every low in result { lows.has(low) }
+
   blocks = min(lows.size, max(2, lows.size / stride))
   List.filled_by(blocks, i => {
     block = lows[i * lows.size / blocks..(i + 1) * lows.size / blocks]

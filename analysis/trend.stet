@@ -26,6 +26,7 @@ pub type Trend = steady | leveled_off | filling | growing(Growth) | undecided(Do
 
 pub fn judge(readings: [Reading], floors: [Floor], groups: [List<Size>]) -> Trend {
   require every floor in floors { floor.run.end <= readings.size }
+  proved require every floor in floors { floor.is_within_run() }
   claim if every floor in floors {
     cycles.keeps_its_floor(readings[floor.run.start..floor.run.end])
   } {
@@ -42,6 +43,8 @@ pub fn judge(readings: [Reading], floors: [Floor], groups: [List<Size>]) -> Tren
 }
 
 fn estimate(readings: [Reading], floors: [Floor], groups: [List<Size>]) -> Trend {
+  proved require every floor in floors { floor.is_within_run() }
+
   fine = steps.join(readings, floors, max(fine_steps, steps_per_group * groups.size))
   if not is_enough(fine, readings, fewest_steps) {
     return if is_falling(floors) { :steady } else { :undecided(:too_few_low_points) }
@@ -78,6 +81,8 @@ fn look_for_growth(
   groups: [List<Size>],
   whole: Model,
 ) -> List<Growth> {
+  proved require every floor in floors { floor.is_within_run() }
+
   coarse = steps.join(readings, floors, coarse_steps)
   views = [
     steps.after(readings, whole.steps, 0.25),
