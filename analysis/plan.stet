@@ -56,6 +56,17 @@ pub fn design(
   background: Standing,
   phase_length: Duration,
 ) -> Plan? {
+  require roles.size == operations.size
+  claim (result is none) == (not roles.has(:tried) and background != :possible)
+
+  // Each remaining suspect runs in some phase that has no other.
+  claim every suspect in 0..roles.size {
+    if roles[suspect] == :tried {
+      result is some(plan)
+        and any phase in plan.phases { runs_beside_kept(phase.mix, operations, roles, suspect) }
+    }
+  }
+
   if not roles.has(:tried) and background != :possible { return none }
 
   var phases = List<Phase>()
@@ -71,7 +82,20 @@ pub fn design(
   Plan { phases, phase_length, rounds }
 }
 
+spec fn runs_beside_kept(mix: [Rate], operations: [Text], roles: [Role], suspect: Int) -> Bool {
+  (any rate in mix { rate.operation == operations[suspect] }) and every rate in mix {
+    any at in 0..roles.size {
+      rate.operation == operations[at] and (at == suspect or roles[at] == :kept)
+    }
+  }
+}
+
 fn mix(operations: [Text], roles: [Role], per_minute: [F64], suspect: Size?) -> List<Rate> {
+  require roles.size == operations.size
+  claim if suspect is some(at) and at < roles.size {
+    runs_beside_kept(result, operations, roles, at)
+  }
+
   var rates = List<Rate>()
   for operation in 0..roles.size {
     if roles[operation] == :kept or operation == suspect {
