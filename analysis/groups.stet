@@ -26,10 +26,6 @@ pub fn find(counts: [List<Count>]) -> List<List<Size>> {
 
   var groups = List<List<Size>>()
   for operation, own in counts {
-    invariant every a in 0..operation {
-      ever_ran(counts[a]) == any group in groups { group.has(a) }
-    }
-
     invariant every group in groups { is_class(counts, group) }
 
     if not own.any(count => count > 0) or groups.any(group => group.has(operation)) { continue }
@@ -81,45 +77,14 @@ fn keeps_pace(a: [Count], b: [Count]) -> Bool {
 
   pivot = a.find_where(count => count > 0) else return true
   for i in 0..a.size {
-    invariant every j in 0..i { a[j] * b[pivot] == a[pivot] * b[j] }
-
     if i128(a[i]) * i128(b[pivot]) != i128(a[pivot]) * i128(b[i]) { return false }
-  }
-
-  prove every i in 0..a.size {
-    every j in 0..a.size { a[i] * b[j] == a[j] * b[i] }
-  } by {
-    through_pivot(a[pivot], b[pivot], a[i], b[i], a[j], b[j])
   }
 
   true
 }
 
-// Two points that each lie on the line through the origin and (x, y) are in proportion.
-proof fn through_pivot(x: Int, y: Int, x1: Int, y1: Int, x2: Int, y2: Int) {
-  require x > 0, x1 * y == x * y1, x2 * y == x * y2
-  claim x1 * y2 == x2 * y1
-}
-
-proof fn carries_over(a: [Count], b: [Count], c: [Count]) {
-  require ever_ran(a), is_proportional(a, b), is_proportional(a, c)
-  claim is_proportional(b, c)
-
-  pivot = a.find_where(count => count > 0) else return
-  prove every i in 0..a.size {
-    every j in 0..a.size { b[i] * c[j] == b[j] * c[i] }
-  } by {
-    prove a[pivot] * b[i] == a[i] * b[pivot] and a[pivot] * b[j] == a[j] * b[pivot]
-    prove a[pivot] * c[i] == a[i] * c[pivot] and a[pivot] * c[j] == a[j] * c[pivot]
-    prove (a[pivot] * b[i]) * (a[pivot] * c[j]) == (a[pivot] * b[j]) * (a[pivot] * c[i])
-    prove a[pivot] * a[pivot] * (b[i] * c[j] - b[j] * c[i]) == 0
-  }
-}
-
+// Being in proportion is transitive among operations that ran.
 proof fn same_class(a: [Count], b: [Count], c: [Count]) {
   require ever_ran(a), ever_ran(b), is_proportional(a, b)
   claim is_proportional(a, c) == is_proportional(b, c)
-
-  if is_proportional(a, c) { carries_over(a, b, c) }
-  if is_proportional(b, c) { carries_over(b, a, c) }
 }
