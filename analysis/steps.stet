@@ -4,6 +4,9 @@ import ./floor { Floor }
 import ./input { Reading }
 import ./runs { Run }
 
+// However many runs there are, each keeps enough steps to show whether its rise slows down.
+const fewest_blocks = 16
+
 // From one low point to a later one of the same run. Both are positions in the list of readings.
 pub data Step { run: Run, from: Size, to: Size }
 
@@ -52,7 +55,7 @@ pub fn join(readings: [Reading], floors: [Floor], wanted: Size) -> List<Step> {
 fn thinned(readings: [Reading], lows: [Size], stride: Int) -> List<Size> {
   claim every low in result { lows.has(low) }
 
-  blocks = min(lows.size, max(2, lows.size / stride))
+  blocks = min(lows.size, max(fewest_blocks, lows.size / stride))
   List.filled_by(blocks, i => {
     block = lows[i * lows.size / blocks..(i + 1) * lows.size / blocks]
     block.min_by(low => readings[low].level) else panic("there are no more blocks than low points")

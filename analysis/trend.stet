@@ -125,7 +125,9 @@ fn without_leak(model: Model) -> Trend {
   // Either the rise can be seen, or the fit has a large one that the jitter could be hiding.
   is_rising =
     late_rise > max(jitter, rise / 1000) or min(late_filling, late_rise + jitter) > rise.abs() / 20
-  if is_rising { :filling } else { :leveled_off }
+  if not is_rising { return :leveled_off }
+  is_slowing = model.evidence(cache, over: model.fit([model.time()])) > slight_evidence
+  if is_slowing { :filling } else { :undecided(:unclear_growth) }
 }
 
 // Whether over a third of the readings come after their run's last low point and end above it.

@@ -45,3 +45,14 @@ test "moving each run up by its own amount changes nothing" (shifts: [u32; 3]) {
   for i, edit reading in shifted { reading.level += shifts[i / 100] }
   expect analyze(operations, shifted, restarts) == analyze(operations, readings, restarts)
 }
+
+test "a leak is found across hundreds of short runs" {
+  restarts = List.filled_by(600, i => minute(10 * i) - 1s)
+  expect analyze([], gauge(List.filled_by(6000, i => 100 * (i % 10))), restarts).verdict is :leak(_)
+}
+
+test "runs with only two low points can't tell a cache from a leak" {
+  restarts = List.filled_by(30, i => minute(2 * i) - 1s)
+  expect analyze([], gauge(List.filled_by(60, i => 100 * (i % 2))), restarts).verdict
+    is :undecided(:unclear_growth)
+}
