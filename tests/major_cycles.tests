@@ -1,5 +1,6 @@
 import leakfinder { Verdict, analyze }
-import ./helpers { gauge, is_within }
+import random
+import ./helpers { gauge, is_within, whole }
 
 fn verdict(levels: [Int]) -> Verdict { analyze([], gauge(levels)).verdict }
 
@@ -39,4 +40,84 @@ test "the same heaps pass without their leaks" {
 test "a second day measures the leak more closely" {
   expect verdict(timed_heap(400, 437, 25, 2880)) is :leak(leak)
     and is_within(leak.per_hour, 5, of: 24_000)
+}
+
+fn passes(found: Verdict) -> Bool { found is :steady | :leveled_off }
+
+// The verdicts on 300 timed heaps, half of them with caches.
+fn timed_verdicts(leak: Int) -> List<Verdict> {
+  var rng = random.new(1)
+  List.filled_by(300, i => {
+    levels = timed_heap(leak, rng.between(150, 500), rng.between(15, 40))
+    verdict(if i % 2 == 0 { levels } else { with_cache(levels) })
+  })
+}
+
+test "no timed heap that leaks passes, and nearly all are called leaks" {
+  found = timed_verdicts(200)
+  expect found.count(passes) == 0
+  expect found.count(each => each is :leak(_)) >= 270
+}
+
+// Where the two timers drift apart, the troughs creep up, so not all of these can pass.
+test "most timed heaps that don't leak pass, and hardly any is called a leak" {
+  found = timed_verdicts(0)
+  expect found.count(passes) >= 187
+  expect found.count(each => each is :leak(_)) <= 3
+}
+
+type Trouble = nothing | cache | noise | uneven_cycles | late_start | spike | read_at_collections
+
+// `lows` has the lowest level from each major collection to the next.
+data Drawn { levels: List<Int>, lows: List<Int> }
+
+// From 12 to 24 hours of a heap, with something that makes its floor harder to follow.
+fn draw_heap(seed: Int, leak: F64, trouble: Trouble) -> Drawn {
+  var rng = random.new(seed)
+  minors = rng.between(15, 40)
+  period = F64(
+    if trouble is :read_at_collections { 60 * rng.between(3, 8) } else { rng.between(150, 500) }
+  )
+  per_second = if trouble is :read_at_collections { 30_000.0 } else { 700.0 }
+  noise = if trouble is :noise | :read_at_collections { 10_000.0 } else { 0.0 }
+  unevenness = if trouble is :uneven_cycles { 0.8 } else { 0.0 }
+
+  var levels = List<Int>(), lows = List<Int>(), collected_at = 0.0, next_collection = period
+  var survivals = if trouble is :late_start { rng.below(minors) } else { 0 }
+  for m in 0..rng.between(720, 1440) {
+    now = 60 * F64(m)
+    if now >= next_collection {
+      collected_at = next_collection
+      next_collection += period * (1 + unevenness * (rng.float() - 0.5))
+      survivals = (survivals + 1) % minors
+      if survivals == 0 { lows.push(Int.max_value()) }
+    }
+
+    extra = match trouble {
+      :cache => min(2500 * m, 300_000)
+      :spike if 15 <= m < 35 => 1_500_000
+      else => 0
+    }
+
+    garbage = F64(8000 * survivals) + per_second * (now - collected_at)
+    level = 200_000 + extra + whole(leak * F64(m) + garbage + noise * rng.normal())
+    levels.push(level)
+    if edit lows.last() is some(low) { low = min(low, level) }
+  }
+
+  Drawn { levels, lows }
+}
+
+test "a floor that's clearly higher after every major collection never passes" {
+  trouble = each(Trouble.all)
+  var clear = 0
+  for seed in 0..40 {
+    heap = draw_heap(seed, F64(200 + 10 * seed), trouble)
+    lows = heap.lows
+    if lows.size < 2 or any i in 1..lows.size { lows[i] < lows[i - 1] + 10_000 } { continue }
+    clear += 1
+    expect not passes(verdict(heap.levels))
+  }
+
+  expect clear >= 10
 }
