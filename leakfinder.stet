@@ -93,10 +93,11 @@ pub fn analyze(
   input.check_readings(readings, operations.size)
 
   lives = runs.split(readings, restarts)
-  floors = floor.find(readings, lives)
   counts = runs.counts_within(readings, lives, operations.size)
   alike = groups.find(counts)
-  verdict: Verdict = match trend.judge(readings, floors, alike) {
+  judgment = trend.judge(readings, floor.find(readings, lives), alike)
+  floors = judgment.floors
+  verdict: Verdict = match judgment.trend {
     :steady => :steady
     :leveled_off => :leveled_off
     :filling => :filling

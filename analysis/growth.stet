@@ -55,7 +55,9 @@ pub fn Growth.calls(self, readings: [Reading], operation: Size) -> F64 {
 }
 
 // Growth always has to stand out from a quick warm-up.
-pub fn find(model: Model) -> Growth? { beyond(model, model.quick_warm_ups, clear_evidence) }
+pub fn find(model: Model, evidence_needed: F64) -> Growth? {
+  beyond(model, model.quick_warm_ups, evidence_needed)
+}
 
 // Looks at another view of the steps of `whole`. Each look is one more chance to be fooled, so this
 // asks for more evidence. The view may also miss where the floor bends, so growth has to stand out

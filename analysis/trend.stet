@@ -5,6 +5,7 @@ import ./cycles
 import ./floor { Floor }
 import ./growth { Growth }
 import ./input { Reading }
+import ./major_cycles
 import ./model { Model, clear_evidence, slight_evidence, sum_at }
 import ./steps { Step }
 
@@ -24,25 +25,53 @@ pub table Doubt      | explanation: Str {
 
 pub type Trend = steady | leveled_off | filling | growing(Growth) | undecided(Doubt)
 
-pub fn judge(readings: [Reading], floors: [Floor], groups: [List<Size>]) -> Trend {
+// A trend, and the floors that showed it.
+pub data Judgment { trend: Trend, floors: List<Floor> }
+
+pub fn judge(readings: [Reading], floors: [Floor], groups: [List<Size>]) -> Judgment {
   require every floor in floors { floor.run.end <= readings.size }
   proved require every floor in floors { floor.is_within_run() }
   claim if every floor in floors {
     cycles.keeps_its_floor(readings[floor.run.start..floor.run.end])
   } {
-    result is not :growing(_)
+    result.trend is not :growing(_)
   }
 
-  trend = estimate(readings, floors, groups)
-  if trend is :growing(_)
+  first = Judgment { trend: estimate(readings, floors, groups, clear_evidence), floors }
+  found = reconsider(first, readings, groups)
+  if found.trend is :growing(_)
       and floors.all(floor => cycles.returns_to_floor(readings[floor.run.start..floor.run.end])) {
-    return :undecided(:unfinished_cycle)
+    return Judgment { trend: :undecided(:unfinished_cycle), floors }
   }
 
-  trend
+  found
 }
 
-fn estimate(readings: [Reading], floors: [Floor], groups: [List<Size>]) -> Trend {
+// The major cycles may show a leak that the low points hid, and while they rise, nothing passes.
+fn reconsider(take first: Judgment, readings: [Reading], groups: [List<Size>]) -> Judgment {
+  if first.trend is :growing(_) { return first }
+  majors = major_cycles.find(readings, first.floors)
+  if majors.rise is :stopped { return first }
+
+  // The rise has already been weighed against the scatter, so less is asked of these few steps.
+  second = estimate(readings, majors.floors, groups, slight_evidence)
+  is_leak = second is :growing(_) and majors.rise is :clear
+  if not is_leak and first.trend is not :steady | :leveled_off { return first }
+  trend: Trend = if is_leak or second is :undecided(_) {
+    second
+  } else {
+    :undecided(:unclear_growth)
+  }
+
+  Judgment { trend, floors: majors.floors }
+}
+
+fn estimate(
+  readings: [Reading],
+  floors: [Floor],
+  groups: [List<Size>],
+  evidence_needed: F64,
+) -> Trend {
   proved require every floor in floors { floor.is_within_run() }
 
   fine = steps.join(readings, floors, max(fine_steps, steps_per_group * groups.size))
@@ -51,7 +80,7 @@ fn estimate(readings: [Reading], floors: [Floor], groups: [List<Size>]) -> Trend
   }
 
   model = Model(readings, groups, fine)
-  findings = look_for_growth(readings, floors, groups, model)
+  findings = look_for_growth(readings, floors, groups, model, evidence_needed)
   if findings.filter(each => not each.is_one_off()).max_by(each => each.evidence)
       is some(clearest) {
     return :growing(clearest)
@@ -80,6 +109,7 @@ fn look_for_growth(
   floors: [Floor],
   groups: [List<Size>],
   whole: Model,
+  evidence_needed: F64,
 ) -> List<Growth> {
   proved require every floor in floors { floor.is_within_run() }
 
@@ -92,7 +122,7 @@ fn look_for_growth(
   ]
 
   var findings = List<Growth>()
-  if growth.find(whole) is some(found) { findings.push(found) }
+  if growth.find(whole, evidence_needed) is some(found) { findings.push(found) }
   for view in views {
     if not is_enough(view, readings, 2 * fewest_steps) { continue }
     if growth.find_again(Model(readings, groups, view), whole) is some(found) {

@@ -1,6 +1,6 @@
-import leakfinder { Verdict, analyze }
+import leakfinder { Count, Reading, Verdict, analyze }
 import random
-import ./helpers { gauge, is_within, whole }
+import ./helpers { gauge, is_within, leak_in, minute, operations, traffic, whole }
 
 fn verdict(levels: [Int]) -> Verdict { analyze([], gauge(levels)).verdict }
 
@@ -40,6 +40,65 @@ test "the same heaps pass without their leaks" {
 test "a second day measures the leak more closely" {
   expect verdict(timed_heap(400, 437, 25, 2880)) is :leak(leak)
     and is_within(leak.per_hour, 5, of: 24_000)
+}
+
+test "a leak that the major cycles showed is reported and forecast from their low points" {
+  levels = timed_heap(400, 437, 25)
+  report = analyze([], gauge(levels), limit: 1_000_000)
+  expect report.low_points.map(low => levels[low])
+    == [200_000, 308_400, 378_800, 448_100, 517_400, 586_700, 657_100, 726_400]
+  expect leak_in(report).forecast is some(left)
+    and is_within(left.floor_reaches_limit.float_seconds() / 60, 10, of: 2000 - 1439)
+}
+
+test "an operation that leaks beneath the major cycles is among the culprits" {
+  var readings = gauge(timed_heap(0, 437, 25)), checkouts = 0
+  for i, counts in traffic(each(0..5), 1440) {
+    checkouts += counts[2]
+    readings[i].level += 8 * checkouts
+    readings[i].counts = counts
+  }
+
+  leak = leak_in(analyze(operations, readings))
+  expect is_within(leak.per_hour, 15, of: 24_000)
+  expect leak.culprits().any(suspect => suspect.operations == ["checkout"])
+}
+
+test "a leaking heap doesn't pass, however early the test stops" {
+  expect not passes(verdict(timed_heap(400, 437, 25, 20 * each(0..72))))
+}
+
+test "three rising major cycles are too few" {
+  expect verdict(timed_heap(400, 437, 25, 600)) is :undecided(:too_few_low_points)
+}
+
+// In both, the lows rise by 2,000 to 3,000 in each cycle.
+test "a rise within the scatter only counts if the whole cycle rises" {
+  expect verdict(timed_heap(15, 444, 25)) is :undecided(:unclear_growth)
+  expect verdict(timed_heap(0, 387, 31)) is :steady
+}
+
+fn with_restart(before: [Int], after: [Int]) -> Verdict {
+  analyze([], gauge(before + after), [minute(before.size) - 1s]).verdict
+}
+
+test "a longer run that's level doesn't excuse one that leaks" {
+  expect not passes(with_restart(timed_heap(0, 437, 25), timed_heap(200, 437, 25, 1200)))
+}
+
+test "a short run that ends in its first cycle or its warm-up isn't taken for a rise" {
+  levels = with_cache(timed_heap(0, 437, 25))
+  expect with_restart(levels, levels[..each(60, 100, 250, 400)]) is :leveled_off
+
+  // The low points alone give this verdict, and the major cycles leave it be.
+  expect with_restart(levels, levels[..150]) is :filling
+}
+
+test "a passing bump after a warm-up isn't a major cycle" {
+  from = each(300, 700, 1200)
+  levels =
+    List.filled_by(1440, m => 40_000 * (m % 5) + if from <= m < from + 50 { 500_000 } else { 0 })
+  expect verdict(with_cache(levels)) is :leveled_off
 }
 
 fn passes(found: Verdict) -> Bool { found is :steady | :leveled_off }
