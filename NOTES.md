@@ -1,10 +1,7 @@
 # Notes
 
 ## Open questions
-- SPEC.md doesn't say which side of a restart a reading falls on if both have the same time. It could be either, so that reading is left out.
-- A gauge that has never come down could be leaking, or be partway through its first cycle. The same goes for one that has had minor collections but no major one. The readings look the same either way, so it can be called a leak.
-- Is a long climb after level cycles a leak, or one more cycle? Rule 3 says never, so if the climb has no dips of its own, it's undecided however long it is.
-- The floor is what the readings show. If readings and collections are both on timers that drift very slowly apart, the troughs can creep up as a leak's do. Taking readings just after a collection avoids that.
+- How much is "clearly higher" in rule 8? It's taken to mean more, over the second half of the run, than troughs can scatter, which is usually what the gauge climbs between two readings. A fifth of that is enough if every cycle rose, and its other readings rose with it. A smaller rise can still pass.
 
 ## Rules that must always hold
 1. No trend is ever measured across a restart.
@@ -14,13 +11,18 @@
 5. No operation is given a negative cost.
 6. The suggested workload runs each remaining suspect without the others.
 7. Input that makes no sense is refused, and too little input is never called healthy.
+8. A floor that's clearly higher after every major collection, right to the end and with no sign of slowing, is never reported as steady or leveled off.
 
 ## Other rules
 - Levels and counts are whole numbers, and never negative. Readings may share a time, and restarts may come in any order.
+- A reading at the very time of a restart is left out.
 - The counts of a run's first reading aren't used, since some of that work came before the restart.
 - An operation that never ran is in no group, and isn't a suspect.
 - A verdict needs four steps from one low point to the next, over all the runs, unless the floor keeps falling.
 - If over a third of the readings are in cycles that never finished, and no leak was found, the verdict is undecided.
+- A long climb with no dips, after level cycles, is undecided however long it is.
+- If the major cycles rise, but are too few or too uneven to show a leak, the verdict is undecided. One of filling stays as it is.
+- A run that's shorter than the longest is taken to be warming up, unless its major cycles rose twice as much as the longest's did at the same age.
 - Growth that came mostly in one step isn't called a leak, since it may be something set up on first use.
 - A floor that stops rising only because an operation stopped running is still a leak.
 - A suspect is cleared once it can't be behind a tenth of the leak. A smaller leak that's certain is still confirmed.
