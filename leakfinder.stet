@@ -11,6 +11,7 @@ import ./analysis/forecast
 import ./analysis/groups
 import ./analysis/input
 import ./analysis/least_squares
+import ./analysis/model
 import ./analysis/plan
 import ./analysis/runs
 import ./analysis/trend
@@ -78,9 +79,13 @@ pub fn analyze(
 ) -> Report fails Problem {
   // No run spans a restart.
   claim if succeeds {
-    every run in result.runs {
-      run.end <= readings.size
-        and runs.is_unbroken(restarts, readings[run.start].at, readings[run.end - 1].at)
+    every run in result.runs { run.spans_no_restart(readings, restarts) }
+  }
+
+  // Every fit is to steps that were measured between two restarts.
+  claim before model.Model.new(_, steps) {
+    every step in steps {
+      step.is_measured_in(readings) and step.run.spans_no_restart(readings, restarts)
     }
   }
 
@@ -104,7 +109,7 @@ pub fn analyze(
     :undecided(doubt) => :undecided(doubt)
     :growing(growth) => {
       per_second = growth.per_second(readings, lives)
-      suspects = blame.suspects(growth, readings, operations, alike)
+      suspects = blame.suspects(growth, operations, alike)
       background = blame.background(growth)
       :leak(Leak {
         per_hour: per_second * 3600,

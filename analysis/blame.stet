@@ -1,7 +1,6 @@
 // Says which operations a leak is down to, and how sure that is.
 
 import ./growth { Growth }
-import ./input { Reading }
 import ./least_squares { Weight }
 import ./model { clear_evidence }
 
@@ -34,17 +33,12 @@ pub data Suspect {
 pub data Background { share: F64, standing: Standing }
 
 // One suspect for each group, in the same order.
-pub fn suspects(
-  growth: Growth,
-  readings: [Reading],
-  operations: [Text],
-  groups: [List<Size>],
-) -> List<Suspect> {
+pub fn suspects(growth: Growth, operations: [Text], groups: [List<Size>]) -> List<Suspect> {
   List.filled_by(groups.size, column => {
     leaked = leaked_by(growth, column)
     Suspect {
       operations: groups[column].map(operation => operations[operation]),
-      costs: groups[column].map(operation => cost(leaked, growth.calls(readings, operation))),
+      costs: groups[column].map(operation => cost(leaked, growth.calls(operation))),
       share: leaked / growth.total(),
       standing: standing(growth, column),
     }

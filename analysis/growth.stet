@@ -50,8 +50,8 @@ pub fn Growth.leaked_over(self, readings: [Reading]) -> F64 {
 }
 
 // How often an operation ran while the leak was measured.
-pub fn Growth.calls(self, readings: [Reading], operation: Size) -> F64 {
-  math.sum_of(@model.steps, step => step.calls(readings, operation))
+pub fn Growth.calls(self, operation: Size) -> F64 {
+  math.sum_of(@model.steps, step => F64(step.calls[operation]))
 }
 
 // Growth always has to stand out from a quick warm-up.

@@ -25,7 +25,9 @@ pub type Rise =
 pub data MajorCycles { floors: List<Floor>, rise: Rise }
 
 pub fn find(readings: [Reading], floors: [Floor]) -> MajorCycles {
-  claim every major in result.floors { major.is_within_run() }
+  claim every major in result.floors {
+    major.is_within_run() and any each in floors { each.run == major.run }
+  }
 
   // A short run may end before its first major collection, so the longest says what one looks like.
   longest = floors.find_max_by(each => age(readings, each.run, each.run.end - 1))

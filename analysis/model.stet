@@ -6,7 +6,6 @@
 // hides a slow leak, so the model estimates the mix and fits by generalized least squares.
 
 import math
-import ./input { Reading }
 import ./least_squares { Fit, System }
 import ./steps { Step }
 import ./warm_up
@@ -37,17 +36,18 @@ pub type Model {
 // The steps' system under one mix of noise. An error below `least_error` is only rounding.
 data Noise { system: System, least_error: F64, log_determinant: F64 }
 
-pub fn Model.new(readings: [Reading], groups: [List<Size>], take steps: List<Step>) -> Model {
-  require steps.any(step => step.seconds(readings) > 0)
+pub fn Model.new(groups: [List<Size>], take steps: List<Step>) -> Model {
+  require steps.any(step => step.seconds() > 0)
+  claim result.steps == old steps
 
-  rises = steps.map(step => F64(step.rise(readings)))
-  seconds = steps.map(step => step.seconds(readings))
+  rises = steps.map(step => F64(step.rise))
+  seconds = steps.map(step => step.seconds())
   counted = groups.map(group => group[0])
-  var columns = counted.map(operation => steps.map(step => step.calls(readings, operation)))
+  var columns = counted.map(operation => steps.map(step => F64(step.calls[operation])))
   columns.push(seconds)
 
   // Each run starts cold, and is taken to warm up in the same way.
-  ages = steps.map(step => step.ages(readings))
+  ages = steps.map(step => step.ages())
   run_seconds = ages.max_by(age => age.1)?.1 else panic("there is a step")
   var warm_ups = List<Size>(), quick_warm_ups = List<Size>(), easing_warm_ups = List<Size>()
   for curve in warm_up.curves(run_seconds) {

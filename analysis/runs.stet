@@ -11,12 +11,13 @@ pub spec fn is_unbroken(restarts: [Moment], from: Moment, to: Moment) -> Bool {
   every restart in restarts { restart < from or restart > to }
 }
 
+pub spec fn Run.spans_no_restart(self, readings: [Reading], restarts: [Moment]) -> Bool {
+  @end <= readings.size and is_unbroken(restarts, readings[@start].at, readings[@end - 1].at)
+}
+
 // A reading with the same time as a restart could be from either side of it, so it's in no run.
 pub fn split(readings: [Reading], restarts: [Moment]) -> List<Run> {
-  claim every run in result {
-    run.end <= readings.size
-      and is_unbroken(restarts, readings[run.start].at, readings[run.end - 1].at)
-  }
+  claim every run in result { run.spans_no_restart(readings, restarts) }
 
   // Nothing but a restart parts two readings.
   claim if input.is_in_order(readings) {

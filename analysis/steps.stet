@@ -7,45 +7,74 @@ import ./runs { Run }
 // However many runs there are, each keeps enough steps to show whether its rise slows down.
 const fewest_blocks = 16
 
-// From one low point to a later one of the same run. Both are positions in the list of readings.
-pub data Step { run: Run, from: Size, to: Size }
-
-pub fn Step.rise(self, readings: [Reading]) -> Int { readings[@to].level - readings[@from].level }
-
-pub fn Step.seconds(self, readings: [Reading]) -> F64 {
-  (readings[@to].at - readings[@from].at).float_seconds()
+// What happened from one low point to a later one of the same run. The fit is given these and no
+// readings, and only this module can make one.
+pub type Step {
+  pub readonly run: Run,
+  // Positions in the list of readings.
+  pub readonly from: Size,
+  pub readonly to: Size,
+  pub readonly rise: Int,
+  // The time since the run's first reading, at each end.
+  pub readonly from_age: Duration,
+  pub readonly to_age: Duration,
+  // How often each operation ran.
+  pub readonly calls: List<i128>,
 }
+
+// Whether both ends of a step are in its run, and it holds just what those readings say. The counts
+// of its first reading are left out, since that work came before it.
+pub spec fn Step.is_measured_in(self, readings: [Reading]) -> Bool {
+  @run.start <= @from <= @to < min(@run.end, readings.size)
+    and @rise == readings[@to].level - readings[@from].level
+    and @from_age == readings[@from].at - readings[@run.start].at
+    and @to_age == readings[@to].at - readings[@run.start].at
+    and every operation, calls in @calls {
+      calls == readings[@from + 1..@to + 1].sum(reading => reading.counts.get(operation) else 0)
+    }
+}
+
+pub spec fn Step.is_measured_on(self, readings: [Reading], floors: [Floor]) -> Bool {
+  @is_measured_in(readings) and any floor in floors { floor.run == @run }
+}
+
+fn Step.new(readings: [Reading], run: Run, from: Size, to: Size) -> Step {
+  proved require run.start <= from and to < run.end
+  claim result.run == run and result.is_measured_in(readings)
+
+  start = readings[run.start].at
+  during = readings[from + 1..to + 1]
+  Step {
+    run,
+    from,
+    to,
+    rise: readings[to].level - readings[from].level,
+    from_age: readings[from].at - start,
+    to_age: readings[to].at - start,
+    calls: List.filled_by(readings[to].counts.size, operation => {
+      during.sum(reading => i128(reading.counts[operation]))
+    }),
+  }
+}
+
+pub fn Step.seconds(self) -> F64 { (@to_age - @from_age).float_seconds() }
 
 // The seconds from the run's first reading to the step's start and to its end.
-pub fn Step.ages(self, readings: [Reading]) -> (F64, F64) {
-  start = readings[@run.start].at
-  ((readings[@from].at - start).float_seconds(), (readings[@to].at - start).float_seconds())
-}
-
-// How often an operation ran during the step.
-pub fn Step.calls(self, readings: [Reading], operation: Size) -> F64 {
-  readings[@from + 1..=@to].sum(reading => F64(reading.counts[operation]))
-}
+pub fn Step.ages(self) -> (F64, F64) { (@from_age.float_seconds(), @to_age.float_seconds()) }
 
 // If there would be more than about `wanted` steps, each uses the lowest of several low points.
 pub fn join(readings: [Reading], floors: [Floor], wanted: Size) -> List<Step> {
   require wanted > 0
   proved require every floor in floors { floor.is_within_run() }
 
-  // Both ends of each step are in one of the runs.
-  claim every step in result {
-    (any floor in floors { floor.run == step.run })
-      and step.run.start <= step.from < step.run.end
-      and step.run.start <= step.to < step.run.end
-  }
+  // Each step is measured within one of the runs.
+  claim every step in result { step.is_measured_on(readings, floors) }
 
   stride = max(1, floors.sum(floor => floor.low_points.size) / wanted)
   var steps = List<Step>()
   for floor in floors {
     lows = thinned(readings, floor.low_points, stride)
-    for i in 1..lows.size {
-      steps.push(Step { run: floor.run, from: lows[i - 1], to: lows[i] })
-    }
+    for i in 1..lows.size { steps.push(Step(readings, floor.run, lows[i - 1], lows[i])) }
   }
 
   steps
@@ -68,7 +97,9 @@ pub fn lowest_in_blocks(readings: [Reading], lows: [Size], blocks: Size) -> List
 }
 
 // The steps that start after some part of the longest run's time.
-pub fn after(readings: [Reading], steps: [Step], part: F64) -> List<Step> {
-  longest = steps.map(step => step.ages(readings).1).max_by(age => age) else return []
-  steps.filter(step => step.ages(readings).0 >= part * longest)
+pub fn after(steps: [Step], part: F64) -> List<Step> {
+  claim every step in result { steps.has(step) }
+
+  longest = steps.map(step => step.ages().1).max_by(age => age) else return []
+  steps.filter(step => step.ages().0 >= part * longest)
 }

@@ -31,6 +31,10 @@ pub data Judgment { trend: Trend, floors: List<Floor> }
 pub fn judge(readings: [Reading], floors: [Floor], groups: [List<Size>]) -> Judgment {
   require every floor in floors { floor.run.end <= readings.size }
   proved require every floor in floors { floor.is_within_run() }
+  claim before Model.new(_, fitted) {
+    every step in fitted { step.is_measured_on(readings, floors) }
+  }
+
   claim if every floor in floors {
     cycles.keeps_its_floor(readings[floor.run.start..floor.run.end])
   } {
@@ -73,13 +77,16 @@ fn estimate(
   evidence_needed: F64,
 ) -> Trend {
   proved require every floor in floors { floor.is_within_run() }
+  claim before Model.new(_, fitted) {
+    every step in fitted { step.is_measured_on(readings, floors) }
+  }
 
   fine = steps.join(readings, floors, max(fine_steps, steps_per_group * groups.size))
-  if not is_enough(fine, readings, fewest_steps) {
+  if not is_enough(fine, fewest_steps) {
     return if is_falling(floors) { :steady } else { :undecided(:too_few_low_points) }
   }
 
-  model = Model(readings, groups, fine)
+  model = Model(groups, fine)
   findings = look_for_growth(readings, floors, groups, model, evidence_needed)
   if findings.filter(each => not each.is_one_off()).max_by(each => each.evidence)
       is some(clearest) {
@@ -97,8 +104,8 @@ fn is_falling(floors: [Floor]) -> Bool {
   floors.all(floor => floor.has_fallen) and floors.any(floor => floor.undercut > fewest_steps)
 }
 
-fn is_enough(steps: [Step], readings: [Reading], fewest: Int) -> Bool {
-  steps.size >= fewest and steps.any(step => step.seconds(readings) > 0)
+fn is_enough(steps: [Step], fewest: Int) -> Bool {
+  steps.size >= fewest and steps.any(step => step.seconds() > 0)
 }
 
 // A large warm-up never fits a curve exactly, and what's left over drowns a small leak or blurs its
@@ -115,19 +122,17 @@ fn look_for_growth(
 
   coarse = steps.join(readings, floors, coarse_steps)
   views = [
-    steps.after(readings, whole.steps, 0.25),
-    steps.after(readings, whole.steps, 0.5),
+    steps.after(whole.steps, 0.25),
+    steps.after(whole.steps, 0.5),
     coarse,
-    steps.after(readings, coarse, 0.25),
+    steps.after(coarse, 0.25),
   ]
 
   var findings = List<Growth>()
   if growth.find(whole, evidence_needed) is some(found) { findings.push(found) }
   for view in views {
-    if not is_enough(view, readings, 2 * fewest_steps) { continue }
-    if growth.find_again(Model(readings, groups, view), whole) is some(found) {
-      findings.push(found)
-    }
+    if not is_enough(view, 2 * fewest_steps) { continue }
+    if growth.find_again(Model(groups, view), whole) is some(found) { findings.push(found) }
   }
 
   findings

@@ -1,5 +1,5 @@
 import leakfinder { Run, analyze }
-import ./helpers { gauge, is_within, minute, operations, soak, traffic }
+import ./helpers { gauge, is_within, leak_in, minute, operations, soak, traffic }
 
 test "restarts split the readings, in whatever order they're given" {
   restarts = [minute(3) + 1s, minute(99), minute(1) + 1s, minute(-5), minute(1) + 2s]
@@ -55,4 +55,14 @@ test "runs with only two low points can't tell a cache from a leak" {
   restarts = List.filled_by(30, i => minute(2 * i) - 1s)
   expect analyze([], gauge(List.filled_by(60, i => 100 * (i % 2))), restarts).verdict
     is :undecided(:unclear_growth)
+}
+
+test "what's done between two runs, and for how long, changes nothing" (pause: u32, calls: u32) {
+  readings = soak(2, traffic(2, 300), 1e4, (_, done) => 100 * done[1])
+  var paused = copy readings
+  for edit reading in paused[150..] { reading.at += 1s * pause }
+  paused[150].counts = [calls, 0, calls]
+  restarts = [minute(150) - 1s]
+  expect leak_in(analyze(operations, paused, restarts))
+    == leak_in(analyze(operations, readings, restarts))
 }
