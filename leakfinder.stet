@@ -91,7 +91,14 @@ pub fn analyze(
 
   // A gauge that returns to its floor is never called a leak.
   claim if succeeds and result.verdict is :leak(_) {
-    any run in result.runs { not cycles.keeps_its_floor(readings[run.start..run.end]) }
+    any run in result.runs { not cycles.counts_as_level(readings, result.runs, run) }
+  }
+
+  // Nor does a run that returns to its floor add to a leak in another.
+  claim if succeeds and result.verdict is :leak(_) {
+    last trend.judge returned judged
+      and judged.trend is :growing(growth)
+      and trend.is_true_rise(growth.model.steps, readings, result.runs)
   }
 
   input.check_names(operations)

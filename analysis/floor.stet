@@ -22,6 +22,14 @@ pub spec fn Floor.is_within_run(self) -> Bool {
 
 pub fn Floor.last_low(self) -> Size { @low_points[@low_points.size - 1] }
 
+// The same floor, without any low point that's higher than another.
+pub fn Floor.leveled(self, readings: [Reading]) -> Floor {
+  claim result.run == @run and every low in result.low_points { @low_points.has(low) }
+
+  lowest = @low_points.map(low => readings[low].level).min()
+  Floor { ..self, low_points: @low_points.filter(low => readings[low].level == lowest) }
+}
+
 // A run's low points before its unfinished cycle is cut off, as positions within the run.
 // `longest_excursion` counts the readings from one low point to the next, where the gauge seemed to
 // settle higher in between and then came down.

@@ -7,6 +7,7 @@ import ./growth { Growth }
 import ./input { Reading }
 import ./major_cycles
 import ./model { Model, clear_evidence, slight_evidence, sum_at }
+import ./runs { Run }
 import ./steps { Step }
 
 const fewest_steps = 4
@@ -35,20 +36,47 @@ pub fn judge(readings: [Reading], floors: [Floor], groups: [List<Size>]) -> Judg
     every step in fitted { step.is_measured_on(readings, floors) }
   }
 
-  claim if every floor in floors {
-    cycles.keeps_its_floor(readings[floor.run.start..floor.run.end])
-  } {
-    result.trend is not :growing(_)
+  // A leak rests on some rise, and on none in a run that counts as level.
+  claim if result.trend is :growing(found) {
+    is_true_rise(found.model.steps, readings, floors.map(floor => floor.run))
   }
 
   first = Judgment { trend: estimate(readings, floors, groups, clear_evidence), floors }
   found = reconsider(first, readings, groups)
-  if found.trend is :growing(_)
-      and floors.all(floor => cycles.returns_to_floor(readings[floor.run.start..floor.run.end])) {
-    return Judgment { trend: :undecided(:unfinished_cycle), floors }
-  }
+  if found.trend is not :growing(_) { return found }
 
-  found
+  may_leak = cycles.runs_that_may_leak(readings, floors.map(floor => floor.run))
+  rest = without_false_rises(found, may_leak, readings, groups)
+  if rest.trend is :growing(left) and rises_only_in(may_leak, left.model.steps) { return rest }
+  Judgment { trend: :undecided(:unfinished_cycle), floors }
+}
+
+pub spec fn is_true_rise(fitted: [Step], readings: [Reading], runs: [Run]) -> Bool {
+  (any step in fitted { step.rise > 0 }) and every step in fitted {
+    if step.rise > 0 {
+      runs.has(step.run) and not cycles.counts_as_level(readings, runs, step.run)
+    }
+  }
+}
+
+fn rises_only_in(runs: Set<Run>, fitted: [Step]) -> Bool {
+  fitted.any(step => step.rise > 0) and fitted.all(step => step.rise <= 0 or runs.has(step.run))
+}
+
+// Where a run counts as level, a rise in its low points is only an unfinished cycle. Its level
+// steps stay in the fit, since they help to clear the operations that ran then.
+fn without_false_rises(
+  take found: Judgment,
+  may_leak: Set<Run>,
+  readings: [Reading],
+  groups: [List<Size>],
+) -> Judgment {
+  proved require every floor in found.floors { floor.is_within_run() }
+
+  floors =
+    found.floors.map(floor => if may_leak.has(floor.run) { floor } else { floor.leveled(readings) })
+  if floors == found.floors { return found }
+  Judgment { trend: estimate(readings, floors, groups, clear_evidence), floors }
 }
 
 // The major cycles may show a leak that the low points hid, and while they rise, nothing passes.

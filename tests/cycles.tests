@@ -1,5 +1,5 @@
-import leakfinder { Verdict, analyze }
-import ./helpers { gauge, minute, whole }
+import leakfinder { Reading, Verdict, analyze }
+import ./helpers { gauge, is_within, leak_in, minute, operations, whole, with_restart }
 
 fn verdict(levels: [Int]) -> Verdict { analyze([], gauge(levels)).verdict }
 
@@ -14,9 +14,49 @@ test "cycles may keep getting longer" {
   expect verdict(levels.first_items(520 + 50 * each(0..=10))) is not :leak(_)
 }
 
+fn climb(minutes: Size) -> List<Int> { List.filled_by(minutes, i => 1000 * i) }
+
+// Four level cycles, and one that never finishes.
+fn long_last_cycle() -> List<Int> { List.filled_by(20, i => 1000 * (i % 5)) + climb(980) }
+
 test "a last cycle that dwarfs the rest is undecided" {
-  levels = List.filled_by(1000, i => if i < 20 { 1000 * (i % 5) } else { 1000 * (i - 20) })
-  expect verdict(levels) is :undecided(:unfinished_cycle)
+  expect verdict(long_last_cycle()) is :undecided(:unfinished_cycle)
+}
+
+test "a run that's still in its first cycle doesn't turn another's last cycle into a leak" {
+  stub = climb(each(2, 3, 5, 12, 100, 1000))
+  expect with_restart(long_last_cycle(), stub) is :undecided(:unfinished_cycle)
+  expect with_restart(stub, long_last_cycle()) is :undecided(:unfinished_cycle)
+}
+
+type Stub = List<u16> where 1 <= it.size <= 8
+
+test "no stub of a run turns another's last cycle into a leak" (stub: Stub) {
+  expect with_restart(long_last_cycle(), stub.map(level => Int(level))) is not :leak(_)
+}
+
+test "a leak in one run is measured without another's last cycle" {
+  leaking = List.filled_by(1000, i => 1000 * (i % 5) + 10 * i)
+  expect with_restart(long_last_cycle(), leaking) is :leak(leak)
+    and is_within(leak.per_hour, 5, of: 600)
+}
+
+test "a stub that keeps its floor doesn't excuse a longer run that only climbs" {
+  expect with_restart([5, 6, 5], climb(100)) is :leak(leak)
+    and is_within(leak.per_hour, 5, of: 60_000)
+}
+
+test "a level run helps to clear the operations that ran in it" {
+  // Only the second run has checkouts, and its load never varies.
+  readings = List.filled_by(400, i => Reading {
+    at: minute(i),
+    level: 1000 * (i % 5) + 10 * max(0, i - 200),
+    counts: [6, 2, if i < 200 { 0 } else { 1 }],
+  })
+
+  expect leak_in(analyze(operations, readings, [minute(200) - 1s])).culprits() is [culprit]
+    and culprit.operations == ["checkout"]
+    and culprit.standing == :confirmed
 }
 
 test "minor collections that climb between major ones aren't a leak, wherever the test stops" {

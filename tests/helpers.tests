@@ -1,4 +1,4 @@
-import leakfinder { Count, Leak, Reading, Report }
+import leakfinder { Count, Leak, Reading, Report, Verdict, analyze }
 import random
 
 pub fn minute(n: Int) -> Moment { Moment.epoch() + 1m * n }
@@ -6,6 +6,10 @@ pub fn minute(n: Int) -> Moment { Moment.epoch() + 1m * n }
 // One reading a minute, with no operations.
 pub fn gauge(levels: [Int]) -> List<Reading> {
   List.filled_by(levels.size, i => Reading { at: minute(i), level: levels[i], counts: [] })
+}
+
+pub fn with_restart(before: [Int], after: [Int]) -> Verdict {
+  analyze([], gauge(before + after), [minute(before.size) - 1s]).verdict
 }
 
 pub const operations: List<Text> = ["browse", "search", "checkout"]

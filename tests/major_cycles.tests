@@ -1,6 +1,6 @@
 import leakfinder { Count, Reading, Verdict, analyze }
 import random
-import ./helpers { gauge, is_within, leak_in, minute, operations, traffic, whole }
+import ./helpers { gauge, is_within, leak_in, minute, operations, traffic, whole, with_restart }
 
 fn verdict(levels: [Int]) -> Verdict { analyze([], gauge(levels)).verdict }
 
@@ -76,10 +76,6 @@ test "three rising major cycles are too few" {
 test "a rise within the scatter only counts if the whole cycle rises" {
   expect verdict(timed_heap(15, 444, 25)) is :undecided(:unclear_growth)
   expect verdict(timed_heap(0, 387, 31)) is :steady
-}
-
-fn with_restart(before: [Int], after: [Int]) -> Verdict {
-  analyze([], gauge(before + after), [minute(before.size) - 1s]).verdict
 }
 
 test "a longer run that's level doesn't excuse one that leaks" {
