@@ -108,6 +108,7 @@ pub fn analyze(
   counts = runs.counts_within(readings, lives, operations.size)
   alike = groups.find(counts)
   judgment = trend.judge(readings, floor.find(readings, lives), alike)
+  prove floor.find(readings, lives).map(each => each.run) == lives
   floors = judgment.floors
   verdict: Verdict = match judgment.trend {
     :steady => :steady

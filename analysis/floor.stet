@@ -101,7 +101,7 @@ fn draft(levels: [Level]) -> Draft {
 }
 
 // Where each fall ended. A fall that's still under way at the last reading hasn't ended.
-pub fn troughs(levels: [Level]) -> List<Size> {
+pub fn troughs(levels: [Int]) -> List<Size> {
   claim every at in result { at < levels.size }
 
   var found = List<Size>(), fell_to: Size? = none

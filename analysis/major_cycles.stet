@@ -6,8 +6,8 @@
 
 import ./floor { Floor }
 import ./input { Reading }
-import ./runs { Run }
 import ./steps
+import ./trace { Trace, is_moved }
 
 // Troughs are thinned to about this many, which smooths out noise and leaves long cycles plain.
 // Shorter cycles are merged, and the lowest of several is just as good a low point.
@@ -24,55 +24,79 @@ pub type Rise =
 // that any of them was still rising.
 pub data MajorCycles { floors: List<Floor>, rise: Rise }
 
+// One run's troughs, and the lowest of each major cycle, as positions in its trace.
+data Course { troughs: List<Size>, lows: List<Size> } where not lows.is_empty()
+
+fn Course.last_low(self) -> Size { @lows[@lows.size - 1] }
+
+// Runs are compared by their traces, so only by how far each rose or fell within itself.
 pub fn find(readings: [Reading], floors: [Floor]) -> MajorCycles {
   claim every major in result.floors {
     major.is_within_run() and any each in floors { each.run == major.run }
   }
 
-  // A short run may end before its first major collection, so the longest says what one looks like.
-  longest = floors.find_max_by(each => age(readings, each.run, each.run.end - 1))
-    else return MajorCycles { floors: [], rise: :stopped }
-  troughs = floors.map(each => troughs_in(readings, each.run))
-  stride = max(1, troughs[longest].size.ceil_div(blocks_per_run))
-  blocks = troughs.map(own => steps.lowest_in_blocks(readings, own, own.size.ceil_div(stride)))
-  depths = blocks.map(own => typical_depth(readings, own))
+  (courses, rise) = follow(floors.map(each => Trace(readings, each.run)))
+  majors = List.filled_by(floors.size, i => {
+    Floor { ..floors[i], low_points: courses[i].lows.map(low => floors[i].run.start + low) }
+  })
 
-  var majors = List<Floor>()
-  for i, each in floors {
-    depth = max(depths[i], depths[longest] / 2)
-    majors.push(Floor {
-      ..each,
-      low_points: lowest_of_cycles(readings, each.run, blocks[i], depth),
-    })
+  MajorCycles { floors: majors, rise }
+}
+
+// No jump at a restart, in level or in time, can change what's found.
+pub proof fn ignores_jumps(a: [Reading], b: [Reading], floors: [Floor]) {
+  require every each in floors { is_moved(a, b, each.run) }
+  claim if find(a, floors) returns one {
+    if find(b, floors) returns other { one == other }
   }
 
-  scatter = trough_scatter(readings, majors[longest], blocks[longest])
-  var found = late_rise(readings, majors[longest], blocks[longest], scatter)
-  for i, major in majors {
-    if outgrows(readings, major, majors[longest])
-        and late_rise(readings, major, blocks[i], scatter) is :clear {
+  prove floors.map(each => Trace(a, each.run)) == floors.map(each => Trace(b, each.run))
+}
+
+fn follow(traces: [Trace]) -> (List<Course>, Rise) {
+  claim result.0.size == traces.size
+  claim every i, course in result.0 {
+    every low in course.lows { low == 0 or low < traces[i].size() }
+  }
+
+  // A short run may end before its first major collection, so the longest says what one looks like.
+  longest = traces.find_max_by(each => each.age(each.size() - 1)) else return ([], :stopped)
+  troughs = traces.map(each => floor.troughs(each.heights))
+  stride = max(1, troughs[longest].size.ceil_div(blocks_per_run))
+  blocks = List.filled_by(traces.size, i => {
+    steps.lowest_in_blocks(
+      troughs[i],
+      troughs[i].size.ceil_div(stride),
+      at => traces[i].heights[at],
+    )
+  })
+
+  depths = List.filled_by(traces.size, i => typical_depth(traces[i], blocks[i]))
+  courses = List.filled_by(traces.size, i => {
+    depth = max(depths[i], depths[longest] / 2)
+    Course { troughs: blocks[i], lows: lowest_of_cycles(traces[i], blocks[i], depth) }
+  })
+
+  scatter = trough_scatter(traces[longest], courses[longest])
+  var found = late_rise(traces[longest], courses[longest], scatter)
+  for i, course in courses {
+    if outgrows(traces[i], course, traces[longest], courses[longest])
+        and late_rise(traces[i], course, scatter) is :clear {
       found = :clear
     }
   }
 
   // Falls that are within the scatter may not be collections at all.
   if found is :clear and depths[longest] <= scatter { found = :doubtful }
-  MajorCycles { floors: majors, rise: found }
-}
-
-fn troughs_in(readings: [Reading], run: Run) -> List<Size> {
-  claim every at in result { run.start <= at < run.end }
-
-  floor.troughs(readings[run.start..run.end].map(reading => reading.level))
-    .map(at => run.start + at)
+  (courses, found)
 }
 
 // How far a trough usually is above a later one, which is a little over half of what a major
 // collection frees. It's 0 if few of them are, since a passing bump isn't a cycle.
-fn typical_depth(readings: [Reading], troughs: [Size]) -> Int {
+fn typical_depth(trace: Trace, troughs: [Size]) -> Int {
   var heights = List<Int>(), lowest_later = Int.max_value()
   for at in reverse troughs {
-    level = readings[at].level
+    level = trace.heights[at]
     if level > lowest_later { heights.push(level - lowest_later) }
     lowest_later = min(lowest_later, level)
   }
@@ -81,20 +105,20 @@ fn typical_depth(readings: [Reading], troughs: [Size]) -> Int {
 }
 
 // The first cycle begins with the run, and each other where the troughs have fallen by `depth`.
-fn lowest_of_cycles(readings: [Reading], run: Run, troughs: [Size], depth: Int) -> List<Size> {
-  claim every low in result { low == run.start or troughs.has(low) }
+fn lowest_of_cycles(trace: Trace, troughs: [Size], depth: Int) -> List<Size> {
+  claim every low in result { low == 0 or troughs.has(low) }
 
-  if depth == 0 { return [run.start] }
+  if depth == 0 { return [0] }
 
-  var lows = List<Size>(), low = run.start, top = 0
+  var lows = List<Size>(), low: Size = 0, top = Int.min_value()
   for at in troughs {
-    level = readings[at].level
+    level = trace.heights[at]
     top = max(top, level)
     if top - level >= depth {
       lows.push(low)
       low = at
       top = level
-    } else if level < readings[low].level {
+    } else if level < trace.heights[low] {
       low = at
     }
   }
@@ -102,101 +126,88 @@ fn lowest_of_cycles(readings: [Reading], run: Run, troughs: [Size], depth: Int) 
   lows.push(low)
 
   // The readings may have begun partway up a cycle, and so missed its floor.
-  if lows is [first, second, ..] and rise(readings, first, second) < 0 { _ = lows.remove(0) }
+  if lows is [first, second, ..] and trace.rise(first, second) < 0 { _ = lows.remove(0) }
   lows
 }
 
 // How far above the floor a trough can be. That's as far as the gauge climbs between two readings,
 // unless the troughs are far more even than that, as when readings are taken at each collection.
-fn trough_scatter(readings: [Reading], major: Floor, troughs: [Size]) -> Int {
-  whole_run: List<Size> = List.filled_by(major.run.end - major.run.start, i => major.run.start + i)
-  climb = percentile(changes(readings, whole_run).filter(change => change > 0), 95)
+fn trough_scatter(trace: Trace, course: Course) -> Int {
+  whole_run: List<Size> = List.filled_by(trace.size(), i => i)
+  climb = percentile(trace.changes(whole_run).filter(change => change > 0), 95)
 
   // The largest falls are the major collections.
-  between = changes(readings, troughs).sorted()
-  [least, .., most] = between[min(between.size, major.low_points.size)..] else return climb
+  between = trace.changes(course.troughs).sorted()
+  [least, .., most] = between[min(between.size, course.lows.size)..] else return climb
   spread = most / 2 - least / 2
   if spread < climb / 10 { spread } else { climb }
 }
 
 // Judges the second half of a run, which leaves out most warm-up.
-fn late_rise(readings: [Reading], major: Floor, troughs: [Size], scatter: Int) -> Rise {
-  middle = low_nearest(readings, major, 0.5) else return :stopped
-  lows = major.low_points
-  risen = rise(readings, lows[middle], major.last_low())
+fn late_rise(trace: Trace, course: Course, scatter: Int) -> Rise {
+  middle = low_nearest(trace, course, 0.5) else return :stopped
+  lows = course.lows
+  risen = trace.rise(lows[middle], course.last_low())
 
   // A long cycle may only be a stretch in which the troughs were level, and so never fell.
-  last_quarter = troughs.last_items(max(2, troughs.size / 4)).map(at => readings[at].level).sorted()
+  last_quarter =
+    course.troughs.last_items(max(2, course.troughs.size / 4)).map(at => trace.heights[at]).sorted()
   if last_quarter is [least, .., most] and most - least < risen / 4 { return :stopped }
 
-  is_above_scatter = lows[..=middle].all(low => rise(readings, low, major.last_low()) > scatter)
-  keeps_pace = pace_since(readings, major, 0.75) > pace_since(readings, major, 0.5) / 4
+  is_above_scatter = lows[..=middle].all(low => trace.rise(low, course.last_low()) > scatter)
+  keeps_pace = pace_since(trace, course, 0.75) > pace_since(trace, course, 0.5) / 4
   if is_above_scatter and keeps_pace { return :clear }
 
   // Anything less has to come in every cycle.
-  if lows.size < 3 or changes(readings, lows).any(change => change <= 0) { return :stopped }
+  if lows.size < 3 or trace.changes(lows).any(change => change <= 0) { return :stopped }
 
   // Troughs also creep up as two timers drift apart, but never by more than they scatter, and that
   // doesn't lift the rest of the cycle.
-  lifts_cycles = lift(readings, lows[middle..], major.run.end) > 0.6 * F64(risen)
+  lifts_cycles = lift(trace, lows[middle..]) > 0.6 * F64(risen)
   if is_above_scatter or (risen > scatter / 5 and lifts_cycles) { :doubtful } else { :stopped }
 }
 
 // A shorter run may just have ended during its warm-up, so it has to rise twice as much as the
 // longest did at the same age.
-fn outgrows(readings: [Reading], major: Floor, longest: Floor) -> Bool {
-  from = major.low_points[low_nearest(readings, major, 0.5) else return false]
-  to = major.last_low()
-  start = age(readings, major.run, from)
-  end = age(readings, major.run, to)
-  lows = longest.low_points
-  before = lows.last_where(low => age(readings, longest.run, low) <= start) else lows[0]
-  after = lows.first_where(low => age(readings, longest.run, low) >= end) else longest.last_low()
-  rise(readings, from, to) / 2 > rise(readings, before, after)
+fn outgrows(trace: Trace, course: Course, longest: Trace, its_course: Course) -> Bool {
+  from = course.lows[low_nearest(trace, course, 0.5) else return false]
+  to = course.last_low()
+  start = trace.age(from)
+  end = trace.age(to)
+  lows = its_course.lows
+  before = lows.last_where(low => longest.age(low) <= start) else lows[0]
+  after = lows.first_where(low => longest.age(low) >= end) else its_course.last_low()
+  trace.rise(from, to) / 2 > longest.rise(before, after)
 }
 
 // The rise in each second, over what's left after some part of the way to the last low point.
-fn pace_since(readings: [Reading], major: Floor, part: F64) -> F64 {
-  from = major.low_points[low_nearest(readings, major, part) else return 0]
-  to = major.last_low()
-  F64(rise(readings, from, to)) / (readings[to].at - readings[from].at).float_seconds()
+fn pace_since(trace: Trace, course: Course, part: F64) -> F64 {
+  from = course.lows[low_nearest(trace, course, part) else return 0]
+  to = course.last_low()
+  F64(trace.rise(from, to)) / (trace.age(to) - trace.age(from))
 }
 
 // Which low point is nearest to some part of the way to the last one, apart from the last itself.
-fn low_nearest(readings: [Reading], major: Floor, part: F64) -> Size? {
-  wanted = part * age(readings, major.run, major.last_low())
-  earlier = major.low_points[..major.low_points.size - 1]
-  earlier.find_min_by(low => (age(readings, major.run, low) - wanted).abs())
+fn low_nearest(trace: Trace, course: Course, part: F64) -> Size? {
+  wanted = part * trace.age(course.last_low())
+  earlier = course.lows[..course.lows.size - 1]
+  earlier.find_min_by(low => (trace.age(low) - wanted).abs())
 }
 
 // How much the cycles rose from the first to the last, going by all their readings. Each is
 // compared with the one before, as far as the shorter of the two goes.
-fn lift(readings: [Reading], lows: [Size], run_end: Size) -> F64 {
+fn lift(trace: Trace, lows: [Size]) -> F64 {
   var total = 0.0, pairs = 0
   for i in 1..lows.size {
-    shared = min(lows[i] - lows[i - 1], (lows.get(i + 1) else run_end) - lows[i])
+    shared = min(lows[i] - lows[i - 1], (lows.get(i + 1) else trace.size()) - lows[i])
     for offset in 0..shared {
-      total += F64(rise(readings, lows[i - 1] + offset, lows[i] + offset))
+      total += F64(trace.rise(lows[i - 1] + offset, lows[i] + offset))
     }
 
     pairs += shared
   }
 
   total / F64(pairs) * F64(lows.size - 1)
-}
-
-fn rise(readings: [Reading], from: Size, to: Size) -> Int {
-  readings[to].level - readings[from].level
-}
-
-// The rise from each of some readings to the next.
-fn changes(readings: [Reading], positions: [Size]) -> List<Int> {
-  List.filled_by(max(0, positions.size - 1), i => rise(readings, positions[i], positions[i + 1]))
-}
-
-// The seconds since the run's first reading.
-fn age(readings: [Reading], run: Run, at: Size) -> F64 {
-  (readings[at].at - readings[run.start].at).float_seconds()
 }
 
 fn percentile(amounts: [Int], percent: Int) -> Int {

@@ -83,16 +83,17 @@ pub fn join(readings: [Reading], floors: [Floor], wanted: Size) -> List<Step> {
 fn thinned(readings: [Reading], lows: [Size], stride: Int) -> List<Size> {
   claim every low in result { lows.has(low) }
 
-  lowest_in_blocks(readings, lows, min(lows.size, max(fewest_blocks, lows.size / stride)))
+  blocks = min(lows.size, max(fewest_blocks, lows.size / stride))
+  lowest_in_blocks(lows, blocks, low => readings[low].level)
 }
 
 // The blocks are of even size, since the lowest of a short last block would tend to be higher.
-pub fn lowest_in_blocks(readings: [Reading], lows: [Size], blocks: Size) -> List<Size> {
+pub fn lowest_in_blocks(lows: [Size], blocks: Size, level: pure fn(Size) -> Int) -> List<Size> {
   claim every low in result { lows.has(low) }
 
   List.filled_by(blocks, i => {
     block = lows[i * lows.size / blocks..(i + 1) * lows.size / blocks]
-    block.min_by(low => readings[low].level) else panic("there are no more blocks than low points")
+    block.min_by(low => level(low)) else panic("there are no more blocks than low points")
   })
 }
 

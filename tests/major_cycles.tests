@@ -90,6 +90,18 @@ test "a short run that ends in its first cycle or its warm-up isn't taken for a 
   expect with_restart(levels, levels[..150]) is :filling
 }
 
+test "moving each run of a heap by its own amount changes nothing" {
+  shifts = each([1, 0], [0, 150_001], [150_001, 0], [0, 1 << 62])
+
+  // These are judged by the major cycles: of the longer run, of the shorter, and of neither.
+  (first, second) = each((400, 400), (0, 200), (0, 0))
+  readings = gauge(timed_heap(first, 437, 25) + timed_heap(second, 437, 25, 1200))
+  var moved = copy readings
+  for i, edit reading in moved { reading.level += shifts[i / 1440] }
+  restarts = [minute(1440) - 1s]
+  expect analyze([], moved, restarts) == analyze([], readings, restarts)
+}
+
 test "a passing bump after a warm-up isn't a major cycle" {
   from = each(300, 700, 1200)
   levels =

@@ -1,0 +1,36 @@
+// One run's readings, with nothing that would place them against another run's.
+
+import ./input { Reading }
+import ./runs { Run }
+
+// For each reading, how far it's above the run's first, and how long after.
+pub data Trace { heights: List<Int>, ages: List<Duration> }
+
+pub fn Trace.new(readings: [Reading], run: Run) -> Trace {
+  own = readings[run.start..run.end]
+  Trace {
+    heights: own.map(reading => reading.level - own[0].level),
+    ages: own.map(reading => reading.at - own[0].at),
+  }
+}
+
+pub fn Trace.size(self) -> Size { @heights.size }
+
+pub fn Trace.rise(self, from: Size, to: Size) -> Int { @heights[to] - @heights[from] }
+
+// The rise from each of some readings to the next.
+pub fn Trace.changes(self, positions: [Size]) -> List<Int> {
+  List.filled_by(max(0, positions.size - 1), i => @rise(positions[i], positions[i + 1]))
+}
+
+// The seconds since the run's first reading.
+pub fn Trace.age(self, at: Size) -> F64 { @ages[at].float_seconds() }
+
+// Whether a run is the same in two sets of readings, but for being moved up or down as a whole, or
+// to another time.
+pub spec fn is_moved(a: [Reading], b: [Reading], run: Run) -> Bool {
+  run.end <= min(a.size, b.size) and every i in run.start..run.end {
+    a[i].level - a[run.start].level == b[i].level - b[run.start].level
+      and a[i].at - a[run.start].at == b[i].at - b[run.start].at
+  }
+}
