@@ -13,6 +13,10 @@ import ./trace { Trace, is_moved }
 // Shorter cycles are merged, and the lowest of several is just as good a low point.
 const blocks_per_run = 64
 
+// The fewest readings, on each side of a low point, that say how fast the gauge climbed there.
+const least_reach = 30
+
+// From least to most.
 pub type Rise =
   // The floor stayed level, or had stopped rising by the end.
   | stopped
@@ -133,8 +137,7 @@ fn lowest_of_cycles(trace: Trace, troughs: [Size], depth: Int) -> List<Size> {
 // How far above the floor a trough can be. That's as far as the gauge climbs between two readings,
 // unless the troughs are far more even than that, as when readings are taken at each collection.
 fn trough_scatter(trace: Trace, course: Course) -> Int {
-  whole_run: List<Size> = List.filled_by(trace.size(), i => i)
-  climb = percentile(trace.changes(whole_run).filter(change => change > 0), 95)
+  climb = high_climb(trace, 0, trace.size())
 
   // The largest falls are the major collections.
   between = trace.changes(course.troughs).sorted()
@@ -143,9 +146,30 @@ fn trough_scatter(trace: Trace, course: Course) -> Int {
   if spread < climb / 10 { spread } else { climb }
 }
 
-// Judges the second half of a run, which leaves out most warm-up.
-fn late_rise(trace: Trace, course: Course, scatter: Int) -> Rise {
-  middle = low_nearest(trace, course, 0.5) else return :stopped
+// The most that the gauge usually climbs between two of the readings in `start..end`.
+fn high_climb(trace: Trace, start: Size, end: Size) -> Int {
+  positions: List<Size> = List.filled_by(end - start, i => start + i)
+  percentile(trace.changes(positions).filter(change => change > 0), 95)
+}
+
+// A leak slows down with the load, as a cache does when it's full. So a rise has only stopped if it
+// has by the load as well as by the time.
+fn late_rise(trace: Trace, course: Course, run_scatter: Int) -> Rise {
+  // Only the last low point's scatter can feign a rise, and it's smaller under a light load.
+  last = course.last_low()
+  reach = max(least_reach, trace.size() / 16)
+  nearby = high_climb(trace, max(0, last - reach), min(last + reach, trace.size()))
+  scatter = min(run_scatter, nearby)
+
+  by_time = late_rise_by(trace.seconds(), trace, course, scatter)
+  by_load = late_rise_by(trace.load(), trace, course, scatter)
+  if Int(by_load) > Int(by_time) { by_load } else { by_time }
+}
+
+// Judges the second half of a run, which leaves out most warm-up. The clock says how far the run
+// had got at each reading.
+fn late_rise_by(clock: [F64], trace: Trace, course: Course, scatter: Int) -> Rise {
+  middle = low_nearest(clock, course, 0.5) else return :stopped
   lows = course.lows
   risen = trace.rise(lows[middle], course.last_low())
 
@@ -155,7 +179,7 @@ fn late_rise(trace: Trace, course: Course, scatter: Int) -> Rise {
   if last_quarter is [least, .., most] and most - least < risen / 4 { return :stopped }
 
   is_above_scatter = lows[..=middle].all(low => trace.rise(low, course.last_low()) > scatter)
-  keeps_pace = pace_since(trace, course, 0.75) > pace_since(trace, course, 0.5) / 4
+  keeps_pace = pace_since(clock, trace, course, 0.75) > pace_since(clock, trace, course, 0.5) / 4
   if is_above_scatter and keeps_pace { return :clear }
 
   // Anything less has to come in every cycle.
@@ -163,14 +187,14 @@ fn late_rise(trace: Trace, course: Course, scatter: Int) -> Rise {
 
   // Troughs also creep up as two timers drift apart, but never by more than they scatter, and that
   // doesn't lift the rest of the cycle.
-  lifts_cycles = lift(trace, lows[middle..]) > 0.6 * F64(risen)
+  lifts_cycles = lift(clock, trace, lows[middle..]) > 0.6 * F64(risen)
   if is_above_scatter or (risen > scatter / 5 and lifts_cycles) { :doubtful } else { :stopped }
 }
 
 // A shorter run may just have ended during its warm-up, so it has to rise twice as much as the
 // longest did at the same age.
 fn outgrows(trace: Trace, course: Course, longest: Trace, its_course: Course) -> Bool {
-  from = course.lows[low_nearest(trace, course, 0.5) else return false]
+  from = course.lows[low_nearest(trace.seconds(), course, 0.5) else return false]
   to = course.last_low()
   start = trace.age(from)
   end = trace.age(to)
@@ -180,31 +204,37 @@ fn outgrows(trace: Trace, course: Course, longest: Trace, its_course: Course) ->
   trace.rise(from, to) / 2 > longest.rise(before, after)
 }
 
-// The rise in each second, over what's left after some part of the way to the last low point.
-fn pace_since(trace: Trace, course: Course, part: F64) -> F64 {
-  from = course.lows[low_nearest(trace, course, part) else return 0]
+// The rise for each unit of the clock, over what's left after some part of the way to the last low
+// point.
+fn pace_since(clock: [F64], trace: Trace, course: Course, part: F64) -> F64 {
+  from = course.lows[low_nearest(clock, course, part) else return 0]
   to = course.last_low()
-  F64(trace.rise(from, to)) / (trace.age(to) - trace.age(from))
+  F64(trace.rise(from, to)) / (clock[to] - clock[from])
 }
 
 // Which low point is nearest to some part of the way to the last one, apart from the last itself.
-fn low_nearest(trace: Trace, course: Course, part: F64) -> Size? {
-  wanted = part * trace.age(course.last_low())
+fn low_nearest(clock: [F64], course: Course, part: F64) -> Size? {
+  wanted = part * clock[course.last_low()]
   earlier = course.lows[..course.lows.size - 1]
-  earlier.find_min_by(low => (trace.age(low) - wanted).abs())
+  earlier.find_min_by(low => (clock[low] - wanted).abs())
 }
 
 // How much the cycles rose from the first to the last, going by all their readings. Each is
-// compared with the one before, as far as the shorter of the two goes.
-fn lift(trace: Trace, lows: [Size]) -> F64 {
+// compared with the one before, as far into both by the clock, until the shorter of the two ends.
+fn lift(clock: [F64], trace: Trace, lows: [Size]) -> F64 {
   var total = 0.0, pairs = 0
   for i in 1..lows.size {
-    shared = min(lows[i] - lows[i - 1], (lows.get(i + 1) else trace.size()) - lows[i])
-    for offset in 0..shared {
-      total += F64(trace.rise(lows[i - 1] + offset, lows[i] + offset))
-    }
+    var earlier = lows[i - 1]
+    for later in lows[i]..(lows.get(i + 1) else trace.size()) {
+      wanted = clock[lows[i - 1]] + (clock[later] - clock[lows[i]])
+      while earlier < lows[i] and clock[earlier + 1] - wanted < wanted - clock[earlier] {
+        earlier += 1
+      }
 
-    pairs += shared
+      if earlier == lows[i] { break }
+      total += F64(trace.rise(earlier, later))
+      pairs += 1
+    }
   }
 
   total / F64(pairs) * F64(lows.size - 1)

@@ -26,6 +26,21 @@ pub fn Trace.changes(self, positions: [Size]) -> List<Int> {
 // The seconds since the run's first reading.
 pub fn Trace.age(self, at: Size) -> F64 { @ages[at].float_seconds() }
 
+pub fn Trace.seconds(self) -> List<F64> { @ages.map(age => age.float_seconds()) }
+
+// How much work had been done by each reading, going by how far the gauge had climbed in all. The
+// counts wouldn't do, since they may be missing, and don't say how heavy each operation is.
+pub fn Trace.load(self) -> List<F64> {
+  var totals: List<F64> = [0], climb = 0
+  for i in 1..@size() {
+    // A fall hides the climb that came with it, which is taken to be like the one before.
+    if @rise(i - 1, i) >= 0 { climb = @rise(i - 1, i) }
+    totals.push(totals[i - 1] + F64(climb))
+  }
+
+  totals
+}
+
 // Whether a run is the same in two sets of readings, but for being moved up or down as a whole, or
 // to another time.
 pub spec fn is_moved(a: [Reading], b: [Reading], run: Run) -> Bool {

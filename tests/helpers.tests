@@ -56,3 +56,5 @@ pub fn leak_in(report: Report) -> Leak {
   :leak(leak) = report.verdict else panic("expected a leak")
   leak
 }
+
+pub fn passes(verdict: Verdict) -> Bool { verdict is :steady | :leveled_off }

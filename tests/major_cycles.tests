@@ -1,6 +1,8 @@
 import leakfinder { Count, Reading, Verdict, analyze }
 import random
-import ./helpers { gauge, is_within, leak_in, minute, operations, traffic, whole, with_restart }
+import ./helpers {
+  gauge, is_within, leak_in, minute, operations, passes, traffic, whole, with_restart,
+}
 
 fn verdict(levels: [Int]) -> Verdict { analyze([], gauge(levels)).verdict }
 
@@ -108,8 +110,6 @@ test "a passing bump after a warm-up isn't a major cycle" {
     List.filled_by(1440, m => 40_000 * (m % 5) + if from <= m < from + 50 { 500_000 } else { 0 })
   expect verdict(with_cache(levels)) is :leveled_off
 }
-
-fn passes(found: Verdict) -> Bool { found is :steady | :leveled_off }
 
 // The verdicts on 300 timed heaps, half of them with caches.
 fn timed_verdicts(leak: Int) -> List<Verdict> {
