@@ -36,6 +36,15 @@ pub fn Growth.is_one_off(self) -> Bool {
   @leaked().any(leaked => leaked > total / 2)
 }
 
+// Whether most of the growth came after the readings that are given for some of the runs.
+pub fn Growth.is_mostly_after(self, starts: Map<Run, Size>) -> Bool {
+  late = math.sum_of_pairs(@model.steps, @leaked(), (step, leaked) => {
+    if starts.get(step.run) is some(start) and step.from >= start { leaked } else { 0.0 }
+  })
+
+  late > @total() / 2
+}
+
 // What the fitted costs say leaked from the first of some readings to the last.
 pub fn Growth.leaked_over(self, readings: [Reading]) -> F64 {
   var leaked = 0.0

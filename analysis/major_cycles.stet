@@ -6,6 +6,7 @@
 
 import ./floor { Floor }
 import ./input { Reading }
+import ./runs { Run }
 import ./steps
 import ./trace { Trace, is_moved }
 
@@ -24,9 +25,15 @@ pub type Rise =
   | doubtful
   | clear
 
-// Each run's floor, with the lowest reading of each major cycle as its low points, and the most
-// that any of them was still rising.
-pub data MajorCycles { floors: List<Floor>, rise: Rise }
+pub data MajorCycles {
+  // Each run's floor, with the lowest reading of each major cycle as its low points.
+  floors: List<Floor>,
+  // The most that any of them was still rising.
+  rise: Rise,
+  // Where a run's last cycle began, if one more major collection could clear all that it has
+  // gained.
+  open_cycles: Map<Run, Size>,
+}
 
 // One run's troughs, and the lowest of each major cycle, as positions in its trace.
 data Course { troughs: List<Size>, lows: List<Size> } where not lows.is_empty()
@@ -39,12 +46,15 @@ pub fn find(readings: [Reading], floors: [Floor]) -> MajorCycles {
     major.is_within_run() and any each in floors { each.run == major.run }
   }
 
-  (courses, rise) = follow(floors.map(each => Trace(readings, each.run)))
+  traces = floors.map(each => Trace(readings, each.run))
+  (courses, rise) = follow(traces)
   majors = List.filled_by(floors.size, i => {
     Floor { ..floors[i], low_points: courses[i].lows.map(low => floors[i].run.start + low) }
   })
 
-  MajorCycles { floors: majors, rise }
+  open = List.filled_by(floors.size, i => i).filter(i => ends_mid_cycle(traces[i], courses[i]))
+  open_cycles = Map.of(open, i => (majors[i].run, majors[i].last_low()))
+  MajorCycles { floors: majors, rise, open_cycles }
 }
 
 // No jump at a restart, in level or in time, can change what's found.
@@ -132,6 +142,24 @@ fn lowest_of_cycles(trace: Trace, troughs: [Size], depth: Int) -> List<Size> {
   // The readings may have begun partway up a cycle, and so missed its floor.
   if lows is [first, second, ..] and trace.rise(first, second) < 0 { _ = lows.remove(0) }
   lows
+}
+
+// Whether the troughs since the last low point have climbed by not much more than a major
+// collection usually frees. It takes two collections to say what's usual.
+fn ends_mid_cycle(trace: Trace, course: Course) -> Bool {
+  lows = course.lows
+  if lows.size < 3 { return false }
+  freed = List.filled_by(lows.size - 1, i => {
+    trace.rise(lows[i + 1], highest_trough(trace, course, lows[i], lows[i + 1]))
+  })
+
+  climb =
+    trace.rise(course.last_low(), highest_trough(trace, course, course.last_low(), trace.size()))
+  F64(climb) <= 1.5 * F64(percentile(freed, 50))
+}
+
+fn highest_trough(trace: Trace, course: Course, from: Size, to: Size) -> Size {
+  course.troughs.filter(at => from <= at < to).max_by(at => trace.heights[at]) else from
 }
 
 // How far above the floor a trough can be. That's as far as the gauge climbs between two readings,

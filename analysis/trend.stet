@@ -80,9 +80,14 @@ fn without_false_rises(
 }
 
 // The major cycles may show a leak that the low points hid, and while they rise, nothing passes.
+// They may also show that a seeming leak is only minor troughs that haven't been cleared yet.
 fn reconsider(take first: Judgment, readings: [Reading], groups: [List<Size>]) -> Judgment {
-  if first.trend is :growing(_) { return first }
   majors = major_cycles.find(readings, first.floors)
+  if first.trend is :growing(found) {
+    if not found.is_mostly_after(majors.open_cycles) { return first }
+    first.trend = :undecided(:unfinished_cycle)
+  }
+
   if majors.rise is :stopped { return first }
 
   // The rise has already been weighed against the scatter, so less is asked of these few steps.

@@ -103,3 +103,10 @@ test "most of the same heaps pass without their leaks" {
   expect found.count(passes) >= 30
   expect found.count(each => each is :leak(_)) == 0
 }
+
+test "a last major cycle that the night draws out isn't a leak" {
+  // In each of these, the minor troughs climb so evenly through the night that they fit as a leak.
+  seed = each(305, 506, 593, 634, 722, 850, 902, 997, 1092, 1196, 1330, 1467, 1470)
+  heap = Day { leak: 0, quietest: 1200 }.draw(seed)
+  expect analyze(operations, heap.readings).verdict is :undecided(:unfinished_cycle)
+}

@@ -188,3 +188,9 @@ test "a floor that's clearly higher after every major collection never passes" {
 
   expect clear >= 10
 }
+
+test "a leak that begins in the last major cycle is found once it outgrows the cycles" {
+  level = timed_heap(0, 437, 25, 800)
+  climb = List.filled_by(640, m => level[799] + 5000 * m + 700 * (60 * m % 437))
+  expect verdict(level + climb) is :leak(_)
+}
