@@ -77,6 +77,23 @@ pub fn analyze(
   restarts: [Moment] = [],
   limit: Level? = none,
 ) -> Report fails Problem {
+  // Input is refused exactly when it makes no sense.
+  claim succeeds
+    == (input.are_distinct(operations)
+      and input.is_in_order(readings)
+      and every reading in readings { reading.counts.size == operations.size })
+
+  // Operations that always ran in the same proportion are reported together.
+  claim if succeeds {
+    groups.is_grouping(result.groups, operations, readings, result.runs)
+  }
+
+  // Each group is one suspect, so none of its operations is blamed alone.
+  claim if succeeds and result.verdict is :leak(leak) {
+    is_permutation(leak.suspects.map(suspect => suspect.operations), result.groups)
+      and every suspect in leak.suspects { suspect.costs.size == suspect.operations.size }
+  }
+
   // No run spans a restart.
   claim if succeeds {
     every run in result.runs { run.spans_no_restart(readings, restarts) }
@@ -105,8 +122,11 @@ pub fn analyze(
   input.check_readings(readings, operations.size)
 
   lives = runs.split(readings, restarts)
-  counts = runs.counts_within(readings, lives, operations.size)
+  counted = runs.counted(lives)
+  counts = input.counts_at(readings, counted, operations.size)
   alike = groups.find(counts)
+  names = groups.named(alike, operations)
+  proof groups.named_rightly(alike, names, counts, counted, operations, readings, lives)
   judgment = trend.judge(readings, floor.find(readings, lives), alike)
   prove floor.find(readings, lives).map(each => each.run) == lives
   floors = judgment.floors
@@ -139,6 +159,6 @@ pub fn analyze(
     verdict,
     runs: lives,
     low_points: floors.flat_map(each => each.low_points),
-    groups: alike.map(group => group.map(operation => operations[operation])),
+    groups: names,
   }
 }

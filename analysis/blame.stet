@@ -34,6 +34,10 @@ pub data Background { share: F64, standing: Standing }
 
 // One suspect for each group, in the same order.
 pub fn suspects(growth: Growth, operations: [Text], groups: [List<Size>]) -> List<Suspect> {
+  claim result.map(suspect => suspect.operations)
+    == groups.map(group => group.map(operation => operations[operation]))
+  claim every suspect in result { suspect.costs.size == suspect.operations.size }
+
   List.filled_by(groups.size, column => {
     leaked = leaked_by(growth, column)
     Suspect {

@@ -1,6 +1,7 @@
 // Finds the operations that no fit could tell apart, because they always ran in one proportion.
 
-import ./input { Count }
+import ./input { Count, Reading }
+import ./runs { Run, is_counted }
 
 // The ratio of `a` to `b` is the same everywhere.
 pub spec fn is_proportional(a: [Count], b: [Count]) -> Bool {
@@ -13,6 +14,94 @@ pub spec fn ever_ran(counts: [Count]) -> Bool {
   any count in counts { count > 0 }
 }
 
+spec fn ran(readings: [Reading], runs: [Run], a: Int) -> Bool {
+  any i in 0..readings.size { is_counted(runs, i) and readings[i].count(a) > 0 }
+}
+
+spec fn ran_in_proportion(readings: [Reading], runs: [Run], a: Int, b: Int) -> Bool {
+  every i in 0..readings.size {
+    every j in 0..readings.size {
+      if is_counted(runs, i) and is_counted(runs, j) {
+        readings[i].count(a) * readings[j].count(b) == readings[j].count(a) * readings[i].count(b)
+      }
+    }
+  }
+}
+
+// Whether some names are of one operation, and all those that always ran in proportion to it.
+pub spec fn is_whole(names: [Text], operations: [Text], readings: [Reading], runs: [Run]) -> Bool {
+  not names.is_empty()
+    and (every name in names { operations.has(name) })
+    and every a, name in operations {
+      if names.has(name) {
+        every b, other in operations {
+          names.has(other) == (ran(readings, runs, b) and ran_in_proportion(readings, runs, a, b))
+        }
+      }
+    }
+}
+
+// Whether each operation that ran is in just one of the groups, and each group is whole.
+pub spec fn is_grouping(
+  groups: [List<Text>],
+  operations: [Text],
+  readings: [Reading],
+  runs: [Run],
+) -> Bool {
+  (every a, name in operations {
+    ran(readings, runs, a) == any group in groups { group.has(name) }
+  })
+    and (every group in groups { is_whole(group, operations, readings, runs) })
+    and every later in 0..groups.size {
+      every earlier in 0..later {
+        every name in groups[earlier] { not groups[later].has(name) }
+      }
+    }
+}
+
+pub fn named(groups: [List<Size>], operations: [Text]) -> List<List<Text>> {
+  groups.map(group => group.map(operation => operations[operation]))
+}
+
+// Groups that are right for the counts in the runs are right for the readings, once they're named.
+pub proof fn named_rightly(
+  groups: [List<Size>],
+  names: [List<Text>],
+  counts: [List<Count>],
+  positions: [Size],
+  operations: [Text],
+  readings: [Reading],
+  runs: [Run],
+) {
+  require input.are_distinct(operations), counts.size == operations.size
+  require every at: Size { positions.has(at) == is_counted(runs, at) }
+  require every at in positions { at < readings.size }
+  require every operation, own in counts {
+    own.size == positions.size
+      and every i, at in positions { own[i] == readings[at].count(operation) }
+  }
+
+  require every a in 0..counts.size {
+    ever_ran(counts[a]) == any group in groups { group.has(a) }
+  }
+
+  require every group in groups { not group.is_empty() and is_class(counts, group) }
+  require are_disjoint(groups)
+  require names == groups.map(group => group.map(operation => operations[operation]))
+  claim is_grouping(names, operations, readings, runs)
+
+  prove every a in 0..counts.size { ever_ran(counts[a]) == ran(readings, runs, a) }
+  prove every a in 0..counts.size {
+    every b in 0..counts.size {
+      is_proportional(counts[a], counts[b]) == ran_in_proportion(readings, runs, a, b)
+    }
+  }
+
+  prove every g in 0..groups.size {
+    every a, name in operations { names[g].has(name) == groups[g].has(a) }
+  }
+}
+
 // Takes each operation's counts, and returns groups of positions in that list. An operation that
 // never ran is in no group.
 pub fn find(counts: [List<Count>]) -> List<List<Size>> {
@@ -22,17 +111,27 @@ pub fn find(counts: [List<Count>]) -> List<List<Size>> {
     ever_ran(counts[a]) == any group in result { group.has(a) }
   }
 
-  claim every group in result { is_class(counts, group) }
+  claim every group in result { not group.is_empty() and is_class(counts, group) }
+  claim are_disjoint(result)
 
   var groups = List<List<Size>>()
   for operation, own in counts {
-    invariant every group in groups { is_class(counts, group) }
+    invariant every group in groups { not group.is_empty() and is_class(counts, group) }
+    invariant are_disjoint(groups)
 
     if not own.any(count => count > 0) or groups.any(group => group.has(operation)) { continue }
     groups.push(in_proportion_to(counts, operation))
   }
 
   groups
+}
+
+spec fn are_disjoint(groups: [List<Size>]) -> Bool {
+  every later in 0..groups.size {
+    every earlier in 0..later {
+      every a in groups[earlier] { not groups[later].has(a) }
+    }
+  }
 }
 
 // Each operation of the group is there with exactly those that ran in proportion to it.

@@ -24,6 +24,8 @@ Problem is Shown {
   }
 }
 
+pub spec fn Reading.count(self, operation: Int) -> Int { @counts.get(operation) else 0 }
+
 pub spec fn is_in_order(readings: [Reading]) -> Bool {
   every i in 1..readings.size { readings[i - 1].at <= readings[i].at }
 }
@@ -40,8 +42,53 @@ pub fn check_readings(readings: [Reading], operation_count: Size) fails Problem 
   }
 }
 
+pub spec fn are_distinct(operations: [Text]) -> Bool {
+  every later in 0..operations.size {
+    every earlier in 0..later { operations[earlier] != operations[later] }
+  }
+}
+
 pub fn check_names(operations: [Text]) fails Problem {
+  claim succeeds == are_distinct(operations)
+
   for i, name in operations {
     if operations[..i].has(name) { fail :repeated_operation(name) }
   }
+}
+
+// Each operation's counts in some of the readings.
+pub fn counts_at(
+  readings: [Reading],
+  positions: [Size],
+  operation_count: Size,
+) -> List<List<Count>> {
+  require every at in positions {
+    at < readings.size and readings[at].counts.size == operation_count
+  }
+
+  claim result.size == operation_count
+  claim every operation, own in result {
+    own.size == positions.size
+      and every i, at in positions { own[i] == readings[at].count(operation) }
+  }
+
+  var counts = List.filled(operation_count, List<Count>())
+  for done, position in positions {
+    invariant counts.size == operation_count
+    invariant every operation, own in counts {
+      own.size == done and every i in 0..done { own[i] == readings[positions[i]].count(operation) }
+    }
+
+    for next, count in readings[position].counts {
+      invariant counts.size == operation_count
+      invariant every operation, own in counts {
+        own.size == (if operation < next { done + 1 } else { done })
+          and every i in 0..own.size { own[i] == readings[positions[i]].count(operation) }
+      }
+
+      counts[next].push(count)
+    }
+  }
+
+  counts
 }

@@ -1,7 +1,7 @@
 // Splits the readings at restarts.
 
 import math
-import ./input { Count, Reading }
+import ./input { Reading }
 
 // The readings of one life of the process, which are `readings[start..end]`.
 pub data Run { start: Size, end: Size } where start < end
@@ -65,17 +65,29 @@ fn is_before(at: Moment, restart: Moment?) -> Bool {
   if restart is some(end) { at < end } else { true }
 }
 
-// Each operation's counts, without those of a run's first reading. Some of that work was done
-// before the restart, and nothing says how much.
-pub fn counts_within(readings: [Reading], runs: [Run], operation_count: Size) -> List<List<Count>> {
-  var counts = List.filled(operation_count, List<Count>())
-  for run in runs {
-    for reading in readings[run.start + 1..run.end] {
-      for operation, count in reading.counts { counts[operation].push(count) }
+// Whether a reading's counts are used. Those of a run's first reading aren't, since some of that
+// work was done before the restart, and nothing says how much.
+pub spec fn is_counted(runs: [Run], at: Int) -> Bool {
+  any run in runs { run.start < at < run.end }
+}
+
+pub fn counted(runs: [Run]) -> List<Size> {
+  claim every at: Size { result.has(at) == is_counted(runs, at) }
+
+  var positions = List<Size>()
+  for i, run in runs {
+    invariant every at: Size { positions.has(at) == is_counted(runs[..i], at) }
+
+    for next in run.start + 1..run.end {
+      invariant every at: Size {
+        positions.has(at) == (is_counted(runs[..i], at) or run.start < at < next)
+      }
+
+      positions.push(next)
     }
   }
 
-  counts
+  positions
 }
 
 // The time that the runs cover, without the gaps between them.

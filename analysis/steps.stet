@@ -30,7 +30,7 @@ pub spec fn Step.is_measured_in(self, readings: [Reading]) -> Bool {
     and @from_age == readings[@from].at - readings[@run.start].at
     and @to_age == readings[@to].at - readings[@run.start].at
     and every operation, calls in @calls {
-      calls == readings[@from + 1..@to + 1].sum(reading => reading.counts.get(operation) else 0)
+      calls == readings[@from + 1..@to + 1].sum(reading => reading.count(operation))
     }
 }
 

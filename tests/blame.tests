@@ -46,6 +46,18 @@ test "operations in a fixed proportion are blamed together" {
     and is_within(culprit.costs[1], 3, of: 300)
 }
 
+test "a summary never names part of a group, whichever operation leaks" {
+  guilty = each(0..3)
+  noise = each(1e3, 1e5)
+  readings = soak(1, tied(row => 3 * row[2]), noise, (_, done) => 100 * done[guilty])
+  lines = analyze(operations, readings)
+    .summary("bytes")
+    .lines()
+    .filter(line => line.contains("confirmed:") or line.contains("possible:"))
+  expect lines.any(line => line.contains(operations[guilty]))
+  expect lines.all(line => line.contains("browse") == line.contains("checkout"))
+}
+
 test "operations that are nearly in proportion are both possible" {
   var counts = tied(row => 3 * row[2])
   counts[300][0] += 1
