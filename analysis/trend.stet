@@ -116,7 +116,12 @@ fn estimate(
 
   fine = steps.join(readings, floors, max(fine_steps, steps_per_group * groups.size))
   if not is_enough(fine, fewest_steps) {
-    return if is_falling(floors) { :steady } else { :undecided(:too_few_low_points) }
+    if not is_falling(readings, floors) { return :undecided(:too_few_low_points) }
+    return if has_long_unfinished_cycles(readings, floors) {
+      :undecided(:unfinished_cycle)
+    } else {
+      :steady
+    }
   }
 
   model = Model(groups, fine)
@@ -133,8 +138,10 @@ fn estimate(
 
 // A floor that keeps falling undercuts all of its low points but the last, however long it's
 // watched.
-fn is_falling(floors: [Floor]) -> Bool {
-  floors.all(floor => floor.has_fallen) and floors.any(floor => floor.undercut > fewest_steps)
+fn is_falling(readings: [Reading], floors: [Floor]) -> Bool {
+  floors.all(floor => floor.has_fallen) and floors.any(floor => {
+    floor.undercut > fewest_steps and readings[floor.last_low()].at > readings[floor.run.start].at
+  })
 }
 
 fn is_enough(steps: [Step], fewest: Int) -> Bool {

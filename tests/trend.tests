@@ -40,6 +40,11 @@ test "a long climb after a few level cycles isn't called healthy" {
   expect analyze([], gauge(levels)).verdict is :undecided(:unfinished_cycle)
 }
 
+test "a long climb after a few falling cycles isn't called healthy" {
+  levels = List.filled_by(200, i => if i < 100 { 1000 - i + 100 * (i % 5) } else { 9 * i })
+  expect analyze([], gauge(levels)).verdict is :undecided(:unfinished_cycle)
+}
+
 test "a floor that climbs in even stairs is a leak" {
   stair = each(1, 1_048_576)
   expect analyze([], gauge(List.filled_by(1000, i => i / 100 * stair))).verdict is :leak(_)
