@@ -94,6 +94,9 @@ pub fn analyze(
       and every suspect in leak.suspects { suspect.costs.size == suspect.operations.size }
   }
 
+  // The suggested workload runs each remaining suspect without the others.
+  claim if succeeds and result.verdict is :leak(leak) { plan.separates(leak.plan, leak.suspects) }
+
   // No run spans a restart.
   claim if succeeds {
     every run in result.runs { run.spans_no_restart(readings, restarts) }
@@ -139,18 +142,23 @@ pub fn analyze(
       per_second = growth.per_second(readings, lives)
       suspects = blame.suspects(growth, operations, alike)
       background = blame.background(growth)
+      ranked = suspects.sorted_by(suspect => (Int(suspect.standing), -suspect.share))
+      workload = plan.separating(
+        operations,
+        suspects,
+        alike,
+        plan.rates_per_minute(counts, runs.seconds(readings, lives)),
+        background.standing,
+        plan.phase_length(growth, per_second, readings, floors),
+      )
+
+      proof plan.order_is_ignored(workload, suspects, ranked)
       :leak(Leak {
         per_hour: per_second * 3600,
-        suspects: suspects.sorted_by(suspect => (Int(suspect.standing), -suspect.share)),
+        suspects: ranked,
         background,
         forecast: limit.map(level => forecast.until(level, growth, per_second, readings, floors)),
-        plan: plan.design(
-          operations,
-          plan.roles(suspects, alike, operations.size),
-          plan.rates_per_minute(counts, runs.seconds(readings, lives)),
-          background.standing,
-          plan.phase_length(growth, per_second, readings, floors),
-        ),
+        plan: workload,
       })
     }
   }

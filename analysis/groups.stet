@@ -126,7 +126,7 @@ pub fn find(counts: [List<Count>]) -> List<List<Size>> {
   groups
 }
 
-spec fn are_disjoint(groups: [List<Size>]) -> Bool {
+pub spec fn are_disjoint(groups: [List<Size>]) -> Bool {
   every later in 0..groups.size {
     every earlier in 0..later {
       every a in groups[earlier] { not groups[later].has(a) }

@@ -4,6 +4,7 @@ import math
 import ./blame { Standing, Suspect }
 import ./floor { Floor }
 import ./forecast
+import ./groups { are_disjoint }
 import ./growth { Growth }
 import ./input { Count, Reading }
 
@@ -26,7 +27,7 @@ pub data Phase { suspect: Text?, mix: List<Rate> }
 pub data Plan { phases: List<Phase>, phase_length: Duration, rounds: Int }
 
 // What becomes of an operation in the plan.
-pub type Role =
+type Role =
   // It has a phase of its own, and is left out of the others.
   | tried
   // It's cleared, so it runs throughout and keeps the load realistic.
@@ -41,15 +42,104 @@ table role(standing: Standing, is_alone: Bool) -> Role {
 }
 
 // Each operation's role, given one suspect for each group.
-pub fn roles(suspects: [Suspect], groups: [List<Size>], operation_count: Size) -> List<Role> {
+fn roles(suspects: [Suspect], groups: [List<Size>], operation_count: Size) -> List<Role> {
+  require suspects.size == groups.size
+  claim result.size == operation_count
+  claim every operation, given in result {
+    if given == :kept {
+      any at in 0..groups.size {
+        groups[at].has(operation) and suspects[at].standing == :cleared
+      }
+    }
+  }
+
+  claim if are_disjoint(groups) {
+    every at, group in groups {
+      every operation in group {
+        if operation < operation_count {
+          result[operation] == role(suspects[at].standing, group.size == 1)
+        }
+      }
+    }
+  }
+
   List.filled_by(operation_count, operation => {
     at = groups.find_where(group => group.has(operation)) else return :dropped
     role(suspects[at].standing, groups[at].size == 1)
   })
 }
 
+// Whether a suspect's operations still have to be told from each other, or from the rest.
+spec fn is_unsettled(suspect: Suspect) -> Bool {
+  suspect.standing is :possible | :unmeasured
+    or (suspect.standing is :confirmed and suspect.operations.size > 1)
+}
+
+// Whether each operation of an unsettled suspect has a phase, where all else that runs is cleared.
+pub spec fn separates(plan: Plan?, suspects: [Suspect]) -> Bool {
+  every suspect in suspects {
+    every name in suspect.operations {
+      if is_unsettled(suspect) { has_phase(plan, name, suspects) }
+    }
+  }
+}
+
+spec fn has_phase(plan: Plan?, name: Text, suspects: [Suspect]) -> Bool {
+  plan is some(found) and any phase in found.phases {
+    (any rate in phase.mix { rate.operation == name }) and every rate in phase.mix {
+      rate.operation == name or is_cleared(rate.operation, suspects)
+    }
+  }
+}
+
+spec fn is_cleared(name: Text, suspects: [Suspect]) -> Bool {
+  any suspect in suspects {
+    suspect.standing is :cleared and suspect.operations.has(name)
+  }
+}
+
+pub proof fn order_is_ignored(plan: Plan?, suspects: [Suspect], ranked: [Suspect]) {
+  require separates(plan, suspects), is_permutation(ranked, suspects)
+  claim separates(plan, ranked)
+
+  prove every name: Text {
+    if is_cleared(name, suspects) { is_cleared(name, ranked) }
+  }
+}
+
+// There's one suspect for each group. Returns none if there's nothing left to separate.
+pub fn separating(
+  operations: [Text],
+  suspects: [Suspect],
+  groups: [List<Size>],
+  per_minute: [F64],
+  background: Standing,
+  phase_length: Duration,
+) -> Plan? {
+  proved require are_disjoint(groups)
+  proved require every group in groups {
+    every operation in group { operation < operations.size }
+  }
+
+  proved require suspects.map(suspect => suspect.operations)
+    == groups.map(group => group.map(operation => operations[operation]))
+  claim separates(result, suspects)
+
+  given = roles(suspects, groups, operations.size)
+  plan = design(operations, given, per_minute, background, phase_length)
+  prove every at in 0..given.size {
+    if given[at] == :kept { is_cleared(operations[at], suspects) }
+  }
+
+  prove every at in 0..given.size {
+    if given[at] == :tried { has_phase(plan, operations[at], suspects) }
+  }
+
+  plan
+}
+
 // Returns none if there's nothing left to separate. There's one role for each operation.
-pub fn design(
+fn design(
   operations: [Text],
   roles: [Role],
   per_minute: [F64],
