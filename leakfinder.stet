@@ -102,6 +102,9 @@ pub fn analyze(
     every run in result.runs { run.spans_no_restart(readings, restarts) }
   }
 
+  // Nothing but a restart parts two readings.
+  claim if succeeds { runs.only_restarts_part(result.runs, readings, restarts) }
+
   // Every fit is to steps that were measured between two restarts.
   claim before model.Model.new(_, steps) {
     every step in steps {

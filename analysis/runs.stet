@@ -15,18 +15,20 @@ pub spec fn Run.spans_no_restart(self, readings: [Reading], restarts: [Moment]) 
   @end <= readings.size and is_unbroken(restarts, readings[@start].at, readings[@end - 1].at)
 }
 
+// Whether two readings in a row always share a run, unless a restart comes between them.
+pub spec fn only_restarts_part(runs: [Run], readings: [Reading], restarts: [Moment]) -> Bool {
+  every i in 1..readings.size {
+    if is_unbroken(restarts, readings[i - 1].at, readings[i].at) {
+      any run in runs { run.start < i < run.end }
+    }
+  }
+}
+
 // A reading with the same time as a restart could be from either side of it, so it's in no run.
 pub fn split(readings: [Reading], restarts: [Moment]) -> List<Run> {
   claim every run in result { run.spans_no_restart(readings, restarts) }
 
-  // Nothing but a restart parts two readings.
-  claim if input.is_in_order(readings) {
-    every i in 1..readings.size {
-      if is_unbroken(restarts, readings[i - 1].at, readings[i].at) {
-        any run in result { run.start < i < run.end }
-      }
-    }
-  }
+  claim if input.is_in_order(readings) { only_restarts_part(result, readings, restarts) }
 
   in_order = restarts.sorted()
   var runs = List<Run>(), start = 0
