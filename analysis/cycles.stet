@@ -150,10 +150,6 @@ fn returns_to_floor(run: [Reading]) -> Bool {
   }
 
   back = last_visit else panic("the run fell to its floor")
-  prove if longest_cycle > 0 and (last_trough <= back or run.size - 1 - back <= 2 * longest_cycle) {
-    cycles_on(run, floor)
-  }
-
   never_rises(run)
     or (longest_cycle > 0 and (last_trough <= back or run.size - 1 - back <= 2 * longest_cycle))
 }

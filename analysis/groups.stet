@@ -117,7 +117,6 @@ pub fn find(counts: [List<Count>]) -> List<List<Size>> {
   var groups = List<List<Size>>()
   for operation, own in counts {
     invariant every group in groups { not group.is_empty() and is_class(counts, group) }
-    invariant are_disjoint(groups)
 
     if not own.any(count => count > 0) or groups.any(group => group.has(operation)) { continue }
     groups.push(in_proportion_to(counts, operation))

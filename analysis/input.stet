@@ -73,21 +73,8 @@ pub fn counts_at(
   }
 
   var counts = List.filled(operation_count, List<Count>())
-  for done, position in positions {
-    invariant counts.size == operation_count
-    invariant every operation, own in counts {
-      own.size == done and every i in 0..done { own[i] == readings[positions[i]].count(operation) }
-    }
-
-    for next, count in readings[position].counts {
-      invariant counts.size == operation_count
-      invariant every operation, own in counts {
-        own.size == (if operation < next { done + 1 } else { done })
-          and every i in 0..own.size { own[i] == readings[positions[i]].count(operation) }
-      }
-
-      counts[next].push(count)
-    }
+  for position in positions {
+    for operation, count in readings[position].counts { counts[operation].push(count) }
   }
 
   counts

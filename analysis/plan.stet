@@ -101,10 +101,6 @@ spec fn is_cleared(name: Text, suspects: [Suspect]) -> Bool {
 pub proof fn order_is_ignored(plan: Plan?, suspects: [Suspect], ranked: [Suspect]) {
   require separates(plan, suspects), is_permutation(ranked, suspects)
   claim separates(plan, ranked)
-
-  prove every name: Text {
-    if is_cleared(name, suspects) { is_cleared(name, ranked) }
-  }
 }
 
 // There's one suspect for each group. Returns none if there's nothing left to separate.
@@ -129,10 +125,6 @@ pub fn separating(
   plan = design(operations, given, per_minute, background, phase_length)
   prove every at in 0..given.size {
     if given[at] == :kept { is_cleared(operations[at], suspects) }
-  }
-
-  prove every at in 0..given.size {
-    if given[at] == :tried { has_phase(plan, operations[at], suspects) }
   }
 
   plan

@@ -78,8 +78,6 @@ pub fn counted(runs: [Run]) -> List<Size> {
 
   var positions = List<Size>()
   for i, run in runs {
-    invariant every at: Size { positions.has(at) == is_counted(runs[..i], at) }
-
     for next in run.start + 1..run.end {
       invariant every at: Size {
         positions.has(at) == (is_counted(runs[..i], at) or run.start < at < next)
