@@ -41,8 +41,7 @@ pub fn judge(readings: [Reading], floors: [Floor], groups: [List<Size>]) -> Judg
     is_true_rise(found.model.steps, readings, floors.map(floor => floor.run))
   }
 
-  first = Judgment { trend: estimate(readings, floors, groups, clear_evidence), floors }
-  found = reconsider(first, readings, groups)
+  found = reconsider(first_look(readings, floors, groups), readings, groups)
   if found.trend is not :growing(_) { return found }
 
   may_leak = cycles.runs_that_may_leak(readings, floors.map(floor => floor.run))
@@ -51,6 +50,7 @@ pub fn judge(readings: [Reading], floors: [Floor], groups: [List<Size>]) -> Judg
   Judgment { trend: :undecided(:unfinished_cycle), floors }
 }
 
+// Whether some step rose, and none did in a run that counts as level.
 pub spec fn is_true_rise(fitted: [Step], readings: [Reading], runs: [Run]) -> Bool {
   (any step in fitted { step.rise > 0 }) and every step in fitted {
     if step.rise > 0 {
@@ -76,6 +76,12 @@ fn without_false_rises(
   floors =
     found.floors.map(floor => if may_leak.has(floor.run) { floor } else { floor.leveled(readings) })
   if floors == found.floors { return found }
+  reconsider(first_look(readings, floors, groups), readings, groups)
+}
+
+fn first_look(readings: [Reading], floors: [Floor], groups: [List<Size>]) -> Judgment {
+  proved require every floor in floors { floor.is_within_run() }
+
   Judgment { trend: estimate(readings, floors, groups, clear_evidence), floors }
 }
 

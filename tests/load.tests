@@ -2,7 +2,7 @@
 import leakfinder { Count, Reading, Verdict, analyze }
 import math { tau }
 import random
-import ./helpers { gauge, minute, operations, passes, whole }
+import ./helpers { gauge, minute, operations, passes, whole, with_restart }
 
 // The traffic swings by 70% either way.
 fn load_at(m: Int, quietest: Int) -> F64 { 1 - 0.7 * (tau * F64(m - quietest) / 1440).cos() }
@@ -109,4 +109,11 @@ test "a last major cycle that the night draws out isn't a leak" {
   seed = each(305, 506, 593, 634, 722, 850, 902, 997, 1092, 1196, 1330, 1467, 1470)
   heap = Day { leak: 0, quietest: 1200 }.draw(seed)
   expect analyze(operations, heap.readings).verdict is :undecided(:unfinished_cycle)
+}
+
+test "two runs that each end in an unfinished cycle aren't a leak" {
+  pace = each(300, 1000, 3000)
+  unfinished = List.filled_by(1440, i => if i < 20 { 1000 * (i % 5) } else { pace * (i - 20) })
+  heap = Day { leak: 0, quietest: 1200 }.draw(each(305, 506, 593, 634, 722, 850, 902, 997))
+  expect with_restart(unfinished, heap.readings.map(reading => reading.level)) is :undecided(_)
 }

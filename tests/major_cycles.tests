@@ -84,6 +84,13 @@ test "a longer run that's level doesn't excuse one that leaks" {
   expect not passes(with_restart(timed_heap(0, 437, 25), timed_heap(200, 437, 25, 1200)))
 }
 
+test "another run's unfinished cycle doesn't hide a leak that only the major cycles show" {
+  pace = each(1000, 10_000, 100_000, 10_000_000)
+  unfinished = List.filled_by(1000, i => if i < 20 { 1000 * (i % 5) } else { pace * (i - 20) })
+  expect with_restart(unfinished, timed_heap(400, 437, 25)) is :leak(leak)
+    and is_within(leak.per_hour, 15, of: 24_000)
+}
+
 test "a short run that ends in its first cycle or its warm-up isn't taken for a rise" {
   levels = with_cache(timed_heap(0, 437, 25))
   expect with_restart(levels, levels[..each(60, 100, 250, 400)]) is :leveled_off
