@@ -1,12 +1,14 @@
 # Notes
 
 ## Open questions
-- How much is "clearly higher" in rule 8? It's taken to mean more, over the second half of the run, than troughs can scatter, which is usually what the gauge climbs between two readings. A fifth of that is enough if every cycle rose, and its other readings rose with it. A smaller rise can still pass.
+- How much is "clearly higher" in rule 8? It's taken to mean more, over the second half of the run, than troughs can scatter, which is usually what the gauge climbs between two readings around its last low point. A fifth of that is enough if every cycle rose, and its other readings rose with it. A smaller rise can still pass.
+- What is "slowing" in rule 8 when the load varies? It's taken to mean slowing both by the time and by the whole load, which is judged by how fast the gauge climbs. It isn't judged by each operation's counts, since then any that runs mostly during warm-up would keep a filled cache from passing.
+- Does rule 3 cover a run that has had no cycle yet? It's taken to, if a run with at least as many readings cycles on its floor. A longer climb can still be called a leak.
 
 ## Rules that must always hold
 1. No trend is ever measured across a restart.
 2. Operations that always occurred in the same proportion are reported together, and none of them is blamed alone.
-3. A gauge that returns to the same floor after every cycle is never called a leak, however high its peaks.
+3. A gauge that returns to the same floor after every cycle is never called a leak, however high its peaks. Nor does a run that does so add to a leak in another.
 4. A cache that has clearly filled isn't called a leak, and doesn't hide one that stands out from the noise.
 5. No operation is given a negative cost.
 6. The suggested workload runs each remaining suspect without the others.
@@ -21,10 +23,11 @@
 - A verdict needs four steps from one low point to the next, over all the runs, unless the floor keeps falling.
 - If over a third of the readings are in cycles that never finished, and no leak was found, the verdict is undecided.
 - A long climb with no dips, after level cycles, is undecided however long it is.
+- Growth that lies mostly in the last major cycle is undecided, until its troughs have climbed half as far again as a major collection usually frees.
 - If the major cycles rise, but are too few or too uneven to show a leak, the verdict is undecided. One of filling stays as it is.
 - A run that's shorter than the longest is taken to be warming up, unless its major cycles rose twice as much as the longest's did at the same age.
 - Growth that came mostly in one step isn't called a leak, since it may be something set up on first use.
-- A floor that stops rising only because an operation stopped running is still a leak.
+- A floor that stops rising only because an operation stopped running is still a leak, if there are enough low points to tie it to that operation.
 - A suspect is cleared once it can't be behind a tenth of the leak. A smaller leak that's certain is still confirmed.
 - If operations explain a leak as well as time does, they get the cost, and both are possible.
 - A forecast counts from the last reading, for the last run, and supposes no further restart. A time past 36,000 years is given as the longest Duration.
