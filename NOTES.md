@@ -2,7 +2,7 @@
 
 ## Open questions
 - How much is "clearly higher" in rule 8? It's taken to mean more, over the second half of the run, than troughs can scatter, which is usually what the gauge climbs between two readings around its last low point. A fifth of that is enough if every cycle rose, and its other readings rose with it. A smaller rise can still pass.
-- What is "slowing" in rule 8 when the load varies? It's taken to mean slowing both by the time and by the whole load, which is judged by how fast the gauge climbs. It isn't judged by each operation's counts, since then any that runs mostly during warm-up would keep a filled cache from passing.
+- What is "slowing" in rule 8 when the load varies? It's taken to mean slowing both by the time and by the whole load, which is judged by how fast the gauge climbs. It isn't judged by each operation's counts, since then any that runs mostly during warm-up would keep a filled cache from passing. So a leak with few major cycles can still pass if its operation alone dies down, though the rule below says that it shouldn't.
 - Does rule 3 cover a run that has had no cycle yet? It's taken to, if a run with at least as many readings cycles on its floor. A longer climb can still be called a leak.
 
 ## Rules that must always hold
@@ -27,7 +27,7 @@
 - If the major cycles rise, but are too few or too uneven to show a leak, the verdict is undecided. One of filling stays as it is.
 - A run that's shorter than the longest is taken to be warming up, unless its major cycles rose twice as much as the longest's did at the same age.
 - Growth that came mostly in one step isn't called a leak, since it may be something set up on first use.
-- A floor that stops rising only because an operation stopped running is still a leak, if there are enough low points to tie it to that operation.
+- A floor that stops rising only because an operation stopped running is still a leak.
 - A suspect is cleared once it can't be behind a tenth of the leak. A smaller leak that's certain is still confirmed.
 - If operations explain a leak as well as time does, they get the cost, and both are possible.
 - A forecast counts from the last reading, for the last run, and supposes no further restart. A time past 36,000 years is given as the longest Duration.
