@@ -134,10 +134,10 @@ test "no timed heap that leaks passes, and nearly all are called leaks" {
 }
 
 // Where the two timers drift apart, the troughs creep up, so not all of these can pass.
-test "most timed heaps that don't leak pass, and hardly any is called a leak" {
+test "most timed heaps that don't leak pass, and none is called a leak" {
   found = timed_verdicts(0)
   expect found.count(passes) >= 187
-  expect found.count(each => each is :leak(_)) <= 3
+  expect found.count(each => each is :leak(_)) == 0
 }
 
 type Trouble = nothing | cache | noise | uneven_cycles | late_start | spike | read_at_collections
