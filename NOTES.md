@@ -26,6 +26,7 @@
 - Growth that lies mostly in the last major cycle is undecided, until its troughs have climbed half as far again as a major collection usually frees.
 - If the major cycles rise, but are too few or too uneven to show a leak, the verdict is undecided. One of filling stays as it is.
 - A run that's shorter than the longest is taken to be warming up, unless its major cycles rose twice as much as the longest's did at the same age.
+- If collections come at even intervals, growth is undecided until a run has gained one and a half times what the gauge usually climbs between two readings. Less is enough if it follows the operations' counts, or if a third of the troughs in a row are exactly level.
 - Growth that came mostly in one step isn't called a leak, since it may be something set up on first use.
 - A floor that stops rising only because an operation stopped running is still a leak.
 - A suspect is cleared once it can't be behind a tenth of the leak. A smaller leak that's certain is still confirmed.

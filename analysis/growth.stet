@@ -36,6 +36,11 @@ pub fn Growth.is_one_off(self) -> Bool {
   @leaked().any(leaked => leaked > total / 2)
 }
 
+// Whether the operations' counts explain the steps clearly better than time alone does.
+pub fn Growth.follows_operations(self) -> Bool {
+  evidence_for(@model, @model.groups(), [@model.time()] + @warm_ups) > clear_evidence
+}
+
 // Whether most of the growth came after the readings that are given for some of the runs.
 pub fn Growth.is_mostly_after(self, starts: Map<Run, Size>) -> Bool {
   late = math.sum_of_pairs(@model.steps, @leaked(), (step, leaked) => {

@@ -8,7 +8,7 @@ import ./floor { Floor }
 import ./input { Reading }
 import ./runs { Run }
 import ./steps
-import ./trace { Trace, is_moved }
+import ./trace { Trace, is_moved, percentile }
 
 // Troughs are thinned to about this many, which smooths out noise and leaves long cycles plain.
 // Shorter cycles are merged, and the lowest of several is just as good a low point.
@@ -266,8 +266,4 @@ fn lift(clock: [F64], trace: Trace, lows: [Size]) -> F64 {
   }
 
   total / F64(pairs) * F64(lows.size - 1)
-}
-
-fn percentile(amounts: [Int], percent: Int) -> Int {
-  if amounts.is_empty() { 0 } else { amounts.sorted()[(amounts.size - 1) * percent / 100] }
 }

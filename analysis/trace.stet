@@ -49,3 +49,7 @@ pub spec fn is_moved(a: [Reading], b: [Reading], run: Run) -> Bool {
       and a[i].at - a[run.start].at == b[i].at - b[run.start].at
   }
 }
+
+pub fn percentile(amounts: [Int], percent: Int) -> Int {
+  if amounts.is_empty() { 0 } else { amounts.sorted()[(amounts.size - 1) * percent / 100] }
+}

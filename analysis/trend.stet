@@ -9,6 +9,7 @@ import ./major_cycles
 import ./model { Model, clear_evidence, slight_evidence, sum_at }
 import ./runs { Run }
 import ./steps { Step }
+import ./timers
 
 const fewest_steps = 4
 
@@ -21,7 +22,7 @@ const coarse_steps = 16
 pub table Doubt      | explanation: Str {
   too_few_low_points | "there are too few low points between restarts"
   unfinished_cycle   | "the gauge climbed for long without finishing a cycle"
-  unclear_growth     | "the floor rose, but too unevenly to call it a leak"
+  unclear_growth     | "the floor rose, but too little or too unevenly to call it a leak"
 }
 
 pub type Trend = steady | leveled_off | filling | growing(Growth) | undecided(Doubt)
@@ -132,10 +133,8 @@ fn estimate(
 
   model = Model(groups, fine)
   findings = look_for_growth(readings, floors, groups, model, evidence_needed)
-  if findings.filter(each => not each.is_one_off()).max_by(each => each.evidence)
-      is some(clearest) {
-    return :growing(clearest)
-  }
+  leaks = findings.filter(each => not each.is_one_off() and not timers.could_feign(each, readings))
+  if leaks.max_by(each => each.evidence) is some(clearest) { return :growing(clearest) }
 
   if not findings.is_empty() { return :undecided(:unclear_growth) }
   if has_long_unfinished_cycles(readings, floors) { return :undecided(:unfinished_cycle) }

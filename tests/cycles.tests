@@ -65,8 +65,19 @@ test "minor collections that climb between major ones aren't a leak, wherever th
 }
 
 test "a leak is found beneath both kinds of collection" {
-  levels = List.filled_by(1000, i => 100_000 * (i % 3) + 1000 * (i % 60 / 3) + i)
+  // Minor collections come after 2 readings and after 4 in turn, so they aren't on a timer.
+  levels = List.filled_by(1000, i => {
+    garbage = if i % 6 < 2 { i % 6 } else { i % 6 - 2 }
+    100_000 * garbage + 1000 * ((i - garbage) % 60 / 2) + i
+  })
+
   expect verdict(levels) is :leak(leak) and leak.per_hour.is_near(60, 0.01)
+}
+
+test "so small a leak is undecided if the collections are on a timer" {
+  // With no leak, a timer that's 10 parts in a million fast gives the same readings.
+  levels = List.filled_by(1000, i => 100_000 * (i % 3) + 1000 * (i % 60 / 3) + i)
+  expect verdict(levels) is :undecided(:unclear_growth)
 }
 
 test "a leak that begins after level cycles is still found" {
