@@ -201,3 +201,9 @@ test "a leak that begins in the last major cycle is found once it outgrows the c
   climb = List.filled_by(640, m => level[799] + 5000 * m + 700 * (60 * m % 437))
   expect verdict(level + climb) is :leak(_)
 }
+
+test "one major collection that cleared everything doesn't leave a leak" {
+  // The first ends near the top of its second cycle, and the other soon after the collection.
+  levels = each(timed_heap(0, 380, 32, 389), timed_heap(0, 406, 23, 189))
+  expect verdict(levels) is not :leak(_)
+}
