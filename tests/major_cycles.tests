@@ -207,3 +207,15 @@ test "one major collection that cleared everything doesn't leave a leak" {
   levels = each(timed_heap(0, 380, 32, 389), timed_heap(0, 406, 23, 189))
   expect verdict(levels) is not :leak(_)
 }
+
+test "once a major collection has shown the floor, a level heap is no leak wherever it stops" {
+  var rng = random.new(each(0..40))
+  minor_seconds = rng.between(150, 500)
+  minors = rng.between(15, 40)
+
+  // A fall isn't a trough until the reading after it.
+  cycle = (minor_seconds * minors).ceil_div(60)
+  for minutes in cycle + 2..3 * cycle by 7 {
+    expect verdict(timed_heap(0, minor_seconds, minors, minutes)) is not :leak(_)
+  }
+}
