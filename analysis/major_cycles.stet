@@ -145,10 +145,10 @@ fn lowest_of_cycles(trace: Trace, troughs: [Size], depth: Int) -> List<Size> {
 }
 
 // Whether the troughs since the last low point have climbed by not much more than a major
-// collection usually frees. It takes two collections to say what's usual.
+// collection usually frees.
 fn ends_mid_cycle(trace: Trace, course: Course) -> Bool {
   lows = course.lows
-  if lows.size < 3 { return false }
+  if lows.size < 2 { return false }
   freed = List.filled_by(lows.size - 1, i => {
     trace.rise(lows[i + 1], highest_trough(trace, course, lows[i], lows[i + 1]))
   })
