@@ -54,3 +54,8 @@ test "a single major collection at the end isn't enough to call a gauge healthy"
   levels = List.filled_by(62, i => 100_000 * (i % 3) + 1000 * (i % 60 / 3))
   expect analyze([], gauge(levels)).verdict is :undecided(:too_few_low_points)
 }
+
+test "a leak that ends in a crash isn't called healthy because start-up had a spike" {
+  handles = List.filled_by(1000, i => if 10 < i < 30 { 5000 } else { 20 + i })
+  expect analyze([], gauge(handles + [0])).verdict is :undecided(:too_few_low_points)
+}
