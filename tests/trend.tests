@@ -1,6 +1,6 @@
 import leakfinder { Reading, analyze }
 import random
-import ./helpers { gauge, is_within, operations, soak, traffic, whole }
+import ./helpers { gauge, is_within, operations, passes, soak, traffic, whole }
 
 test "a leak far smaller than the garbage is found and measured" {
   seed = each(0..10)
@@ -58,4 +58,16 @@ test "a single major collection at the end isn't enough to call a gauge healthy"
 test "a leak that ends in a crash isn't called healthy because start-up had a spike" {
   handles = List.filled_by(1000, i => if 10 < i < 30 { 5000 } else { 20 + i })
   expect analyze([], gauge(handles + [0])).verdict is :undecided(:too_few_low_points)
+}
+
+test "no start or ending lets a floor pass that rose until its last readings" {
+  garbage = each(0, 1000)
+  spike = each(0, 50_000)
+  onset = each(0, 300, 500)
+  levels = List.filled_by(600, i => {
+    10_000 + 20 * max(0, i - onset) + garbage * (i % 5) + if 10 < i < 30 { spike } else { 0 }
+  })
+
+  ending = List.filled(each(1, 2, 4, 10, 50), each(0, 9000))
+  expect not passes(analyze([], gauge(levels + ending)).verdict)
 }
