@@ -6,13 +6,16 @@ import ./runs { Run }
 // With this many cycles, their troughs are enough to follow the floor, however shallow they are.
 const many_cycles = 16
 
+// A fall is followed over this many stretches, which smooths out noise.
+const falling_stretches = 8
+
 pub data Floor {
   run: Run,
   // Positions in the list of readings, in order.
   low_points: List<Size>,
   // How many more there would have been, if the gauge hadn't gone lower afterward.
   undercut: Int,
-  // Whether the gauge settled lowest at the end, and highest in the first half.
+  // Whether the gauge settled lowest at the end, and was falling all through the second half.
   has_fallen: Bool,
 } where not low_points.is_empty()
 
@@ -159,9 +162,12 @@ fn typical_bend(levels: [Level]) -> F64 {
   bends[(bends.size - 1) / 2]
 }
 
+// The two ends don't show a fall, since start-up may have a spike, and a crash leaves a low
+// reading.
 fn has_fallen(levels: [Level]) -> Bool {
-  levels.last() == levels.min()
-    and levels.first_items(levels.size.ceil_div(2)).max() == levels.max()
+  late = levels[levels.size / 2..]
+  tops = late.chunks(late.size.ceil_div(falling_stretches)).map(stretch => stretch.max() else 0)
+  levels.last() == levels.min() and tops.reversed().is_sorted()
 }
 
 fn widest_gap(lows: [Size]) -> Int {
