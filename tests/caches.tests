@@ -1,5 +1,5 @@
 import leakfinder { Verdict, analyze }
-import ./helpers { is_within, minute, operations, soak, traffic }
+import ./helpers { gauge, is_within, minute, operations, soak, traffic }
 
 // A test of 600 minutes, with 10 kB of noise.
 fn verdict(seed: Int, retained: fn(F64, [F64]) -> F64) -> Verdict {
@@ -51,4 +51,9 @@ test "a warm-up doesn't hide a leak that's a tenth of its size" {
   })
 
   expect found is :leak(leak) and is_within(leak.per_hour, 15, of: 100 * 50 * 60)
+}
+
+test "a cache that filled early and has been shrinking since isn't a leak" {
+  levels = List.filled_by(400, i => 1_000_000 + 5000 * min(i, 60) - 30 * max(0, i - 60))
+  expect analyze([], gauge(levels)).verdict is not :leak(_)
 }
