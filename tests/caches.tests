@@ -1,4 +1,5 @@
 import leakfinder { Verdict, analyze }
+import random
 import ./helpers { gauge, is_within, minute, operations, soak, traffic }
 
 // A test of 600 minutes, with 10 kB of noise.
@@ -55,5 +56,17 @@ test "a warm-up doesn't hide a leak that's a tenth of its size" {
 
 test "a cache that filled early and has been shrinking since isn't a leak" {
   levels = List.filled_by(400, i => 1_000_000 + 5000 * min(i, 60) - 30 * max(0, i - 60))
+  expect analyze([], gauge(levels)).verdict is not :leak(_)
+}
+
+test "a cache that fills in the first half isn't a leak, however few low points come after it" {
+  var rng = random.new(each(0..40))
+  warm_up = rng.between(100, 750)
+  major = 3 * rng.between(20, 100)
+  noise = each(1, 100, 2000)
+  levels = List.filled_by(1500, i => {
+    20_000 * min(i, warm_up) + 100_000 * (i % 3) + 1000 * (i % major / 3) + rng.below(noise)
+  })
+
   expect analyze([], gauge(levels)).verdict is not :leak(_)
 }
