@@ -84,17 +84,32 @@ fn thinned(readings: [Reading], lows: [Size], stride: Int) -> List<Size> {
   claim every low in result { lows.has(low) }
 
   blocks = min(lows.size, max(fewest_blocks, lows.size / stride))
-  lowest_in_blocks(lows, blocks, low => readings[low].level)
+
+  // Low points may crowd into the warm-up. Then one block would hold all of the rest of the run,
+  // and its lowest would make the run seem to end while it was still rising.
+  widest = (lows[lows.size - 1] - lows[0] + 1).ceil_div(4)
+  lowest_in_blocks(lows, blocks, low => readings[low].level, widest)
 }
 
-// The blocks are of even size, since the lowest of a short last block would tend to be higher.
-pub fn lowest_in_blocks(lows: [Size], blocks: Size, level: pure fn(Size) -> Int) -> List<Size> {
+// The blocks are of even size, since the lowest of a short last block would tend to be higher. One
+// that spans more than `widest` readings is divided.
+pub fn lowest_in_blocks(
+  lows: [Size],
+  blocks: Size,
+  level: pure fn(Size) -> Int,
+  widest: Int = Int.max_value(),
+) -> List<Size> {
   claim every low in result { lows.has(low) }
 
-  List.filled_by(blocks, i => {
+  var lowest = List<Size>()
+  for i in 0..blocks {
     block = lows[i * lows.size / blocks..(i + 1) * lows.size / blocks]
-    block.min_by(low => level(low)) else panic("there are no more blocks than low points")
-  })
+    for part in block.chunks_by(low => (low - block[0]) / widest) {
+      lowest.push(part.min_by(low => level(low)) else panic("no part is empty"))
+    }
+  }
+
+  lowest
 }
 
 // The steps that start after some part of the longest run's time.
