@@ -71,3 +71,8 @@ test "no start or ending lets a floor pass that rose until its last readings" {
   ending = List.filled(each(1, 2, 4, 10, 50), each(0, 9000))
   expect not passes(analyze([], gauge(levels + ending)).verdict)
 }
+
+test "a floor that has been falling ever since its warm-up isn't said to be still rising" {
+  levels = List.filled_by(400, i => 1_000_000 + 5000 * min(i, 60) - 500 * i)
+  expect analyze([], gauge(levels)).verdict is :leveled_off
+}
