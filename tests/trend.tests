@@ -76,3 +76,14 @@ test "a floor that has been falling ever since its warm-up isn't said to be stil
   levels = List.filled_by(400, i => 1_000_000 + 5000 * min(i, 60) - 500 * i)
   expect analyze([], gauge(levels)).verdict is :leveled_off
 }
+
+test "a floor that warms up and then keeps falling passes, however far it falls" {
+  warm_up = each(20, 60, 150)
+  fall = each(1, 30, 200, 500, 2000)
+  garbage = each(0, 10_000)
+  levels = List.filled_by(400, i => {
+    1_000_000 + 5000 * min(i, warm_up) - fall * max(0, i - warm_up) + garbage * (i % 5)
+  })
+
+  expect passes(analyze([], gauge(levels)).verdict)
+}
