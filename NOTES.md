@@ -20,7 +20,7 @@
 - A reading at the very time of a restart is left out.
 - The counts of a run's first reading aren't used, since some of that work came before the restart.
 - An operation that never ran is in no group, and isn't a suspect.
-- A verdict needs four steps from one low point to the next, over all the runs, unless the floor keeps falling all through the second half of each.
+- A verdict needs four steps from one low point to the next, over all the runs, unless the floor keeps falling in each. One that falls all through the second half passes, even if it ends higher than it began.
 - If over a third of the readings are in cycles that never finished, and no leak was found, the verdict is undecided.
 - A long climb with no dips, after level cycles, is undecided however long it is.
 - Growth that lies mostly in the last major cycle is undecided, until its troughs have climbed half as far again as a major collection usually frees.

@@ -15,7 +15,7 @@ pub data Floor {
   low_points: List<Size>,
   // How many more there would have been, if the gauge hadn't gone lower afterward.
   undercut: Int,
-  // Whether the gauge settled lowest at the end, and was falling all through the second half.
+  // Whether the gauge came down, and never settled higher again in the second half.
   has_fallen: Bool,
 } where not low_points.is_empty()
 
@@ -162,12 +162,26 @@ fn typical_bend(levels: [Level]) -> F64 {
   bends[(bends.size - 1) / 2]
 }
 
-// The two ends don't show a fall, since start-up may have a spike, and a crash leaves a low
+// The two ends alone don't show a fall, since start-up may have a spike, and a crash leaves a low
 // reading.
 fn has_fallen(levels: [Level]) -> Bool {
-  late = levels[levels.size / 2..]
-  tops = late.chunks(late.size.ceil_div(falling_stretches)).map(stretch => stretch.max() else 0)
-  levels.last() == levels.min() and tops.reversed().is_sorted()
+  late = stretches(levels[levels.size / 2..])
+  if any i in 1..late.size { late[i].top > late[i - 1].top } { return false }
+
+  // After a warm-up the gauge may never get back to where it began, so a long fall will do instead.
+  levels.last() == levels.min()
+    or (late.size == falling_stretches
+      and every i in 1..late.size { late[i].bottom < late[i - 1].bottom })
+}
+
+data Stretch { bottom: Level, top: Level }
+
+fn stretches(levels: [Level]) -> List<Stretch> {
+  count = min(falling_stretches, levels.size)
+  List.filled_by(count, i => {
+    own = levels[i * levels.size / count..(i + 1) * levels.size / count].sorted()
+    Stretch { bottom: own[0], top: own[own.size - 1] }
+  })
 }
 
 fn widest_gap(lows: [Size]) -> Int {

@@ -95,7 +95,7 @@ fn reconsider(take first: Judgment, readings: [Reading], groups: [List<Size>]) -
     first.trend = :undecided(:unfinished_cycle)
   }
 
-  if majors.rise is :stopped { return first }
+  if majors.rise is :stopped or is_falling(readings, first.floors) { return first }
 
   // The rise has already been weighed against the scatter, so less is asked of these few steps.
   second = estimate(readings, majors.floors, groups, slight_evidence)
@@ -138,7 +138,10 @@ fn estimate(
 
   if not findings.is_empty() { return :undecided(:unclear_growth) }
   if has_long_unfinished_cycles(readings, floors) { return :undecided(:unfinished_cycle) }
-  without_leak(model)
+
+  // A fall undercuts its own low points, so the fit may only see the warm-up before it.
+  described = without_leak(model)
+  if described is not :steady and is_falling(readings, floors) { :leveled_off } else { described }
 }
 
 // A floor that keeps falling undercuts all of its low points but the last, however long it's
