@@ -87,3 +87,8 @@ test "a floor that warms up and then keeps falling passes, however far it falls"
 
   expect passes(analyze([], gauge(levels)).verdict)
 }
+
+test "handles that stop being closed late in the test aren't called healthy" {
+  levels = List.filled_by(700, i => 5 + i % 2) + List.filled_by(300, i => 5 + 100 * i)
+  expect analyze([], gauge(levels)).verdict is :undecided(:unfinished_cycle)
+}
