@@ -1,6 +1,6 @@
 import leakfinder { Reading, analyze }
 import random
-import ./helpers { gauge, is_within, operations, passes, soak, traffic, whole }
+import ./helpers { gauge, is_within, operations, passes, soak, traffic, whole, with_restart }
 
 test "a leak far smaller than the garbage is found and measured" {
   seed = each(0..10)
@@ -91,4 +91,17 @@ test "a floor that warms up and then keeps falling passes, however far it falls"
 test "handles that stop being closed late in the test aren't called healthy" {
   levels = List.filled_by(700, i => 5 + i % 2) + List.filled_by(300, i => 5 + 100 * i)
   expect analyze([], gauge(levels)).verdict is :undecided(:unfinished_cycle)
+}
+
+test "a climb that dwarfs every cycle never passes, however long the gauge was level" {
+  period = each(2, 5, 12)
+  level = List.filled_by(each(300, 3000), i => 1000 + 10 * (i % period))
+  runaway = level + List.filled_by(each(5, 20) * period, i => 1000 + 10 * i)
+  expect not passes(analyze([], gauge(runaway)).verdict)
+  expect not passes(with_restart(runaway, level)) and not passes(with_restart(level, runaway))
+}
+
+test "a gauge that sits idle at the end, as high as a cycle takes it, is steady" {
+  levels = List.filled_by(900, i => 1000 * (i % 5)) + List.filled(100, 4000)
+  expect analyze([], gauge(levels)).verdict is :steady
 }
