@@ -25,6 +25,26 @@ pub spec fn Floor.is_within_run(self) -> Bool {
 
 pub fn Floor.last_low(self) -> Size { @low_points[@low_points.size - 1] }
 
+// How far the gauge got above a low point, in a stretch of `length` readings that began there.
+pub data Climb { length: Int, height: Int }
+
+// The climb to the peak of each cycle, from one low point to the next.
+pub fn Floor.cycles(self, readings: [Reading]) -> List<Climb> {
+  List.filled_by(@low_points.size - 1, i => {
+    from = @low_points[i]
+    own = readings[from..@low_points[i + 1]]
+    peak = own.max_by(reading => reading.level) else panic("low points are in order")
+    Climb { length: own.size, height: peak.level - readings[from].level }
+  })
+}
+
+// The climb from the last low point to the run's last reading.
+pub fn Floor.last_climb(self, readings: [Reading]) -> Climb {
+  from = @last_low()
+  last = @run.end - 1
+  Climb { length: last - from, height: readings[last].level - readings[from].level }
+}
+
 // The same floor, without any low point that's higher than another.
 pub fn Floor.leveled(self, readings: [Reading]) -> Floor {
   claim result.run == @run and every low in result.low_points { @low_points.has(low) }

@@ -10,6 +10,7 @@ import ./model { Model, clear_evidence, slight_evidence, sum_at }
 import ./runs { Run }
 import ./steps { Step }
 import ./timers
+import ./trace { percentile }
 
 const fewest_steps = 4
 
@@ -213,13 +214,16 @@ fn without_leak(model: Model) -> Trend {
   if is_slowing { :filling } else { :undecided(:unclear_growth) }
 }
 
-// Whether over a third of the readings come after their run's last low point and end above it.
+// Whether over a third of the readings come after their run's last low point and end above it, or
+// some run ends in a climb that dwarfs the finished cycles.
 fn has_long_unfinished_cycles(readings: [Reading], floors: [Floor]) -> Bool {
-  unfinished = floors.sum(floor => {
-    last_low = floor.last_low()
-    last = floor.run.end - 1
-    if readings[last].level > readings[last_low].level { last - last_low } else { 0 }
-  })
+  climbs = floors.map(floor => floor.last_climb(readings)).filter(climb => climb.height > 0)
+  if climbs.sum(climb => climb.length) * 3 > readings.size { return true }
 
-  unfinished * 3 > readings.size
+  finished = floors.flat_map(floor => floor.cycles(readings))
+  longest = finished.map(cycle => cycle.length).max() else return false
+
+  // The highest cycle is no guide, since start-up may have a spike.
+  usual_height = percentile(finished.map(cycle => cycle.height), 50)
+  climbs.any(climb => climb.length > 2 * longest and climb.height / 2 > usual_height)
 }
