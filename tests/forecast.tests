@@ -51,3 +51,13 @@ test "the forecast comes true when the test goes on" {
   expect leak.forecast is some(found)
     and is_within(found.floor_reaches_limit.float_seconds() / 60, 10, of: F64(minutes - 1000))
 }
+
+test "a burst of an innocent operation at start-up doesn't swell the leak" {
+  var counts = traffic(1, 600)
+  for i, edit row in counts {
+    row[1] = if i < 4 { 1_000_000 } else { 2 }
+  }
+
+  leak = leak_in(analyze(operations, soak(1, counts, 1e3, (time, _) => 1e4 * time)))
+  expect is_within(leak.per_hour, 5, of: 6e5)
+}
