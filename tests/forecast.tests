@@ -1,4 +1,4 @@
-import leakfinder { Forecast, Level, Reading, analyze }
+import leakfinder { Count, Forecast, Level, Reading, analyze }
 import ./helpers { gauge, is_within, leak_in, minute, operations, soak, traffic }
 
 fn forecast(levels: [Int], limit: Level, restarts: [Moment] = []) -> Forecast {
@@ -60,4 +60,38 @@ test "a burst of an innocent operation at start-up doesn't swell the leak" {
 
   leak = leak_in(analyze(operations, soak(1, counts, 1e3, (time, _) => 1e4 * time)))
   expect is_within(leak.per_hour, 5, of: 6e5)
+}
+
+// Searches run at a trickle, but for a burst in the first minutes of each run, which lasts 600.
+fn with_bursts(seed: Int, minutes: Size, burst_minutes: Int) -> List<List<Count>> {
+  var counts = traffic(seed, minutes, [600, 2, 50])
+  for i, edit row in counts {
+    if i % 600 < burst_minutes { row[1] = 1_000_000 }
+  }
+
+  counts
+}
+
+test "no burst of an innocent operation changes the rate or the forecast" {
+  seed = each(0..8)
+  counts = with_bursts(seed, each(600, 603), each(4, 60))
+  cache = each(0.0, 1e7)
+  readings = soak(seed, counts, 1e4, (time, done) => {
+    200 * done[2] + cache * (min(time.floor_mod(600), 120) / 40).floor()
+  })
+
+  leak = leak_in(analyze(operations, readings[..600], limit: 1_100_000_000))
+  expect is_within(leak.per_hour, 15, of: 6e5)
+
+  // A stub of a run adds a burst that no step covers. Its garbage counts as floor, so the limit is
+  // far off.
+  restarted = leak_in(analyze(operations, readings, [minute(600) - 1s], limit: 11_000_000_000))
+  expect restarted.forecast is some(left)
+    and is_within(left.floor_reaches_limit.float_seconds() / 3600, 15, of: 1e10 / 6e5)
+}
+
+test "a burst of the operation that leaks does count" {
+  counts = with_bursts(1, 600, 4)
+  leak = leak_in(analyze(operations, soak(1, counts, 1e3, (_, done) => 5000 * done[1])))
+  expect is_within(leak.per_hour, 5, of: 5000 * 3e6 / 10)
 }
