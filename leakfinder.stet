@@ -12,6 +12,7 @@ import ./analysis/groups
 import ./analysis/input
 import ./analysis/least_squares
 import ./analysis/model
+import ./analysis/pace { Pace }
 import ./analysis/plan
 import ./analysis/runs
 import ./analysis/trend
@@ -142,7 +143,8 @@ pub fn analyze(
     :filling => :filling
     :undecided(doubt) => :undecided(doubt)
     :growing(growth) => {
-      per_second = growth.per_second(readings, lives)
+      leaking = Pace(growth, readings, lives)
+      per_second = leaking.average(readings, lives)
       suspects = blame.suspects(growth, operations, alike)
       background = blame.background(growth)
       ranked = suspects.sorted_by(suspect => (Int(suspect.standing), -suspect.share))
@@ -160,7 +162,7 @@ pub fn analyze(
         per_hour: per_second * 3600,
         suspects: ranked,
         background,
-        forecast: limit.map(level => forecast.until(level, growth, per_second, readings, floors)),
+        forecast: limit.map(level => forecast.until(level, leaking, per_second, readings, floors)),
         plan: workload,
       })
     }

@@ -67,16 +67,9 @@ fn cost(leaked: F64, calls: F64) -> Weight {
 fn standing(growth: Growth, column: Size) -> Standing {
   model = growth.model
   if model.total(column) == 0 { return :unmeasured }
+  if growth.needs(column) { return :confirmed }
 
   all = model.sources() + growth.warm_ups
-  if growth.full_fit.weights[column] > 0 {
-    without = model.fit(all.filter(other => other != column))
-    for_picking = 2 * F64(model.sources().size).ln()
-    if model.evidence(growth.full_fit, over: without) > clear_evidence + for_picking {
-      return :confirmed
-    }
-  }
-
   notable = model.fit_with_least(all, column, notable_share * growth.total() / model.total(column))
   if model.evidence(growth.full_fit, over: notable) > clear_evidence { :cleared } else { :possible }
 }

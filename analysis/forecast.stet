@@ -1,8 +1,8 @@
 // Says when a leak will use up the resource.
 
 import ./floor { Floor }
-import ./growth { Growth }
 import ./input { Level, Reading }
+import ./pace { Pace }
 
 // Both times count from the last reading, and suppose the test's average workload and no restart.
 pub data Forecast {
@@ -14,7 +14,7 @@ pub data Forecast {
 
 pub fn until(
   limit: Level,
-  growth: Growth,
+  pace: Pace,
   per_second: F64,
   readings: [Reading],
   floors: [Floor],
@@ -24,8 +24,8 @@ pub fn until(
 
   // A process that was just restarted hasn't yet warmed up or shown its peaks, but an older one
   // has.
-  level = floor_at_end(growth, readings, last) + warm_up_to_come(growth, readings, last, longest)
-  peaks = max(peak_height(growth, readings, last), peak_height(growth, readings, longest))
+  level = floor_at_end(pace, readings, last) + warm_up_to_come(pace, readings, last, longest)
+  peaks = max(peak_height(pace, readings, last), peak_height(pace, readings, longest))
   Forecast {
     peaks_reach_limit: time_to_use(F64(limit) - level - peaks, per_second),
     floor_reaches_limit: time_to_use(F64(limit) - level, per_second),
@@ -37,31 +37,31 @@ fn age(readings: [Reading], floor: Floor, at: Size) -> Duration {
 }
 
 // The last low point, and what has leaked since.
-fn floor_at_end(growth: Growth, readings: [Reading], floor: Floor) -> F64 {
+fn floor_at_end(pace: Pace, readings: [Reading], floor: Floor) -> F64 {
   low = floor.last_low()
-  F64(readings[low].level) + growth.leaked_over(readings[low..floor.run.end])
+  F64(readings[low].level) + pace.leaked_over(readings[low..floor.run.end])
 }
 
 // How much the older run's floor rose once it was the younger's age, apart from what leaked.
-fn warm_up_to_come(growth: Growth, readings: [Reading], younger: Floor, older: Floor) -> F64 {
+fn warm_up_to_come(pace: Pace, readings: [Reading], younger: Floor, older: Floor) -> F64 {
   so_far = age(readings, younger, younger.last_low())
   from =
     older.low_points.last_where(low => age(readings, older, low) <= so_far) else older.low_points[0]
   to = older.last_low()
-  max(0, F64(readings[to].level - readings[from].level) - growth.leaked_over(readings[from..=to]))
+  max(0, F64(readings[to].level - readings[from].level) - pace.leaked_over(readings[from..=to]))
 }
 
 // How far the highest peak in a run's second half stood above its floor. The first half is left out
 // because start-up often has a peak that never comes again.
-fn peak_height(growth: Growth, readings: [Reading], floor: Floor) -> F64 {
+fn peak_height(pace: Pace, readings: [Reading], floor: Floor) -> F64 {
   var highest = 0.0
   for i in (floor.run.start + floor.run.end) / 2..floor.run.end {
     // An earlier peak would be higher now, by what has leaked since.
-    if i > floor.run.start { highest += growth.leaked_over(readings[i - 1..=i]) }
+    if i > floor.run.start { highest += pace.leaked_over(readings[i - 1..=i]) }
     highest = max(highest, F64(readings[i].level))
   }
 
-  max(0, highest - floor_at_end(growth, readings, floor))
+  max(0, highest - floor_at_end(pace, readings, floor))
 }
 
 fn time_to_use(room: F64, per_second: F64) -> Duration { duration(max(0, room) / per_second) }

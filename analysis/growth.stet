@@ -1,7 +1,6 @@
 // Looks for continuing growth that warm-up can't account for.
 
 import math
-import ./input { Reading }
 import ./least_squares { Fit }
 import ./model { Model, clear_evidence, slight_evidence, sum_at }
 import ./runs { Run }
@@ -24,10 +23,12 @@ pub fn Growth.total(self) -> F64 {
   math.sum_of(@model.sources(), column => @fit.weights[column] * @model.total(column))
 }
 
-// The rate under the whole test's average workload, though the fit may have used just part of it.
-pub fn Growth.per_second(self, readings: [Reading], lives: [Run]) -> F64 {
-  math.sum_of(lives, run => @leaked_over(readings[run.start..run.end]))
-    / runs.seconds(readings, lives)
+// Whether the leak can't be explained without one of the sources.
+pub fn Growth.needs(self, column: Size) -> Bool {
+  if @full_fit.weights[column] == 0 { return false }
+  without = @model.fit((@model.sources() + @warm_ups).filter(other => other != column))
+  for_picking = 2 * F64(@model.sources().size).ln()
+  @model.evidence(@full_fit, over: without) > clear_evidence + for_picking
 }
 
 // Whether most of the growth came in one step, as when an operation sets something up on first use.
@@ -48,19 +49,6 @@ pub fn Growth.is_mostly_after(self, starts: Map<Run, Size>) -> Bool {
   })
 
   late > @total() / 2
-}
-
-// What the fitted costs say leaked from the first of some readings to the last.
-pub fn Growth.leaked_over(self, readings: [Reading]) -> F64 {
-  var leaked = 0.0
-  for i in 1..readings.size {
-    leaked += @fit.weights[@model.time()] * (readings[i].at - readings[i - 1].at).float_seconds()
-    for column, operation in @model.counted {
-      leaked += @fit.weights[column] * F64(readings[i].counts[operation])
-    }
-  }
-
-  leaked
 }
 
 // How often an operation ran while the leak was measured.
