@@ -95,3 +95,10 @@ test "a burst of the operation that leaks does count" {
   leak = leak_in(analyze(operations, soak(1, counts, 1e3, (_, done) => 5000 * done[1])))
   expect is_within(leak.per_hour, 5, of: 5000 * 3e6 / 10)
 }
+
+test "peaks that are twice the floor rise twice as fast" {
+  // The peaks reach 1,000,000 when the floor is at 500,000, in minute 4,000.
+  levels = List.filled_by(1000, i => (100_000 + 100 * i) * (4 + i % 5) / 4)
+  found = forecast(levels, 1_000_000)
+  expect is_within(found.peaks_reach_limit.float_seconds() / 60, 2, of: 3000)
+}
