@@ -1,4 +1,5 @@
 import leakfinder { Count, Forecast, Level, Reading, analyze }
+import random
 import ./helpers { gauge, is_within, leak_in, minute, operations, soak, traffic }
 
 fn forecast(levels: [Int], limit: Level, restarts: [Moment] = []) -> Forecast {
@@ -101,4 +102,32 @@ test "peaks that are twice the floor rise twice as fast" {
   levels = List.filled_by(1000, i => (100_000 + 100 * i) * (4 + i % 5) / 4)
   found = forecast(levels, 1_000_000)
   expect is_within(found.peaks_reach_limit.float_seconds() / 60, 2, of: 3000)
+}
+
+// The minutes after the first 1,000 until a level first reaches the limit.
+fn minutes_left(levels: [Int], limit: Int) -> F64 {
+  F64(levels[1000..].find_where(level => level >= limit) else panic("it gets there"))
+}
+
+test "the peaks reach the limit about when they were forecast to, however they grow" {
+  var rng = random.new(each(0..5)), levels = List<Int>()
+  (fixed, percent) = each((50_000, 0), (0, 50), (0, 100), (50_000, 300))
+  while levels.size < 5000 {
+    length = rng.between(5, 12)
+    floor = 100_000 + 100 * levels.size
+    height = (fixed + floor * percent / 100) * rng.between(95, 105) / 100
+    levels += List.filled_by(length, i => floor + 100 * i + height * i / (length - 1))
+  }
+
+  // With a near limit, the peaks' scatter would decide when they reach it.
+  limit = levels[..5000].max() else panic("there are levels")
+  found = forecast(levels[..1000], limit).peaks_reach_limit
+  expect is_within(found.float_seconds() / 60, 15, of: minutes_left(levels, limit))
+}
+
+test "peaks that only scatter aren't taken to be growing" {
+  seed = each(0..20)
+  readings = soak(seed, traffic(seed, 1000), 1e4, (_, done) => 200 * done[2])
+  found = leak_in(analyze(operations, readings, limit: 11_000_000_000)).forecast
+  expect found is some(left) and left.peaks_reach_limit > left.floor_reaches_limit * 9 / 10
 }
