@@ -26,7 +26,7 @@ pub spec fn Floor.is_within_run(self) -> Bool {
 pub fn Floor.last_low(self) -> Size { @low_points[@low_points.size - 1] }
 
 // How far the gauge got above a low point, in a stretch of `length` readings that began there.
-pub data Climb { length: Int, height: Int }
+pub data Climb { from: Size, length: Int, height: Int }
 
 // The climb to the peak of each cycle, from one low point to the next.
 pub fn Floor.cycles(self, readings: [Reading]) -> List<Climb> {
@@ -34,7 +34,7 @@ pub fn Floor.cycles(self, readings: [Reading]) -> List<Climb> {
     from = @low_points[i]
     own = readings[from..@low_points[i + 1]]
     peak = own.max_by(reading => reading.level) else panic("low points are in order")
-    Climb { length: own.size, height: peak.level - readings[from].level }
+    Climb { from, length: own.size, height: peak.level - readings[from].level }
   })
 }
 
@@ -42,7 +42,7 @@ pub fn Floor.cycles(self, readings: [Reading]) -> List<Climb> {
 pub fn Floor.last_climb(self, readings: [Reading]) -> Climb {
   from = @last_low()
   last = @run.end - 1
-  Climb { length: last - from, height: readings[last].level - readings[from].level }
+  Climb { from, length: last - from, height: readings[last].level - readings[from].level }
 }
 
 // The same floor, without any low point that's higher than another.

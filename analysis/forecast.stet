@@ -2,6 +2,8 @@
 
 import ./floor { Floor }
 import ./input { Level, Reading }
+import ./least_squares { System }
+import ./model { clear_evidence }
 import ./pace { Pace }
 
 // Both times count from the last reading, and suppose the test's average workload and no restart.
@@ -26,8 +28,9 @@ pub fn until(
   // has.
   level = floor_at_end(pace, readings, last) + warm_up_to_come(pace, readings, last, longest)
   peaks = max(peak_height(pace, readings, last), peak_height(pace, readings, longest))
+  peaks_per_second = per_second + peak_growth(readings, longest)
   Forecast {
-    peaks_reach_limit: time_to_use(F64(limit) - level - peaks, per_second),
+    peaks_reach_limit: time_to_use(F64(limit) - level - peaks, peaks_per_second),
     floor_reaches_limit: time_to_use(F64(limit) - level, per_second),
   }
 }
@@ -62,6 +65,23 @@ fn peak_height(pace: Pace, readings: [Reading], floor: Floor) -> F64 {
   }
 
   max(0, highest - floor_at_end(pace, readings, floor))
+}
+
+// How much taller a run's cycles get in a second, as they do if the heap may grow to a multiple of
+// what's live. It's 0 unless that's clear. The first quarter is left out, as warm-up.
+fn peak_growth(readings: [Reading], floor: Floor) -> F64 {
+  from = floor.run.start + (floor.run.end - floor.run.start) / 4
+  cycles = floor.cycles(readings).filter(cycle => cycle.from >= from)
+  if cycles.size < 4 { return 0 }
+
+  first = readings[cycles[0].from].at
+  ages = cycles.map(cycle => (readings[cycle.from].at - first).float_seconds())
+  system = System([cycles.map(_ => 1.0), ages], cycles.map(cycle => F64(cycle.height)))
+  level = system.fit([0])
+  sloping = system.fit([0, 1])
+  rounding = F64(cycles.size) / 12 + system.target_squared * 1e-13
+  evidence = F64(cycles.size - 3) * ((level.error + rounding) / (sloping.error + rounding)).ln()
+  if evidence > clear_evidence { sloping.weights[1] } else { 0 }
 }
 
 fn time_to_use(room: F64, per_second: F64) -> Duration { duration(max(0, room) / per_second) }
