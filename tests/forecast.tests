@@ -131,3 +131,8 @@ test "peaks that only scatter aren't taken to be growing" {
   found = leak_in(analyze(operations, readings, limit: 11_000_000_000)).forecast
   expect found is some(left) and left.peaks_reach_limit > left.floor_reaches_limit * 9 / 10
 }
+
+test "a leak that began late is forecast at the pace that it has now" {
+  levels = List.filled_by(1000, i => 1000 * (i % 5) + 100 * max(0, i - 800))
+  expect is_within(forecast(levels, 120_000).floor_reaches_limit.float_seconds() / 60, 5, of: 1000)
+}
