@@ -1,6 +1,6 @@
 import leakfinder { Count, Forecast, Level, Reading, analyze }
 import random
-import ./helpers { gauge, is_within, leak_in, minute, operations, soak, traffic }
+import ./helpers { gauge, is_within, leak_in, minute, operations, soak, traffic, whole }
 
 fn forecast(levels: [Int], limit: Level, restarts: [Moment] = []) -> Forecast {
   leak_in(analyze([], gauge(levels), restarts, limit)).forecast else panic("there's a limit")
@@ -135,4 +135,16 @@ test "peaks that only scatter aren't taken to be growing" {
 test "a leak that began late is forecast at the pace that it has now" {
   levels = List.filled_by(1000, i => 1000 * (i % 5) + 100 * max(0, i - 800))
   expect is_within(forecast(levels, 120_000).floor_reaches_limit.float_seconds() / 60, 5, of: 1000)
+}
+
+test "the floor reaches the limit about when it was forecast to, whenever the leak began" {
+  seed = each(0..4)
+  counts = traffic(seed, 4000)
+  onset = each(0.0, 300, 500, 650, 750)
+  before = each(0.0, 2e3)
+  retained = List.filled_by(4000, m => before * F64(m) + 1e4 * max(0, F64(m) - onset))
+  readings = soak(seed, counts[..1000], 1e4, (time, _) => retained[whole(time)])
+  leak = leak_in(analyze(operations, readings, limit: whole(1e9 + retained[3999])))
+  expect leak.forecast is some(left)
+    and is_within(left.floor_reaches_limit.float_seconds() / 60, 20, of: 3000)
 }
