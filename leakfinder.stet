@@ -145,6 +145,7 @@ pub fn analyze(
     :growing(growth) => {
       leaking = Pace(growth, readings, lives)
       per_second = leaking.average(readings, lives)
+      latest_per_second = per_second * growth.speed_up()
       suspects = blame.suspects(growth, operations, alike)
       background = blame.background(growth)
       ranked = suspects.sorted_by(suspect => (Int(suspect.standing), -suspect.share))
@@ -162,7 +163,9 @@ pub fn analyze(
         per_hour: per_second * 3600,
         suspects: ranked,
         background,
-        forecast: limit.map(level => forecast.until(level, leaking, per_second, readings, floors)),
+        forecast: limit.map(
+          level => forecast.until(level, leaking, latest_per_second, readings, floors)
+        ),
         plan: workload,
       })
     }

@@ -113,16 +113,28 @@ fn simplest_fit(model: Model, warm_ups: [Size], full: Fit) -> Fit {
   full
 }
 
-// A cache that starts to fill midway has no curve, and fits as a leak. So this looks at the steps
-// that hold the last quarter of the supposed leak, where the floor has to rise much as the fit
-// says, and more from the leak than from warm-up.
+// The steps that hold the last quarter of the supposed leak: what the fit says leaked and warmed up
+// in them, and how far the floor rose apart from that warm-up.
+data Ending { leak: F64, warm_up: F64, rise: F64 }
+
+fn Growth.ending(self) -> Ending {
+  leaked = @leaked()
+  late = @model.last_quarter(leaked)
+  warm_up = sum_at(@model.rises_from(@fit, @warm_ups), late)
+  Ending { leak: sum_at(leaked, late), warm_up, rise: sum_at(@model.rises, late) - warm_up }
+}
+
+// How many times faster than the fit the leak had become by the end, or 1 if that isn't clear.
+pub fn Growth.speed_up(self) -> F64 {
+  ending = @ending()
+  if ending.rise - @model.jitter() > 1.1 * ending.leak { ending.rise / ending.leak } else { 1 }
+}
+
+// A cache that starts to fill midway has no curve, and fits as a leak. So at the end, the floor has
+// to rise much as the fit says, and more from the leak than from warm-up.
 fn lasts_to_the_end(growth: Growth) -> Bool {
-  leaked = growth.leaked()
-  late = growth.model.last_quarter(leaked)
-  late_leak = sum_at(leaked, late)
-  late_warm_up = sum_at(growth.model.rises_from(growth.fit, growth.warm_ups), late)
-  late_rise = sum_at(growth.model.rises, late) - late_warm_up
-  late_leak > late_warm_up and late_rise + growth.model.jitter() > late_leak / 3
+  ending = growth.ending()
+  ending.leak > ending.warm_up and ending.rise + growth.model.jitter() > ending.leak / 3
 }
 
 // A reading seldom comes just as a collection ends, so troughs scatter above the true floor, and
