@@ -1,5 +1,5 @@
-import leakfinder { Count, Plan, analyze }
-import ./helpers { is_within, leak_in, operations, soak, traffic, whole }
+import leakfinder { Count, Plan, Reading, analyze }
+import ./helpers { is_within, leak_in, minute, operations, soak, traffic, whole }
 
 fn plan_for(counts: [List<Count>], retained: fn(F64, [F64]) -> F64) -> Plan? {
   leak_in(analyze(operations, soak(1, counts, 1e4, retained))).plan
@@ -59,4 +59,30 @@ test "operations that the noise kept from being cleared are tried without the kn
   plan = plan_for(traffic(1, 600), (_, done) => 200 * done[2]) else panic("two suspects remain")
   expect plan.phases.map(phase => phase.mix.map(rate => rate.operation).join(" "))
     == ["browse", "search", ""]
+}
+
+// A count of handles, of which each call of the guilty operation leaves 50 open.
+fn handles(counts: [List<Count>], guilty: Size) -> List<Reading> {
+  var readings = List<Reading>(), open = 100
+  for m, row in counts {
+    open += 50 * row[guilty]
+    readings.push(Reading { at: minute(m), level: open, counts: row })
+  }
+
+  readings
+}
+
+// The last two operations only run together, once in so many minutes.
+fn rare_pair(every_minutes: Int) -> List<List<Count>> {
+  List.filled_by(24 * every_minutes, m => {
+    calls = if m % every_minutes == 3 { 1 } else { 0 }
+    [m * 7 % 31, calls, calls]
+  })
+}
+
+test "a suspect that ran every two hours gets to run in its phase" {
+  plan = leak_in(analyze(operations, handles(rare_pair(120), 1))).plan else panic("two remain")
+  expect plan.phases[0].mix.last() is some(rate)
+    and rate.operation == "search"
+    and rate.per_minute * F64(plan.phase_length / 1m) >= 1
 }
