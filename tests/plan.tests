@@ -10,11 +10,13 @@ fn follow(plan: Plan) -> List<List<Count>> {
   var counts = List<List<Count>>()
   for _ in 0..plan.rounds {
     for phase in plan.phases {
-      row = operations.map(name => {
-        Count(whole(phase.mix.first_where(rate => rate.operation == name)?.per_minute else 0))
+      rates = operations.map(name => {
+        phase.mix.first_where(rate => rate.operation == name)?.per_minute else 0
       })
 
-      counts.grow_by(plan.phase_length / 1m, row)
+      for m in 0..plan.phase_length / 1m {
+        counts.push(rates.map(rate => Count(whole(rate * F64(m + 1)) - whole(rate * F64(m)))))
+      }
     }
   }
 
@@ -85,4 +87,14 @@ test "a suspect that ran every two hours gets to run in its phase" {
   expect plan.phases[0].mix.last() is some(rate)
     and rate.operation == "search"
     and rate.per_minute * F64(plan.phase_length / 1m) >= 1
+}
+
+test "following the plan finds the culprit, however rarely it ran" {
+  guilty = each(1, 2)
+  first = analyze(operations, handles(rare_pair(each(5, 30, 120, 1440)), guilty))
+  plan = leak_in(first).plan else panic("two suspects remain")
+  expect analyze(operations, handles(follow(plan), guilty)).verdict is :leak(leak)
+    and leak.culprits() is [culprit]
+    and culprit.operations == [operations[guilty]]
+    and culprit.standing == :confirmed
 }
