@@ -33,4 +33,4 @@
 - If operations explain a leak as well as time does, they get the cost, and both are possible.
 - The rate counts every call in the test, even before the first low point. But an operation that isn't confirmed, and that the whole test ran over twice as often as the fitted steps did, only counts at the steps' rate.
 - A forecast counts from the last reading, for the last run, and supposes no further restart. If the leak was clearly faster in the last quarter of the fitted steps, the forecast goes by that pace, though `per_hour` and the costs stay averages. If the longest run's cycles were clearly getting taller, they're taken to go on doing so. A time past 36,000 years is given as the longest Duration.
-- A plan leaves out an operation that's confirmed by itself, and runs the cleared ones throughout. It doesn't know if one operation needs another.
+- A plan leaves out an operation that's confirmed by itself, and runs the cleared ones throughout. A rare suspect is sped up to five calls a phase. The plan doesn't know if one operation needs another.

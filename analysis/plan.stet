@@ -17,10 +17,14 @@ const cycles_per_phase = 20
 // In a phase, the leak would lift the floor by this many times its largest chance fall.
 const rise_over_jitter = 3
 
+// A suspect runs at least this often in its phase, since one or two calls would look like set-up.
+const least_calls = 5
+
 pub data Rate { operation: Text, per_minute: F64 }
 
 // The mix has each operation to run, at its average rate in the first test. `suspect` is the one
-// that the phase tries. It's none in the last phase, which shows what leaks without any of them.
+// that the phase tries, which runs faster than that if it was rare. It's none in the last phase,
+// which shows what leaks without any of them.
 pub data Phase { suspect: Text?, mix: List<Rate> }
 
 // Run the phases in turn, `rounds` times over and without a restart, and analyze the new readings.
@@ -151,16 +155,21 @@ fn design(
 
   if not roles.has(:tried) and background != :possible { return none }
 
+  least_rate = least_calls / (phase_length.float_seconds() / 60)
+  rates = List.filled_by(roles.size, at => {
+    if roles[at] == :tried { max(per_minute[at], least_rate) } else { per_minute[at] }
+  })
+
   var phases = List<Phase>()
   for operation in 0..roles.size {
     if roles[operation] != :tried { continue }
     phases.push(Phase {
       suspect: operations[operation],
-      mix: mix(operations, roles, per_minute, operation),
+      mix: mix(operations, roles, rates, operation),
     })
   }
 
-  phases.push(Phase { suspect: none, mix: mix(operations, roles, per_minute, none) })
+  phases.push(Phase { suspect: none, mix: mix(operations, roles, rates, none) })
   Plan { phases, phase_length, rounds }
 }
 
