@@ -24,5 +24,5 @@ fn is_quick(guilty: Size) -> Bool {
 }
 
 fn main() -> u8 {
-  if is_quick(operation_count) { 0 } else { 1 }
+  if [1, 40, 200, operation_count].all(guilty => is_quick(guilty)) { 0 } else { 1 }
 }
