@@ -70,6 +70,7 @@ fn standing(growth: Growth, column: Size) -> Standing {
   if growth.needs(column) { return :confirmed }
 
   all = model.sources() + growth.warm_ups
-  notable = model.fit_with_least(all, column, notable_share * growth.total() / model.total(column))
+  least = notable_share * growth.total() / model.total(column)
+  notable = model.fit_with_least(all, column, least, near: growth.full_fit.weights)
   if model.evidence(growth.full_fit, over: notable) > clear_evidence { :cleared } else { :possible }
 }

@@ -26,7 +26,8 @@ pub fn Growth.total(self) -> F64 {
 // Whether the leak can't be explained without one of the sources.
 pub fn Growth.needs(self, column: Size) -> Bool {
   if @full_fit.weights[column] == 0 { return false }
-  without = @model.fit((@model.sources() + @warm_ups).filter(other => other != column))
+  others = (@model.sources() + @warm_ups).filter(other => other != column)
+  without = @model.fit(others, near: @full_fit.weights)
   for_picking = 2 * F64(@model.sources().size).ln()
   @model.evidence(@full_fit, over: without) > clear_evidence + for_picking
 }

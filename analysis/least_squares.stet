@@ -52,9 +52,12 @@ pub fn System.less(self, column: Size, weight: F64) -> System {
   }
 }
 
-// The best fit that uses only the allowed columns.
-pub fn System.fit(self, allowed: [Size]) -> Fit {
-  var best = Active {}, error = @target_squared
+// The best fit that uses only the allowed columns. It's found sooner from weights that are near it.
+pub fn System.fit(self, allowed: [Size], near: [Weight] = []) -> Fit {
+  columns = allowed.filter(column => column < near.size and near[column] > 0)
+  start = Active { columns, weights: columns.map(column => near[column] * @lengths[column]) }
+  var best = @settled(start) else Active {}
+  var error = @error_of(best)
 
   // Rounding can make a column look useful when it isn't. It's set aside until the fit changes.
   var set_aside = List<Size>()
@@ -102,11 +105,15 @@ fn System.error_of(self, active: Active) -> F64 {
   })
 }
 
-// Brings in a column, and moves toward the unconstrained fit, dropping each column whose weight
-// reaches zero on the way. Returns none if the columns depend on each other.
 fn System.adding(self, take active: Active, column: Size) -> Active? {
   active.columns.push(column)
   active.weights.push(0)
+  @settled(active)
+}
+
+// Moves toward the unconstrained fit, dropping each column whose weight reaches zero on the way.
+// Returns none if the columns depend on each other.
+fn System.settled(self, take active: Active) -> Active? {
   loop {
     decreases active.columns.size
 

@@ -13,7 +13,9 @@ test "a weight that would be negative is zero" {
 }
 
 test "a column that isn't allowed isn't used" {
-  expect System([[1, 0], [0, 1]], [4, 3]).fit([1]).weights == [0, 3]
+  system = System([[1, 0], [0, 1]], [4, 3])
+  expect system.fit([1]).weights == [0, 3]
+  expect system.fit([1], near: [4, 3]).weights == [0, 3]
 }
 
 test "taking a share off the target leaves the rest to be fitted" {
@@ -30,7 +32,13 @@ test "no weight can be moved so as to lower the error" (seed: u32) {
   size = rng.between(1, 10)
   columns = List.filled_by(size, _ => List.filled_by(rows, _ => F64(rng.between(-1, 3))))
   target = List.filled_by(rows, _ => F64(rng.between(-5, 20)))
-  fit = System(columns, target).fit(List.filled_by(size, i => i))
+  near = if each(false, true) {
+    List.filled_by(size, _ => Weight(F64(rng.below(3))))
+  } else {
+    List<Weight>()
+  }
+
+  fit = System(columns, target).fit(List.filled_by(size, i => i), near)
 
   var residuals = copy target
   for i, column in columns {

@@ -6,7 +6,7 @@
 // hides a slow leak, so the model estimates the mix and fits by generalized least squares.
 
 import math
-import ./least_squares { Fit, System }
+import ./least_squares { Fit, System, Weight }
 import ./steps { Step }
 import ./warm_up
 
@@ -77,11 +77,19 @@ pub fn Model.seconds(self) -> [F64] { @columns[@time()] }
 // A column's sum over all of the steps.
 pub fn Model.total(self, column: Size) -> F64 { math.sum(@columns[column]) }
 
-pub fn Model.fit(self, columns: [Size]) -> Fit { @noise.system.fit(columns) }
+pub fn Model.fit(self, columns: [Size], near: [Weight] = []) -> Fit {
+  @noise.system.fit(columns, near)
+}
 
 // The best fit in which one of the columns has at least the given weight.
-pub fn Model.fit_with_least(self, columns: [Size], column: Size, weight: F64) -> Fit {
-  var fit = @noise.system.less(column, weight).fit(columns)
+pub fn Model.fit_with_least(
+  self,
+  columns: [Size],
+  column: Size,
+  weight: F64,
+  near: [Weight],
+) -> Fit {
+  var fit = @noise.system.less(column, weight).fit(columns, near)
   fit.weights[column] += weight
   fit
 }
