@@ -105,3 +105,10 @@ test "a gauge that sits idle at the end, as high as a cycle takes it, is steady"
   levels = List.filled_by(900, i => 1000 * (i % 5)) + List.filled(100, 4000)
   expect analyze([], gauge(levels)).verdict is :steady
 }
+
+test "a climb that dwarfs every cycle doesn't pass after a falling floor either" {
+  warm_up = each(0, 60)
+  falling = List.filled_by(700, i => 100_000 + 5000 * min(i, warm_up) - 100 * i + 1000 * (i % 5))
+  runaway = falling + List.filled_by(each(100, 200), i => falling[695] + 1000 * i)
+  expect analyze([], gauge(runaway)).verdict is :undecided(_)
+}
