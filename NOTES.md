@@ -22,7 +22,7 @@
 - An operation that never ran is in no group, and isn't a suspect.
 - A verdict needs four steps from one low point to the next, over all the runs, unless the floor keeps falling in each. One that falls all through the second half passes, even if it ends higher than it began.
 - If over a third of the readings are in cycles that never finished, and no leak was found, the verdict is undecided.
-- A climb with no dips after level cycles is undecided, however long it goes on, once it's twice as long as any cycle and twice as high as the usual one.
+- A climb with no dips after level cycles is undecided, however long it goes on, once it's twice as long as any cycle and twice as high as the usual one. After a falling floor, it's undecided once it ends above the later peaks.
 - Growth that lies mostly in the last major cycle is undecided, until its troughs have climbed half as far again as a major collection usually frees.
 - If the major cycles rise, but are too few or too uneven to show a leak, the verdict is undecided. One of filling stays as it is.
 - A run that's shorter than the longest is taken to be warming up, unless its major cycles rose twice as much as the longest's did at the same age.

@@ -45,6 +45,12 @@ pub fn Floor.last_climb(self, readings: [Reading]) -> Climb {
   Climb { from, length: last - from, height: readings[last].level - readings[from].level }
 }
 
+// Whether the run ends higher than it got in the later half of the way to its last low point.
+pub fn Floor.ends_highest(self, readings: [Reading]) -> Bool {
+  later = readings[(@run.start + @last_low()) / 2..=@last_low()]
+  later.all(reading => reading.level < readings[@run.end - 1].level)
+}
+
 // The same floor, without any low point that's higher than another.
 pub fn Floor.leveled(self, readings: [Reading]) -> Floor {
   claim result.run == @run and every low in result.low_points { @low_points.has(low) }

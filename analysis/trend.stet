@@ -220,6 +220,9 @@ fn has_long_unfinished_cycles(readings: [Reading], floors: [Floor]) -> Bool {
   climbs = floors.map(floor => floor.last_climb(readings)).filter(climb => climb.height > 0)
   if climbs.sum(climb => climb.length) * 3 > readings.size { return true }
 
+  // A falling floor has too few low points to show its cycles.
+  if is_falling(readings, floors) { return floors.any(floor => floor.ends_highest(readings)) }
+
   finished = floors.flat_map(floor => floor.cycles(readings))
   longest = finished.map(cycle => cycle.length).max() else return false
 
