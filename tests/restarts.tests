@@ -1,5 +1,6 @@
 import leakfinder { Run, analyze }
-import ./helpers { gauge, is_within, leak_in, minute, operations, soak, traffic }
+import random
+import ./helpers { gauge, is_within, leak_in, minute, operations, passes, soak, traffic }
 
 test "restarts split the readings, in whatever order they're given" {
   restarts = [minute(3) + 1s, minute(99), minute(1) + 1s, minute(-5), minute(1) + 2s]
@@ -65,4 +66,12 @@ test "what's done between two runs, and for how long, changes nothing" (pause: u
   restarts = [minute(150) - 1s]
   expect leak_in(analyze(operations, paused, restarts))
     == leak_in(analyze(operations, readings, restarts))
+}
+
+test "short runs that begin partway up a cycle don't let a leak pass" {
+  var rng = random.new(each(0..100))
+  period = each(4, 5, 6)
+  levels = List.filled_by(100, i => 1000 * (i % period) + 20 * i)
+  restarts = List.filled_by(10, _ => minute(rng.below(100)) - 1s)
+  expect not passes(analyze([], gauge(levels), restarts).verdict)
 }
