@@ -23,7 +23,7 @@
 - A verdict needs four steps from one low point to the next, over all the runs, unless the floor keeps falling in each. One that falls all through the second half passes, even if it ends higher than it began.
 - If over a third of the readings are in cycles that never finished, and no leak was found, the verdict is undecided.
 - A climb with no dips after level cycles is undecided, however long it goes on, once it's twice as long as any cycle and twice as high as the usual one. After a falling floor, it's undecided once it ends above the later peaks.
-- Growth that lies mostly in the last major cycle is undecided, until its troughs have climbed half as far again as a major collection usually frees.
+- Growth that lies mostly in the last major cycle is undecided, until its troughs have climbed half as far again as a major collection usually frees. So is growth that the last major collection mostly gave back.
 - If the major cycles rise, but are too few or too uneven to show a leak, the verdict is undecided. One of filling stays as it is.
 - A run that's shorter than the longest is taken to be warming up, unless its major cycles rose twice as much as the longest's did at the same age.
 - If collections come at even intervals, growth is undecided until a run has gained one and a half times what the gauge usually climbs between two readings. Less is enough if it follows the operations' counts, or if a third of the troughs in a row are exactly level.

@@ -89,7 +89,7 @@ pub fn find(readings: [Reading], runs: [Run]) -> List<Floor> {
       max(longest_excursion, longest_cycle)
     }
 
-    lows = without_unfinished_cycle(drafts[i].lows, readings[run.start..run.end], cycle)
+    lows = without_unfinished_cycle(drafts[i].lows, run.end - run.start, cycle)
     floors.push(Floor {
       run,
       low_points: lows.map(low => run.start + low),
@@ -219,13 +219,11 @@ fn widest_gap(lows: [Size]) -> Int {
 // Nothing has undercut a run's last low points, but perhaps only because the run ended first. So
 // they're dropped back to the end of the last long cycle, unless the next one is far overdue.
 // Cycles vary, and a heap that doubles makes each twice as long as the last.
-fn without_unfinished_cycle(lows: [Size], run: [Reading], cycle: Int) -> [Size] {
+fn without_unfinished_cycle(lows: [Size], run_size: Int, cycle: Int) -> [Size] {
   var last_end = 0
   for i in 1..lows.size {
-    // A cycle hasn't ended until the gauge has stopped going lower.
-    goes_lower = run[lows[i]].level < run[lows[last_end]].level
-    if (lows[i] - lows[i - 1]) * 2 >= cycle or goes_lower { last_end = i }
+    if (lows[i] - lows[i - 1]) * 2 >= cycle { last_end = i }
   }
 
-  if run.size - 1 - lows[last_end] <= 2 * cycle { lows[..=last_end] } else { lows }
+  if run_size - 1 - lows[last_end] <= 2 * cycle { lows[..=last_end] } else { lows }
 }

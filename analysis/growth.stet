@@ -1,6 +1,8 @@
 // Looks for continuing growth that warm-up can't account for.
 
 import math
+import ./floor { Floor }
+import ./input { Reading }
 import ./least_squares { Fit }
 import ./model { Model, clear_evidence, slight_evidence, sum_at }
 import ./runs { Run }
@@ -50,6 +52,18 @@ pub fn Growth.is_mostly_after(self, starts: Map<Run, Size>) -> Bool {
   })
 
   late > @total() / 2
+}
+
+// Whether each run's last low point came after the growth, and had given back most of it.
+pub fn Growth.is_undone(self, readings: [Reading], floors: [Floor]) -> Bool {
+  leaked = @leaked()
+  @model.runs().all(own => {
+    first = @model.steps[own[0]]
+    end = @model.steps[own[own.size - 1]].to
+    floor = floors.first_where(each => each.run == first.run) else panic("each run has a floor")
+    left = readings[floor.last_low()].level - readings[first.from].level
+    floor.last_low() > end and F64(left) < sum_at(leaked, own) / 2
+  })
 }
 
 // How often an operation ran while the leak was measured.

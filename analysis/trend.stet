@@ -88,11 +88,12 @@ fn first_look(readings: [Reading], floors: [Floor], groups: [List<Size>]) -> Jud
 }
 
 // The major cycles may show a leak that the low points hid, and while they rise, nothing passes.
-// They may also show that a seeming leak is only minor troughs that haven't been cleared yet.
+// They may also show that a seeming leak is only minor troughs, which a major collection clears.
 fn reconsider(take first: Judgment, readings: [Reading], groups: [List<Size>]) -> Judgment {
   majors = major_cycles.find(readings, first.floors)
   if first.trend is :growing(found) {
-    if not found.is_mostly_after(majors.open_cycles) { return first }
+    is_minor = found.is_mostly_after(majors.open_cycles) or found.is_undone(readings, majors.floors)
+    if not is_minor { return first }
     first.trend = :undecided(:unfinished_cycle)
   }
 
