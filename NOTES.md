@@ -4,6 +4,9 @@
 - How much is "clearly higher" in rule 8? It's taken to mean more, over the second half of the run, than troughs can scatter, which is usually what the gauge climbs between two readings around its last low point. A fifth of that is enough if every cycle rose, and its other readings rose with it. A smaller rise can still pass.
 - What is "slowing" in rule 8 when the load varies? It's taken to mean slowing both by the time and by the whole load, which is judged by how fast the gauge climbs. It isn't judged by each operation's counts, since then any that runs mostly during warm-up would keep a filled cache from passing. So a leak with few major cycles can still pass if its operation alone dies down, though the rule below says that it shouldn't.
 - Does rule 3 cover a run that has had no cycle yet? It's taken to, if a run with at least as many readings cycles on its floor. A longer climb can still be called a leak.
+- Should a heap with minor collections, but no major one yet, be undecided? Its readings are just like a leak's, so it's often called one. The alternative is to let the caller say which readings follow a major collection.
+- Which matters more on a timer: rule 3, or finding the smallest leaks? Two drifting timers give the same readings as a leak that adds less than the gauge climbs between two of them. Rule 3 is taken to win, so such a leak is undecided. The alternative is to let the caller say that the readings keep step with the collections.
+- Is an operation that only runs at start-up, such as a preload, filling a cache (rule 4) or leaking? What it leaves behind is taken to be a leak, since nothing shows that it would stop. The alternative is undecided, which would also apply to a real leak in an operation that only ran early.
 
 ## Rules that must always hold
 1. No trend is ever measured across a restart.
@@ -28,7 +31,7 @@
 - A run that's shorter than the longest is taken to be warming up, unless its major cycles rose twice as much as the longest's did at the same age.
 - If collections come at even intervals, growth is undecided until a run has gained one and a half times what the gauge usually climbs between two readings. Less is enough if it follows the operations' counts, or if a third of the troughs in a row are exactly level.
 - Growth that came mostly in one step isn't called a leak, since it may be something set up on first use.
-- A floor that stops rising only because an operation stopped running is still a leak.
+- A floor that stops rising only because an operation stopped running is still a leak, if the rise follows that operation's counts more closely than a warm-up's curve.
 - A suspect is cleared once it can't be behind a tenth of the leak. A smaller leak that's certain is still confirmed.
 - If operations explain a leak as well as time does, they get the cost, and both are possible.
 - The rate counts every call in the test, even before the first low point. But an operation that isn't confirmed, and that the whole test ran over twice as often as the fitted steps did, only counts at the steps' rate.

@@ -7,6 +7,7 @@ import ./model { clear_evidence }
 import ./pace { Pace }
 
 // Both times count from the last reading, and suppose the test's average workload and no restart.
+// If the leak has sped up, they go by its latest pace.
 pub data Forecast {
   // Until the peaks reach the limit. A resource with a hard limit, such as handles, runs out then.
   peaks_reach_limit: Duration,
