@@ -8,6 +8,11 @@ pub fn gauge(levels: [Int]) -> List<Reading> {
   List.filled_by(levels.size, i => Reading { at: minute(i), level: levels[i], counts: [] })
 }
 
+// Adds a cache that fills in the first two hours.
+pub fn with_cache(levels: [Int]) -> List<Int> {
+  List.filled_by(levels.size, m => levels[m] + min(2500 * m, 300_000))
+}
+
 pub fn with_restart(before: [Int], after: [Int]) -> Verdict {
   analyze([], gauge(before + after), [minute(before.size) - 1s]).verdict
 }

@@ -1,7 +1,7 @@
 import leakfinder { Count, Reading, Verdict, analyze }
 import random
 import ./helpers {
-  gauge, is_within, leak_in, minute, operations, passes, traffic, whole, with_restart,
+  gauge, is_within, leak_in, minute, operations, passes, traffic, whole, with_cache, with_restart,
 }
 
 fn verdict(levels: [Int]) -> Verdict { analyze([], gauge(levels)).verdict }
@@ -13,10 +13,6 @@ fn timed_heap(leak: Int, minor_seconds: Int, minors: Int, minutes: Size = 1440) 
     collections = 60 * m / minor_seconds
     200_000 + leak * m + 8000 * (collections % minors) + 700 * (60 * m % minor_seconds)
   })
-}
-
-fn with_cache(levels: [Int]) -> List<Int> {
-  List.filled_by(levels.size, m => levels[m] + min(2500 * m, 300_000))
 }
 
 test "a floor that triples over eight major cycles is a leak" {
