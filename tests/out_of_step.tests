@@ -1,6 +1,9 @@
 // Gauges whose readings don't keep step with their timed collections, so that the troughs wander.
-import leakfinder { Verdict, analyze }
-import ./helpers { gauge, is_within, passes, with_cache }
+import leakfinder { Reading, Verdict, analyze }
+import random
+import ./helpers {
+  gauge, is_within, minute, operations, passes, traffic, whole, with_cache, with_restart,
+}
 
 // The gauge is read once a minute, is collected every `period` seconds, and leaks `leak` a minute.
 fn sawtooth(period: Int, leak: Int = 0, minutes: Size = 1440) -> List<Int> {
@@ -52,4 +55,110 @@ test "a leak of over two readings' climb is found on nearly every timer, and pas
 test "a leak of about one reading's climb passes on hardly any timer" {
   set_time_limit(120s)
   expect on_every_timer(50).count(passes) <= 16
+}
+
+type Trouble = nothing | noise | uneven_load | cache | slow_cache | spike | missed_readings
+
+// `delays` has the seconds from each collection to the next reading.
+data Drawn { readings: List<Reading>, delays: List<F64> }
+
+// From 40 to 200 cycles of a healthy gauge of any size, on a timer of 2.5 to 30 minutes.
+fn draw(seed: Int, trouble: Trouble) -> Drawn {
+  var rng = random.new(seed)
+  period = 150 + 1650 * rng.float()
+  minutes = whole(F64(rng.between(40, 200)) * period / 60)
+  climb = F64.exp2(10 + 20 * rng.float())
+
+  var readings = List<Reading>(), delays = List<F64>()
+  var next_collection = period * rng.float(), garbage = 0.0
+  for m, counts in traffic(seed, minutes) {
+    load = if trouble is :uneven_load { 0.9 + 0.2 * rng.float() } else { 1.0 }
+    garbage += load
+    delay = 60 * F64(m) - next_collection
+    if delay >= 0 {
+      delays.push(delay)
+      garbage = load * delay / 60
+      next_collection += period
+    }
+
+    if trouble is :missed_readings and rng.chance(0.005) { continue }
+    part = F64(m) / F64(minutes)
+    extra = match trouble {
+      :noise => 0.01 * rng.normal()
+      :cache => min(5, 60 * part)
+      :slow_cache => min(20, 50 * part)
+      :spike if 0.01 < part < 0.03 => 25.0
+      else => 0.0
+    }
+
+    readings.push(Reading { at: minute(m), level: whole(climb * (3 + garbage + extra)), counts })
+  }
+
+  Drawn { readings, delays }
+}
+
+// Whether each tenth of the run has a reading just after a collection, and one that's well after.
+fn Drawn.keeps_coming_back(self) -> Bool {
+  every i in 0..10 {
+    own = @delays[i * @delays.size / 10..(i + 1) * @delays.size / 10]
+    own.any(delay => delay < 5) and own.any(delay => delay > 25)
+  }
+}
+
+test "a gauge that keeps coming back to its floor passes, whatever the two timers" {
+  trouble = each(Trouble.all)
+  drawn = List.filled_by(200, seed => draw(seed, trouble)).filter(each => each.keeps_coming_back())
+  expect drawn.size >= 40
+  expect drawn.count(each => not passes(analyze(operations, each.readings).verdict)) == 0
+}
+
+test "such a gauge passes if it's collected nearly as often as it's read, or more often" {
+  expect verdict(sawtooth(each(20..180))) is :steady
+}
+
+test "such a gauge passes wherever it's restarted" {
+  levels = each(sawtooth(907), sawtooth(610), with_cache(sawtooth(347)))
+  other = levels[..each(1, 10, 40, 100, 300, 700, 1000, 1440)]
+  expect passes(with_restart(levels, other)) and passes(with_restart(other, levels))
+}
+
+// On these timers the troughs repeat often, so their lows show nearly all of the rise.
+test "a floor that gains a quarter of a reading's climb in the second half never passes" {
+  levels = sawtooth(each(330, 610, 615, 620, 890))
+  power = each(1, 2, 4, 8)
+  gain = each(16_000.0, 30_000.0, 60_000.0) / (1 - 0.5.powi(power))
+  rising = List.filled_by(1440, m => levels[m] + m + whole(gain * (F64(m) / 1440).powi(power)))
+  expect not passes(verdict(each(rising, with_cache(rising))))
+}
+
+test "a far smaller rise doesn't pass if the readings are taken at the collections" {
+  // The troughs spread as widely as timers would spread them, but only by what survives each time.
+  seconds = each(300, 330)
+  var levels = List<Int>(), garbage = 0
+  for m in 0..1440 {
+    collections = 60 * m / seconds
+    garbage = if 60 * m % seconds < 60 { 0 } else { garbage + 60_000 }
+    levels.push(200_000 + 2 * m + 3000 * (collections % 20) + garbage)
+  }
+
+  expect not passes(verdict(levels))
+}
+
+test "wandering troughs don't excuse a climb at the end, or a leak in another run" {
+  healthy = sawtooth(907)
+  runaway = List.filled_by(each(100, 400), m => 200_000 + 60_000 * m)
+  late_leak = sawtooth(907, 2000, 100)
+  expect not passes(verdict(healthy + runaway)) and not passes(verdict(healthy + late_leak))
+
+  other = each(runaway, sawtooth(907, 1000, 300), sawtooth(907, 100, 1200))
+  expect not passes(with_restart(healthy, other)) and not passes(with_restart(other, healthy))
+}
+
+test "moving each run of wandering troughs by its own amount changes nothing" {
+  shifts = each([1, 0], [0, 150_001], [150_001, 0], [0, 1 << 62])
+  readings = gauge(with_cache(sawtooth(907)) + with_cache(sawtooth(907, minutes: each(100, 1200))))
+  var moved = copy readings
+  for i, edit reading in moved { reading.level += shifts[i / 1440] }
+  restarts = [minute(1440) - 1s]
+  expect analyze([], moved, restarts) == analyze([], readings, restarts)
 }
