@@ -17,6 +17,7 @@
 6. The suggested workload runs each remaining suspect without the others.
 7. Input that makes no sense is refused, and too little input is never called healthy.
 8. A floor that's clearly higher after every major collection, right to the end and with no sign of slowing, is never reported as steady or leveled off.
+9. A gauge whose troughs keep coming back to the same floor, over dozens of cycles, passes though its readings don't keep step with its collections. README.md says how often they have to come back.
 
 ## Other rules
 - Levels and counts are whole numbers, and never negative. Readings may share a time, and restarts may come in any order.
@@ -30,6 +31,9 @@
 - If the major cycles rise, but are too few or too uneven to show a leak, the verdict is undecided. One of filling stays as it is.
 - A run that's shorter than the longest is taken to be warming up, unless its major cycles rose twice as much as the longest's did at the same age.
 - If collections come at even intervals, growth is undecided until a run has gained one and a half times what the gauge usually climbs between two readings. Less is enough if it follows the operations' counts, or if a third of the troughs in a row are exactly level.
+- Troughs that keep coming back on two timers turn a verdict of undecided or filling into a pass, whatever the low points and the major cycles left in doubt, and are then the report's low points. They never overrule a leak.
+- Before such troughs settle, a warm-up may take an eighth of the run, or half if it rose by more than a reading's climb. It makes the verdict leveled off. A few troughs may be higher than the timers explain, if a later one came back down. They don't pass if they're overdue to come back and have stayed a fifth of a climb higher, or if the run ends over two cycles after the last.
+- With restarts, each run's troughs have to come back like that. One that's at most half as long as the longest needn't, if they rose no further than the longest's did by the same age, give or take a reading's climb.
 - Growth that came mostly in one step isn't called a leak, since it may be something set up on first use.
 - A floor that stops rising only because an operation stopped running is still a leak, if the rise follows that operation's counts more closely than a warm-up's curve.
 - A suspect is cleared once it can't be behind a tenth of the leak. A smaller leak that's certain is still confirmed.

@@ -210,7 +210,7 @@ fn stretches(levels: [Level]) -> List<Stretch> {
   })
 }
 
-fn widest_gap(lows: [Size]) -> Int {
+pub fn widest_gap(lows: [Size]) -> Int {
   var widest = 0
   for i in 1..lows.size { widest = max(widest, lows[i] - lows[i - 1]) }
   widest

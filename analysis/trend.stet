@@ -7,6 +7,7 @@ import ./growth { Growth }
 import ./input { Reading }
 import ./major_cycles
 import ./model { Model, clear_evidence, slight_evidence, sum_at }
+import ./out_of_step
 import ./runs { Run }
 import ./steps { Step }
 import ./timers
@@ -44,12 +45,22 @@ pub fn judge(readings: [Reading], floors: [Floor], groups: [List<Size>]) -> Judg
   }
 
   found = reconsider(first_look(readings, floors, groups), readings, groups)
-  if found.trend is not :growing(_) { return found }
+  if found.trend is not :growing(_) { return allow_for_timers(found, readings) }
 
   may_leak = cycles.runs_that_may_leak(readings, floors.map(floor => floor.run))
   rest = without_false_rises(found, may_leak, readings, groups)
   if rest.trend is :growing(left) and rises_only_in(may_leak, left.model.steps) { return rest }
-  Judgment { trend: :undecided(:unfinished_cycle), floors }
+  allow_for_timers(Judgment { trend: :undecided(:unfinished_cycle), floors }, readings)
+}
+
+// Troughs that wander with two timers leave the fit in doubt, but may still show a level floor.
+fn allow_for_timers(take found: Judgment, readings: [Reading]) -> Judgment {
+  if found.trend is not :filling | :undecided(_) { return found }
+  settled = out_of_step.find(readings, found.floors) else return found
+  Judgment {
+    trend: if settled.has_warmed_up { :leveled_off } else { :steady },
+    floors: settled.floors,
+  }
 }
 
 // Whether some step rose, and none did in a run that counts as level.

@@ -162,3 +162,16 @@ test "moving each run of wandering troughs by its own amount changes nothing" {
   restarts = [minute(1440) - 1s]
   expect analyze([], moved, restarts) == analyze([], readings, restarts)
 }
+
+test "the low points of a gauge that passes this way are all of its troughs" {
+  expect analyze([], gauge(sawtooth(907))).low_points
+    == List.filled_by(95, i => (907 * (i + 1)).ceil_div(60))
+}
+
+test "wandering troughs pass at any scale, and need readings that take time" {
+  scale = each(1, Int.max_value() / 907)
+  levels = sawtooth(907).map(level => (level - 200_000) / 1000 * scale)
+  expect verdict(levels) is :steady
+  at_once = levels.map(level => Reading { at: minute(0), level, counts: [] })
+  expect analyze([], at_once).verdict is :undecided(_)
+}

@@ -1,0 +1,169 @@
+// Recognizes a floor that stays put while the readings are out of step with timed collections.
+//
+// Each trough is then above the floor by whatever the gauge climbed before it was read. That goes
+// in a pattern, which undercuts most of the low points and which no fit takes for noise. So this
+// fits nothing, and asks whether the troughs keep coming back down to one floor.
+
+import ./floor { Floor }
+import ./input { Reading }
+import ./trace { Trace, percentile }
+
+const fewest_troughs = 16
+
+pub data Settled {
+  // Each run's floor, with all of its troughs as its low points.
+  floors: List<Floor>,
+  // Whether some run's floor rose before it settled.
+  has_warmed_up: Bool,
+}
+
+// This is none unless each run keeps coming back to its floor, or is too short to show that.
+pub fn find(readings: [Reading], floors: [Floor]) -> Settled? {
+  sawtooths = floors.map(each => Sawtooth(Trace(readings, each.run)))
+  longest = try sawtooths.max_by(each => each.trace.size())
+  known = try longest.plateau()
+
+  var has_warmed_up = false
+  for each in sawtooths {
+    is_overdue = each.trace.size() - (each.troughs.last() else 0) > 2 * known.cycle
+    if is_overdue { return none }
+    if each.plateau() is some(own) {
+      if own.start > 0 { has_warmed_up = true }
+    } else if not each.is_cut_short(longest, known) {
+      return none
+    }
+  }
+
+  with_troughs = List.filled_by(floors.size, i => {
+    lows: List<Size> = sawtooths[i].troughs.map(at => floors[i].run.start + at)
+    if lows.is_empty() { floors[i] } else { Floor { ..floors[i], low_points: lows } }
+  })
+
+  Settled { floors: with_troughs, has_warmed_up }
+}
+
+// One run, and the positions of its troughs.
+data Sawtooth { trace: Trace, troughs: List<Size> }
+
+fn Sawtooth.new(take trace: Trace) -> Sawtooth {
+  troughs = floor.troughs(trace.heights)
+  Sawtooth { trace, troughs }
+}
+
+// The part of a run that follows its warm-up.
+data Plateau {
+  start: Size,
+  // The height of its floor, and how far the troughs rose to get there.
+  bottom: Int,
+  risen: Int,
+  slope: Slope,
+  // The readings in an average cycle.
+  cycle: Int,
+}
+
+// This is none unless the troughs are out of step, and keep coming back to one floor.
+fn Sawtooth.plateau(self) -> Plateau? {
+  size = @trace.size()
+  heights = @trace.heights
+
+  // Everything is measured against the end, since that's where a leak would show.
+  late = size * 3 / 4
+  slope = Slope(@trace, late)
+  late_bottom = try @troughs.filter(at => at >= late).map(at => heights[at]).min()
+
+  // A rise that's both small and slow may be the start of a leak, and isn't taken for a warm-up.
+  last_below = @troughs.last_where(at => late_bottom - heights[at] > slope.slack())
+  start: Size = last_below.map(at => at + 1) else 0
+  risen = late_bottom - (try @troughs.map(at => heights[at]).min())
+  longest_warm_up = if risen > slope.usual { size / 2 } else { size / 8 }
+  if start > longest_warm_up { return none }
+
+  troughs = @troughs.filter(at => at >= start)
+  if troughs.size < fewest_troughs or not slope.shows_in(@trace, troughs) { return none }
+
+  bottom = try troughs.map(at => heights[at]).min()
+  cycle = (troughs[troughs.size - 1] - troughs[0]).ceil_div(troughs.size - 1)
+  plateau = Plateau { start, bottom, risen, slope, cycle }
+  if plateau.holds(@trace, troughs) { plateau } else { none }
+}
+
+// Whether the troughs come back to the floor in each quarter, and stray no further than the timers
+// would take them.
+fn Plateau.holds(self, trace: Trace, troughs: [Size]) -> Bool {
+  returns = troughs.filter(at => @above_floor(trace, at) <= @slope.slack())
+  quarters = Set.of(returns.map(at => 4 * (at - @start) / (trace.size() - @start)))
+  if quarters.size < 4 { return false }
+
+  // Timers spread the troughs over at least half of a reading's climb, and at most all of it. A few
+  // may be higher, as in a spike, so long as a later one came back down.
+  spread = percentile(troughs.map(at => @above_floor(trace, at)), 80)
+  if spread < @slope.usual / 3 or not @slope.explains(spread) { return false }
+  for at in troughs.filter(each => each > returns[returns.size - 1]) {
+    if not @slope.explains(@above_floor(trace, at), intervals_before(trace, at)) { return false }
+  }
+
+  // If they're overdue to come back, a fifth of a climb is already a clear rise.
+  due_after = troughs[troughs.size - 1] - floor.widest_gap(returns)
+  troughs.any(at => at > due_after and @above_floor(trace, at) <= @slope.usual / 5)
+}
+
+fn Plateau.above_floor(self, trace: Trace, at: Size) -> Int { trace.heights[at] - @bottom }
+
+// How many of the average intervals came just before a reading. It's 1 unless some were missed.
+fn intervals_before(trace: Trace, at: Size) -> F64 {
+  last = trace.size() - 1
+  max(1, (trace.age(at) - trace.age(at - 1)) * F64(last) / trace.age(last))
+}
+
+// Whether this looks like the beginning of the longest run, and has risen no further than that had.
+fn Sawtooth.is_cut_short(self, longest: Sawtooth, known: Plateau) -> Bool {
+  if @trace.size() > longest.trace.size() / 2 { return false }
+  if @troughs.size >= fewest_troughs and not known.slope.shows_in(@trace, @troughs) { return false }
+
+  var risen = 0, lowest = Int.max_value()
+  for at in @troughs {
+    lowest = min(lowest, @trace.heights[at])
+    risen = max(risen, @trace.heights[at] - lowest)
+  }
+
+  last = @troughs.last() else return true
+  same_age = longest.troughs[longest.troughs.partition_point(at => at < last)]
+  still_to_rise = max(0, known.bottom - longest.trace.heights[same_age])
+  known.slope.explains(risen - max(0, known.risen - still_to_rise))
+}
+
+// How far the gauge moves between two readings of one cycle: usually, and at most. That's a climb,
+// unless collections come so often that the readings see the cycles run backward.
+data Slope { usual: Int, steepest: Int, is_backward: Bool }
+
+fn Slope.new(trace: Trace, from: Size) -> Slope {
+  changes = trace.changes(List.filled_by(trace.size() - from, i => from + i))
+  climbs = changes.filter(change => change > 0)
+  falls = changes.filter(change => change < 0).map(change => -change)
+  is_backward = falls.size > climbs.size
+  moves = if is_backward { falls } else { climbs }
+  Slope { usual: percentile(moves, 50), steepest: percentile(moves, 95), is_backward }
+}
+
+// Troughs that are this close count as being on the same floor.
+fn Slope.slack(self) -> Int { @usual / 8 }
+
+// Whether a trough could be this far above the floor just because of when it was read.
+fn Slope.explains(self, height: Int, intervals: F64 = 1) -> Bool {
+  F64(height) <= intervals * F64(@steepest) + F64(@slack())
+}
+
+// Whether the longer cycles end further along the slope than the others, as they do if they were
+// only read later. Otherwise something else moves the troughs, and a small rise in them is real.
+fn Slope.shows_in(self, trace: Trace, troughs: [Size]) -> Bool {
+  ages = troughs.map(at => trace.age(at))
+  mean = (ages[ages.size - 1] - ages[0]) / F64(ages.size - 1)
+  var long = List<Int>(), short = List<Int>()
+  for i, change in trace.changes(troughs) {
+    along = if @is_backward { -change } else { change }
+    if ages[i + 1] - ages[i] > mean { long.push(along) } else { short.push(along) }
+  }
+
+  if long.is_empty() or short.is_empty() { return false }
+  F64(percentile(long, 50)) - F64(percentile(short, 50)) > F64(@usual) / 3
+}
