@@ -1,13 +1,5 @@
 # Notes
 
-## Open questions
-- How much is "clearly higher" in rule 8? It's taken to mean more, over the second half of the run, than troughs can scatter, which is usually what the gauge climbs between two readings around its last low point. A fifth of that is enough if every cycle rose, and its other readings rose with it. A smaller rise can still pass.
-- What is "slowing" in rule 8 when the load varies? It's taken to mean slowing both by the time and by the whole load, which is judged by how fast the gauge climbs. It isn't judged by each operation's counts, since then any that runs mostly during warm-up would keep a filled cache from passing. So a leak with few major cycles can still pass if its operation alone dies down, though the rule below says that it shouldn't.
-- Does rule 3 cover a run that has had no cycle yet? It's taken to, if a run with at least as many readings cycles on its floor. A longer climb can still be called a leak.
-- Should a heap with minor collections, but no major one yet, be undecided? Its readings are just like a leak's, so it's often called one. The alternative is to let the caller say which readings follow a major collection.
-- Which matters more on a timer: rule 3, or finding the smallest leaks? Two drifting timers give the same readings as a leak that adds less than the gauge climbs between two of them. Rule 3 is taken to win, so such a leak is undecided. The alternative is to let the caller say that the readings keep step with the collections.
-- Is an operation that only runs at start-up, such as a preload, filling a cache (rule 4) or leaking? What it leaves behind is taken to be a leak, since nothing shows that it would stop. The alternative is undecided, which would also apply to a real leak in an operation that only ran early.
-
 ## Rules that must always hold
 1. No trend is ever measured across a restart.
 2. Operations that always occurred in the same proportion are reported together, and none of them is blamed alone.
@@ -20,6 +12,12 @@
 9. A gauge whose troughs keep coming back to the same floor, over dozens of cycles, passes though its readings don't keep step with its collections. README.md says how often they have to come back.
 
 ## Other rules
+- "Clearly higher" in rule 8 means by more, over the second half of the run, than troughs can scatter, which is usually what the gauge climbs between two readings around its last low point. A fifth of that is enough if every cycle rose, and its other readings rose with it. A smaller rise can pass.
+- "Slowing" in rule 8 means both by the time and by the whole load, which is judged by how fast the gauge climbs, and not by each operation's counts. So a leak with few major cycles may pass if its operation alone dies down.
+- Rule 3 covers a run that has had no cycle yet, if a run with at least as many readings cycles on its floor. A longer climb may be called a leak.
+- A heap with minor collections, but no major one yet, may be called a leak. A major collection that only the last reading shows doesn't count, since a shutdown looks the same.
+- On a timer, rule 3 wins over finding the smallest leaks, since two drifting timers give the same readings as a leak that adds less than the gauge climbs between two of them.
+- What an operation that only runs at start-up leaves behind, as a preload does, is a leak and not a cache, since nothing shows that it would stop.
 - Levels and counts are whole numbers, and never negative. Readings may share a time, and restarts may come in any order.
 - A reading at the very time of a restart is left out.
 - The counts of a run's first reading aren't used, since some of that work came before the restart.
@@ -35,7 +33,7 @@
 - Before such troughs settle, a warm-up may take an eighth of the run, or half if it rose by more than a reading's climb. It makes the verdict leveled off. A few troughs may be higher than the timers explain, if a later one came back down. They don't pass if they're overdue to come back and have stayed a fifth of a climb higher, or if the run ends over two cycles after the last.
 - With restarts, each run's troughs have to come back like that. One that's at most half as long as the longest needn't, if they rose no further than the longest's did by the same age, give or take a reading's climb.
 - Growth that came mostly in one step isn't called a leak, since it may be something set up on first use.
-- A floor that stops rising only because an operation stopped running is still a leak, if the rise follows that operation's counts more closely than a warm-up's curve.
+- A floor that stops rising only because an operation stopped running is still a leak, if there are enough low points to show that the rise follows that operation's counts more closely than a warm-up's curve. With few major cycles, or troughs that scatter widely, it may pass.
 - A suspect is cleared once it can't be behind a tenth of the leak. A smaller leak that's certain is still confirmed.
 - If operations explain a leak as well as time does, they get the cost, and both are possible.
 - The rate counts every call in the test, even before the first low point. But an operation that isn't confirmed, and that the whole test ran over twice as often as the fitted steps did, only counts at the steps' rate.

@@ -70,3 +70,11 @@ test "a cache that fills in the first half isn't a leak, however few low points 
 
   expect analyze([], gauge(levels)).verdict is not :leak(_)
 }
+
+test "what a preload leaves behind is a leak" {
+  seed = each(0..5)
+  var counts = traffic(seed, 600)
+  for edit row in counts[120..] { row[2] = 0 }
+  readings = soak(seed, counts, 1e4, (_, done) => 5000 * done[2])
+  expect analyze(operations, readings).verdict is :leak(_)
+}
