@@ -10,6 +10,8 @@
 7. Input that makes no sense is refused, and too little input is never called healthy.
 8. A floor that's clearly higher after every major collection, right to the end and with no sign of slowing, is never reported as steady or leveled off.
 9. A gauge whose troughs keep coming back to the same floor, over dozens of cycles, passes though its readings don't keep step with its collections. README.md says how often they have to come back.
+10. A test is within its budget only if its report has a most that's no more than the budget, and over it only if it's a leak whose least is more.
+11. A budget changes neither the range nor anything else that a report holds without one, and raising it never makes the outcome worse.
 
 ## Other rules
 - "Clearly higher" in rule 8 means by more, over the second half of the run, than troughs can scatter, which is usually what the gauge climbs between two readings around its last low point. A fifth of that is enough if every cycle rose, and its other readings rose with it. A smaller rise can pass.
@@ -39,3 +41,9 @@
 - The rate counts every call in the test, even before the first low point. But an operation that isn't confirmed, and that the whole test ran over twice as often as the fitted steps did, only counts at the steps' rate.
 - A forecast counts from the last reading, for the last run, and supposes no further restart. If the leak was clearly faster in the last quarter of the fitted steps, the forecast goes by that pace, though `per_hour` and the costs stay averages. If the longest run's cycles were clearly getting taller, they're taken to go on doing so. A time past 36,000 years is given as the longest Duration.
 - A plan leaves out an operation that's confirmed by itself, and runs the cleared ones throughout. A rare suspect is sped up to five calls a phase. The plan doesn't know if one operation needs another.
+- The range holds the true rate at least 95 times in 100. Its least is never negative or above its most, and is 0 unless the verdict is a leak. A leak's rate lies in it, and so does the pace that its forecast goes by.
+- A leak or a pass always has a most. Any other verdict has one too, unless there's too little input, or the gauge ends in a climb that dwarfs its cycles.
+- The most leaves out a cache that has clearly filled, and counts one that's still filling. It allows for the troughs' scatter, two timers and a quiet end.
+- A budget that isn't a finite number above 0 is refused, after the other checks.
+- An unsettled outcome has a time to run, above zero, unless there's no most or a hundred times the test wouldn't do.
+- The safe time counts as a forecast does, at the most. It's 0 if the peaks already reach the limit, and never later than a leak's forecast for its peaks.
