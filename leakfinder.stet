@@ -14,6 +14,7 @@ import ./analysis/least_squares
 import ./analysis/model
 import ./analysis/pace { Pace }
 import ./analysis/plan
+import ./analysis/range
 import ./analysis/runs
 import ./analysis/trend
 
@@ -28,6 +29,7 @@ pub type Suspect = blame.Suspect
 pub type Cost = least_squares.Weight
 pub type Background = blame.Background
 pub type Forecast = forecast.Forecast
+pub type Range = range.Range
 pub type Plan = plan.Plan
 pub type Phase = plan.Phase
 pub type Rate = plan.Rate
@@ -68,6 +70,7 @@ pub data Report {
   low_points: List<Size>,
   // Operations that always ran in the same proportion share a group. Any other that ran is alone.
   groups: List<List<Text>>,
+  range: Range = Range {},
 }
 
 // Analyzes one gauge. The readings have to be in order of time, and the restarts needn't be.
@@ -137,6 +140,7 @@ pub fn analyze(
   judgment = trend.judge(readings, floor.find(readings, lives), alike)
   prove floor.find(readings, lives).map(each => each.run) == lives
   floors = judgment.floors
+  var gaining = Range {}
   verdict: Verdict = match judgment.trend {
     :steady => :steady
     :leveled_off => :leveled_off
@@ -146,6 +150,7 @@ pub fn analyze(
       leaking = Pace(growth, readings, lives)
       per_second = leaking.average(readings, lives)
       latest_per_second = per_second * growth.speed_up()
+      gaining = range.of_leak(readings, floors, per_second, latest_per_second)
       suspects = blame.suspects(growth, operations, alike)
       background = blame.background(growth)
       ranked = suspects.sorted_by(suspect => (Int(suspect.standing), -suspect.share))
@@ -171,10 +176,13 @@ pub fn analyze(
     }
   }
 
+  if verdict is not :leak(_) { gaining = range.without_leak(readings, judgment) }
+
   Report {
     verdict,
     runs: lives,
     low_points: floors.flat_map(each => each.low_points),
     groups: names,
+    range: gaining,
   }
 }

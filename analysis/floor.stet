@@ -28,6 +28,10 @@ pub fn Floor.last_low(self) -> Size { @low_points[@low_points.size - 1] }
 // How far the gauge got above a low point, in a stretch of `length` readings that began there.
 pub data Climb { from: Size, length: Int, height: Int }
 
+pub fn Climb.dwarfs(self, longest_cycle: Int, usual_height: Int) -> Bool {
+  @length > 2 * longest_cycle and @height / 2 > usual_height
+}
+
 // The climb to the peak of each cycle, from one low point to the next.
 pub fn Floor.cycles(self, readings: [Reading]) -> List<Climb> {
   List.filled_by(@low_points.size - 1, i => {
@@ -178,7 +182,7 @@ fn never_undercut(levels: [Level]) -> List<Bool> {
 }
 
 // The median change of slope, which measures noise and ignores both a trend and rare collections.
-fn typical_bend(levels: [Level]) -> F64 {
+pub fn typical_bend(levels: [Int]) -> F64 {
   if levels.size < 3 { return 0 }
   var bends = List.filled_by(levels.size - 2, i => {
     (F64(levels[i + 2] - levels[i + 1]) - F64(levels[i + 1] - levels[i])).abs()

@@ -13,7 +13,7 @@ import ./steps { Step }
 import ./timers
 import ./trace { percentile }
 
-const fewest_steps = 4
+pub const fewest_steps = 4
 
 // More steps than this would cost time and add little, unless there are many costs to fit.
 const fine_steps = 1000
@@ -240,5 +240,5 @@ fn has_long_unfinished_cycles(readings: [Reading], floors: [Floor]) -> Bool {
 
   // The highest cycle is no guide, since start-up may have a spike.
   usual_height = percentile(finished.map(cycle => cycle.height), 50)
-  climbs.any(climb => climb.length > 2 * longest and climb.height / 2 > usual_height)
+  climbs.any(climb => climb.dwarfs(longest, usual_height))
 }

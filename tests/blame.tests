@@ -1,5 +1,4 @@
 import leakfinder { Count, Leak, Reading, Standing, analyze }
-import random
 import ./helpers { is_within, leak_in, minute, operations, soak, traffic, whole }
 
 fn leak_of(counts: [List<Count>], retained: fn(F64, [F64]) -> F64) -> Leak {

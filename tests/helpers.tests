@@ -63,3 +63,29 @@ pub fn leak_in(report: Report) -> Leak {
 }
 
 pub fn passes(verdict: Verdict) -> Bool { verdict is :steady | :leveled_off }
+
+// A gauge that's collected every `period` seconds, and leaks `leak` a minute.
+pub fn timer(period: Int, leak: Int = 0, minutes: Size = 1440) -> List<Int> {
+  List.filled_by(minutes, m => 200_000 + leak * m + 1000 * (60 * m % period))
+}
+
+// A heap with a cache, in which one collection in every `minors` is a major one.
+pub data TimedHeap { period: Int, minors: Int }
+
+pub fn TimedHeap.level_at(self, seconds: Int) -> Int {
+  cache = min(2500 * seconds / 60, 300_000)
+  200_000 + cache + 8000 * (seconds / @period % @minors) + 700 * (seconds % @period)
+}
+
+pub fn TimedHeap.levels(self, leak: Int, minutes: Size = 1440) -> List<Int> {
+  List.filled_by(minutes, m => @level_at(60 * m) + leak * m)
+}
+
+pub const heaps: List<TimedHeap> =
+  List.filled_by(204, i => TimedHeap { period: 150 + 7 * (i / 4), minors: 15 + 5 * (i % 4) })
+
+pub fn most_in(report: Report) -> F64 { report.range.most else panic("expected a most") }
+
+pub fn holds(report: Report, per_hour: F64) -> Bool {
+  report.range.most is some(most) and report.range.least <= per_hour <= most
+}

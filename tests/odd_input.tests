@@ -1,11 +1,17 @@
 import leakfinder { Count, Level, Reading, Report, analyze }
 import random
-import ./helpers { gauge, minute }
+import ./helpers { gauge, holds, minute, passes }
 
 // What has to be true of any report.
 fn check(report: Report) {
   expect not report.summary("bytes").is_empty()
+  range = report.range
+  if range.most is some(most) { expect 0 <= range.least <= most and most.is_finite() }
+  if passes(report.verdict) { expect range.most is not none }
+  if report.verdict is not :leak(_) { expect range.least == 0 }
+
   :leak(leak) = report.verdict else return
+  expect holds(report, leak.per_hour)
   expect leak.per_hour > 0 and leak.per_hour.is_finite()
   expect (leak.suspects.sum(suspect => suspect.share) + leak.background.share).is_near(1, 1e-6)
   expect leak.suspects.map(suspect => suspect.operations).sorted() == report.groups.sorted()

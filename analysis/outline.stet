@@ -1,0 +1,139 @@
+// Picks the readings that bound a run's floor, and says how far above it they may be.
+//
+// A verdict's low points won't always do. They may include the troughs of minor collections, or
+// leave out troughs that crept down with two timers, and either could hide a leak.
+
+import ./floor { Floor }
+import ./input { Reading }
+import ./runs { Run }
+import ./steps
+import ./trace { Trace, percentile }
+
+// More lows than this would cost time and add little.
+const most_lows = 256
+
+// Fewer troughs than this don't show how widely they scatter.
+const fewest_troughs = 8
+
+pub data Outline {
+  run: Run,
+  trace: Trace,
+  // Positions in the trace, in order.
+  lows: List<Size>,
+  // How far one of them may be above the floor.
+  scatter: F64,
+  // How many troughs or low points they were picked from.
+  sightings: Size,
+}
+
+// One outline for each run that took any time.
+pub fn find(readings: [Reading], floors: [Floor], runaways: [Run]) -> List<Outline> {
+  floors
+    .map(each => Outline(readings, each, runaways.has(each.run)))
+    .filter(each => takes_time(each.trace, each.lows))
+}
+
+fn Outline.new(readings: [Reading], known: Floor, is_runaway: Bool) -> Outline {
+  run = known.run
+  trace = Trace(readings, run)
+  troughs = floor.troughs(trace.heights)
+  scatter = scatter_from(trace.size() / 2, trace, troughs)
+  low_points: List<Size> = known.low_points.map(low => low - run.start)
+  bottoms = major_lows(trace, troughs, scatter) else without_bumps(troughs, low_points)
+
+  var lows = thinned(trace, bottoms, most_lows)
+  if is_runaway { lows.push_unique(trace.size() - 1) }
+  if not takes_time(trace, lows) { lows = [0, trace.size() - 1] }
+  Outline { run, trace, lows, scatter, sightings: max(troughs.size, low_points.size) }
+}
+
+fn takes_time(trace: Trace, lows: [Size]) -> Bool {
+  lows is [first, .., last] and trace.age(first) < trace.age(last)
+}
+
+fn thinned(trace: Trace, lows: [Size], most: Size) -> List<Size> {
+  steps.lowest_in_blocks(lows, min(lows.size, most), at => trace.heights[at])
+}
+
+// The low points leave out a passing bump. If they leave out most of the troughs, it isn't one.
+fn without_bumps(troughs: [Size], low_points: [Size]) -> List<Size> {
+  if low_points.size * 2 <= troughs.size { return troughs }
+  low_points + troughs.filter(at => at > low_points[low_points.size - 1])
+}
+
+// The lowest trough after each fall that the scatter can't explain, or none if those aren't major
+// collections. major_cycles.stet merges short cycles, and so can't say where the last one began.
+fn major_lows(trace: Trace, troughs: [Size], scatter: F64) -> List<Size>? {
+  var cycles = List<List<Size>>()
+  for i in 1..troughs.size {
+    if F64(trace.rise(troughs[i], troughs[i - 1])) > 1.25 * scatter { cycles.push([]) }
+    if edit cycles.last() is some(cycle) { cycle.push(troughs[i]) }
+  }
+
+  if cycles.size < 2 { return none }
+  finished = cycles[..cycles.size - 1]
+  lows = cycles.flat_map(cycle => thinned(trace, cycle, 1))
+
+  // Minor troughs climb all through a cycle, where those between two spikes stay on the floor.
+  climbing = finished.count(cycle => {
+    climb_over(trace, cycle[..=cycle.size / 2]) > max(0, climb_over(trace, cycle) / 4)
+  })
+
+  if climbing * 2 < finished.size { return none }
+
+  // The last cycle's troughs only count once they outlast or outgrow what a collection would clear.
+  open = cycles[cycles.size - 1]
+  usual_climb = percentile(finished.map(cycle => climb_over(trace, cycle)), 50)
+  is_overdue = finished.all(cycle => open.size > 2 * cycle.size)
+    or F64(climb_over(trace, open)) > 1.5 * F64(usual_climb) + scatter
+  if is_overdue { lows[..finished.size] + thinned(trace, open, 16) } else { lows }
+}
+
+fn climb_over(trace: Trace, troughs: [Size]) -> Int {
+  trace.rise(troughs[0], troughs[troughs.size - 1])
+}
+
+// A trough may be read as long after its collection as the readings are apart. The troughs show how
+// much that matters, unless they're on a timer, whose drift can cancel a leak as evenly as it
+// comes.
+fn scatter_from(start: Size, trace: Trace, troughs: [Size]) -> F64 {
+  changes = trace.changes(List.filled_by(trace.size() - start, i => start + i))
+  climbs = changes.filter(change => change > 0)
+  climb = if climbs.size > 1 { percentile(climbs, 95) } else { 0 }
+  late = troughs.last_items(max(2 * fewest_troughs, troughs.count(at => at >= start)))
+
+  // Levels are whole numbers, so even one that never moved may have gained nearly 1.
+  if late.size < fewest_troughs { return F64(climb) + 1 }
+
+  // What's never given back isn't garbage, and doesn't scatter the troughs.
+  fall = percentile(changes.filter(change => change < 0).map(change => -change), 95)
+  garbage = F64(min(climb, fall))
+  seen = 3 * floor.typical_bend(late.map(at => trace.heights[at]))
+  (if is_timed(late) { garbage } else { min(garbage, seen) }) + 1
+}
+
+// Each cycle is compared with the next, since the timer may go by a load that changes.
+fn is_timed(troughs: [Size]) -> Bool {
+  differences = List.filled_by(troughs.size - 2, i => {
+    (troughs[i + 2] - 2 * troughs[i + 1] + troughs[i]).abs()
+  })
+
+  percentile(differences, 80) <= 1
+}
+
+// The runs that end in a climb with no dips, which is twice as long as any cycle and twice as high
+// as the usual one.
+pub fn runaways(readings: [Reading], floors: [Floor]) -> List<Run> {
+  sawtooths = floors.map(each => {
+    troughs = floor.troughs(Trace(readings, each.run).heights)
+    lows: List<Size> = troughs.map(at => each.run.start + at)
+    Floor { ..each, low_points: if lows.is_empty() { [each.run.start] } else { lows } }
+  })
+
+  cycles = sawtooths.flat_map(each => each.cycles(readings))
+  longest = cycles.map(cycle => cycle.length).max() else return []
+  usual_height = percentile(cycles.map(cycle => cycle.height), 50)
+  sawtooths
+    .filter(each => each.last_climb(readings).dwarfs(longest, usual_height))
+    .map(each => each.run)
+}

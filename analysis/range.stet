@@ -1,0 +1,59 @@
+// Says how fast the floor may still be rising.
+
+import ./floor { Floor }
+import ./input { Reading }
+import ./outline { Outline }
+import ./runs { Run }
+import ./stretch
+import ./trend { Judgment, fewest_steps }
+
+// What the floor may still be gaining in an hour, under the test's average workload.
+pub data Range {
+  // This is 0 unless the verdict is a leak.
+  least: F64 = 0,
+  // The pace that a leak's forecast goes by, or 0 for any other verdict.
+  best_guess: F64 = 0,
+  // This is none if the readings don't bound the growth.
+  most: F64? = none,
+} where 0 <= least <= best_guess and best_guess <= (most else best_guess)
+
+// `average` is the leak's rate in a second, and `latest` is the pace that its forecast goes by.
+pub fn of_leak(readings: [Reading], floors: [Floor], average: F64, latest: F64) -> Range {
+  outlines = outline.find(readings, floors, outline.runaways(readings, floors))
+  found = per_second(outlines, average) else panic("a leak takes time")
+  Range {
+    least: max(0, min(found.least, average)) * 3600,
+    best_guess: latest * 3600,
+    most: max(found.most, latest) * 3600,
+  }
+}
+
+pub fn without_leak(readings: [Reading], judgment: Judgment) -> Range {
+  runaways = outline.runaways(readings, judgment.floors)
+  outlines = outline.find(readings, judgment.floors, runaways)
+  if not is_bounded(judgment, outlines, runaways) { return Range {} }
+  found = per_second(outlines, 0) else panic("some run took time")
+  Range { most: found.most * 3600 }
+}
+
+fn is_bounded(judgment: Judgment, outlines: [Outline], runaways: [Run]) -> Bool {
+  match judgment.trend {
+    :steady | :leveled_off | :growing(_) => true
+    :undecided(:unfinished_cycle) => runaways.is_empty()
+    :undecided(:too_few_low_points) =>
+      runaways.is_empty() and outlines.any(each => each.sightings > fewest_steps)
+
+    // A gauge that hardly ever dips is its own floor, so its climb was measured to the end.
+    :filling | :undecided(:unclear_growth) =>
+      judgment.floors.all(each => each.last_low() == each.run.end - 1 or not runaways.has(each.run))
+  }
+}
+
+data Bounds { least: F64, most: F64 }
+
+fn per_second(outlines: [Outline], leak: F64) -> Bounds? {
+  clocks = outlines.map(each => each.lows.map(low => each.trace.age(low)))
+  longest = try clocks.find_max_by(clock => clock[clock.size - 1] - clock[0])
+  ending = try stretch.ending(outlines[longest], clocks[longest], leak)
+  Bounds { least: ending.lower.least(), most: ending.upper.most() }
+}
