@@ -150,7 +150,7 @@ pub fn analyze(
       leaking = Pace(growth, readings, lives)
       per_second = leaking.average(readings, lives)
       latest_per_second = per_second * growth.speed_up()
-      gaining = range.of_leak(readings, floors, per_second, latest_per_second)
+      gaining = range.of_leak(readings, floors, leaking, per_second, latest_per_second)
       suspects = blame.suspects(growth, operations, alike)
       background = blame.background(growth)
       ranked = suspects.sorted_by(suspect => (Int(suspect.standing), -suspect.share))
@@ -176,7 +176,7 @@ pub fn analyze(
     }
   }
 
-  if verdict is not :leak(_) { gaining = range.without_leak(readings, judgment) }
+  if verdict is not :leak(_) { gaining = range.without_leak(readings, judgment, alike) }
 
   Report {
     verdict,

@@ -4,7 +4,7 @@ import ./input { Level, Reading }
 import ./runs { Run }
 
 // With this many cycles, their troughs are enough to follow the floor, however shallow they are.
-const many_cycles = 16
+pub const many_cycles = 16
 
 // A fall is followed over this many stretches, which smooths out noise.
 const falling_stretches = 8

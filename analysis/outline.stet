@@ -3,7 +3,7 @@
 // A verdict's low points won't always do. They may include the troughs of minor collections, or
 // leave out troughs that crept down with two timers, and either could hide a leak.
 
-import ./floor { Floor }
+import ./floor { Floor, many_cycles }
 import ./input { Reading }
 import ./runs { Run }
 import ./steps
@@ -24,6 +24,15 @@ pub data Outline {
   scatter: F64,
   // How many troughs or low points they were picked from.
   sightings: Size,
+  // How much garbage had been collected by each reading.
+  freed: List<F64>,
+}
+
+pub fn Outline.seconds(self) -> F64 { @trace.age(@trace.size() - 1) }
+
+// For each low, the previous one or the run's start, and itself, as positions in all the readings.
+pub fn Outline.legs(self) -> List<(Size, Size)> {
+  List.filled_by(@lows.size, i => (@run.start + (@lows.get(i - 1) else 0), @run.start + @lows[i]))
 }
 
 // One outline for each run that took any time.
@@ -37,14 +46,18 @@ fn Outline.new(readings: [Reading], known: Floor, is_runaway: Bool) -> Outline {
   run = known.run
   trace = Trace(readings, run)
   troughs = floor.troughs(trace.heights)
-  scatter = scatter_from(trace.size() / 2, trace, troughs)
+  freed = if troughs.size < many_cycles { List.filled(trace.size(), 0.0) } else { trace.freed() }
+
+  // Troughs scatter less in a quiet end than they did when half of the work had been done.
+  half_done = freed.find_where(so_far => so_far > freed[freed.size - 1] / 2) else trace.size()
+  scatter = scatter_from(min(half_done, trace.size() / 2), trace, troughs)
   low_points: List<Size> = known.low_points.map(low => low - run.start)
   bottoms = major_lows(trace, troughs, scatter) else without_bumps(troughs, low_points)
 
   var lows = thinned(trace, bottoms, most_lows)
   if is_runaway { lows.push_unique(trace.size() - 1) }
   if not takes_time(trace, lows) { lows = [0, trace.size() - 1] }
-  Outline { run, trace, lows, scatter, sightings: max(troughs.size, low_points.size) }
+  Outline { run, trace, lows, scatter, sightings: max(troughs.size, low_points.size), freed }
 }
 
 fn takes_time(trace: Trace, lows: [Size]) -> Bool {

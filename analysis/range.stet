@@ -1,8 +1,10 @@
 // Says how fast the floor may still be rising.
 
+import ./clocks { Progress }
 import ./floor { Floor }
 import ./input { Reading }
 import ./outline { Outline }
+import ./pace { Pace }
 import ./runs { Run }
 import ./stretch
 import ./trend { Judgment, fewest_steps }
@@ -18,9 +20,17 @@ pub data Range {
 } where 0 <= least <= best_guess and best_guess <= (most else best_guess)
 
 // `average` is the leak's rate in a second, and `latest` is the pace that its forecast goes by.
-pub fn of_leak(readings: [Reading], floors: [Floor], average: F64, latest: F64) -> Range {
+pub fn of_leak(
+  readings: [Reading],
+  floors: [Floor],
+  pace: Pace,
+  average: F64,
+  latest: F64,
+) -> Range {
   outlines = outline.find(readings, floors, outline.runaways(readings, floors))
-  found = per_second(outlines, average) else panic("a leak takes time")
+  found = per_second(outlines, clocks.by_leak(outlines, readings, pace, average), average)
+    else per_second(outlines, clocks.by_time(outlines), average)
+    else panic("a leak takes time")
   Range {
     least: max(0, min(found.least, average)) * 3600,
     best_guess: latest * 3600,
@@ -28,11 +38,17 @@ pub fn of_leak(readings: [Reading], floors: [Floor], average: F64, latest: F64) 
   }
 }
 
-pub fn without_leak(readings: [Reading], judgment: Judgment) -> Range {
+// A leak that wasn't found could go by any clock, so the most is the highest that one allows.
+pub fn without_leak(readings: [Reading], judgment: Judgment, groups: [List<Size>]) -> Range {
   runaways = outline.runaways(readings, judgment.floors)
   outlines = outline.find(readings, judgment.floors, runaways)
   if not is_bounded(judgment, outlines, runaways) { return Range {} }
-  found = per_second(outlines, 0) else panic("some run took time")
+
+  var all = clocks.by_calls(outlines, readings, groups)
+  all.push(clocks.by_time(outlines))
+  if clocks.by_garbage(outlines) is some(progress) { all.push(progress) }
+  found = all.filter_map(progress => per_second(outlines, progress, 0)).max_by(each => each.most)
+    else panic("some run took time")
   Range { most: found.most * 3600 }
 }
 
@@ -51,9 +67,8 @@ fn is_bounded(judgment: Judgment, outlines: [Outline], runaways: [Run]) -> Bool 
 
 data Bounds { least: F64, most: F64 }
 
-fn per_second(outlines: [Outline], leak: F64) -> Bounds? {
-  clocks = outlines.map(each => each.lows.map(low => each.trace.age(low)))
-  longest = try clocks.find_max_by(clock => clock[clock.size - 1] - clock[0])
-  ending = try stretch.ending(outlines[longest], clocks[longest], leak)
+fn per_second(outlines: [Outline], progress: Progress, leak: F64) -> Bounds? {
+  longest = try progress.find_max_by(clock => clock[clock.size - 1] - clock[0])
+  ending = try stretch.ending(outlines[longest], progress[longest], leak)
   Bounds { least: ending.lower.least(), most: ending.upper.most() }
 }

@@ -41,6 +41,16 @@ pub fn Trace.load(self) -> List<F64> {
   totals
 }
 
+// How far the gauge had come down in all by each reading. Unlike the load, that leaves out a cache.
+// A rare fall, such as a spike's, only counts as much as a large ordinary one.
+pub fn Trace.freed(self) -> List<F64> {
+  falls = List.filled_by(@size() - 1, i => max(0, @rise(i + 1, i)))
+  ordinary = percentile(falls.filter(fall => fall > 0), 95)
+  var totals: List<F64> = [0]
+  for i, fall in falls { totals.push(totals[i] + F64(min(fall, ordinary))) }
+  totals
+}
+
 // Whether a run is the same in two sets of readings, but for being moved up or down as a whole, or
 // to another time.
 pub spec fn is_moved(a: [Reading], b: [Reading], run: Run) -> Bool {
