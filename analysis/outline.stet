@@ -35,6 +35,13 @@ pub fn Outline.legs(self) -> List<(Size, Size)> {
   List.filled_by(@lows.size, i => (@run.start + (@lows.get(i - 1) else 0), @run.start + @lows[i]))
 }
 
+// How far the floor rose, over the fewest lows that span two ages.
+pub fn Outline.rise_around(self, from_age: F64, to_age: F64) -> F64 {
+  from = @lows.last_where(low => @trace.age(low) <= from_age) else 0
+  to = @lows.first_where(low => @trace.age(low) >= to_age) else @lows[@lows.size - 1]
+  F64(@trace.rise(from, to))
+}
+
 // One outline for each run that took any time.
 pub fn find(readings: [Reading], floors: [Floor], runaways: [Run]) -> List<Outline> {
   floors

@@ -67,8 +67,28 @@ fn is_bounded(judgment: Judgment, outlines: [Outline], runaways: [Run]) -> Bool 
 
 data Bounds { least: F64, most: F64 }
 
+// The longest run speaks for them all, except for one that was clearly rising faster.
 fn per_second(outlines: [Outline], progress: Progress, leak: F64) -> Bounds? {
   longest = try progress.find_max_by(clock => clock[clock.size - 1] - clock[0])
-  ending = try stretch.ending(outlines[longest], progress[longest], leak)
-  Bounds { least: ending.lower.least(), most: ending.upper.most() }
+  known = try stretch.ending(outlines[longest], progress[longest], leak)
+  known_pace = max(0, known.upper.pace())
+
+  var found = Bounds { least: known.lower.least(), most: known.upper.most() }
+  for i, each in outlines {
+    if i == longest or each.sightings <= fewest_steps { continue }
+    var own = stretch.ending(each, progress[i], leak)?.upper else continue
+
+    // A shorter run may still be warming up, as the longest was at the same ages.
+    same_ages = outlines[longest].rise_around(each.trace.age(own.from), each.trace.age(own.to))
+    warm_up = same_ages - known_pace * own.ticks
+    if warm_up > outlines[longest].scatter {
+      own.rise -= warm_up
+      own.doubt += outlines[longest].scatter
+    }
+
+    if own.sure_pace() <= known_pace { continue }
+    found = Bounds { least: max(found.least, own.least()), most: max(found.most, own.most()) }
+  }
+
+  found
 }
