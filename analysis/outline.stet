@@ -22,6 +22,8 @@ pub data Outline {
   lows: List<Size>,
   // How far one of them may be above the floor.
   scatter: F64,
+  // Whether the collections are on a timer that the readings don't keep step with.
+  is_out_of_step: Bool,
   // How many troughs or low points they were picked from.
   sightings: Size,
   // How much garbage had been collected by each reading.
@@ -57,14 +59,24 @@ fn Outline.new(readings: [Reading], known: Floor, is_runaway: Bool) -> Outline {
 
   // Troughs scatter less in a quiet end than they did when half of the work had been done.
   half_done = freed.find_where(so_far => so_far > freed[freed.size - 1] / 2) else trace.size()
-  scatter = scatter_from(min(half_done, trace.size() / 2), trace, troughs)
+  start = min(half_done, trace.size() / 2)
+  late = troughs.last_items(max(2 * fewest_troughs, troughs.count(at => at >= start)))
+  scatter = scatter_from(start, trace, late)
   low_points: List<Size> = known.low_points.map(low => low - run.start)
   bottoms = major_lows(trace, troughs, scatter) else without_bumps(troughs, low_points)
 
   var lows = thinned(trace, bottoms, most_lows)
   if is_runaway { lows.push_unique(trace.size() - 1) }
   if not takes_time(trace, lows) { lows = [0, trace.size() - 1] }
-  Outline { run, trace, lows, scatter, sightings: max(troughs.size, low_points.size), freed }
+  Outline {
+    run,
+    trace,
+    lows,
+    scatter,
+    is_out_of_step: timing(late) is :out_of_step,
+    sightings: max(troughs.size, low_points.size),
+    freed,
+  }
 }
 
 fn takes_time(trace: Trace, lows: [Size]) -> Bool {
@@ -84,13 +96,22 @@ fn without_bumps(troughs: [Size], low_points: [Size]) -> List<Size> {
 // The lowest trough after each fall that the scatter can't explain, or none if those aren't major
 // collections. major_cycles.stet merges short cycles, and so can't say where the last one began.
 fn major_lows(trace: Trace, troughs: [Size], scatter: F64) -> List<Size>? {
-  var cycles = List<List<Size>>()
-  for i in 1..troughs.size {
-    if F64(trace.rise(troughs[i], troughs[i - 1])) > 1.25 * scatter { cycles.push([]) }
-    if edit cycles.last() is some(cycle) { cycle.push(troughs[i]) }
+  changes = trace.changes(troughs)
+  var cycles = List<List<Size>>(), falls = List<Int>()
+  for i, change in changes {
+    if F64(-change) > 1.25 * scatter {
+      cycles.push([])
+      falls.push(-change)
+    }
+
+    if edit cycles.last() is some(cycle) { cycle.push(troughs[i + 1]) }
   }
 
-  if cycles.size < 2 { return none }
+  // A floor that wanders has such falls too, but they don't stand out from its other steps.
+  usual_step = percentile(changes.map(change => change.abs()), 50)
+  stands_out = F64(percentile(falls, 50)) >= min(2 * scatter, 3 * F64(usual_step))
+  if cycles.size < 2 or not stands_out { return none }
+
   finished = cycles[..cycles.size - 1]
   lows = cycles.flat_map(cycle => thinned(trace, cycle, 1))
 
@@ -116,11 +137,10 @@ fn climb_over(trace: Trace, troughs: [Size]) -> Int {
 // A trough may be read as long after its collection as the readings are apart. The troughs show how
 // much that matters, unless they're on a timer, whose drift can cancel a leak as evenly as it
 // comes.
-fn scatter_from(start: Size, trace: Trace, troughs: [Size]) -> F64 {
+fn scatter_from(start: Size, trace: Trace, late: [Size]) -> F64 {
   changes = trace.changes(List.filled_by(trace.size() - start, i => start + i))
   climbs = changes.filter(change => change > 0)
   climb = if climbs.size > 1 { percentile(climbs, 95) } else { 0 }
-  late = troughs.last_items(max(2 * fewest_troughs, troughs.count(at => at >= start)))
 
   // Levels are whole numbers, so even one that never moved may have gained nearly 1.
   if late.size < fewest_troughs { return F64(climb) + 1 }
@@ -129,16 +149,20 @@ fn scatter_from(start: Size, trace: Trace, troughs: [Size]) -> F64 {
   fall = percentile(changes.filter(change => change < 0).map(change => -change), 95)
   garbage = F64(min(climb, fall))
   seen = 3 * floor.typical_bend(late.map(at => trace.heights[at]))
-  (if is_timed(late) { garbage } else { min(garbage, seen) }) + 1
+  (if timing(late) is :uneven { min(garbage, seen) } else { garbage }) + 1
 }
 
+type Timing = uneven | in_step | out_of_step
+
 // Each cycle is compared with the next, since the timer may go by a load that changes.
-fn is_timed(troughs: [Size]) -> Bool {
+fn timing(troughs: [Size]) -> Timing {
+  if troughs.size < fewest_troughs { return :uneven }
   differences = List.filled_by(troughs.size - 2, i => {
     (troughs[i + 2] - 2 * troughs[i + 1] + troughs[i]).abs()
   })
 
-  percentile(differences, 80) <= 1
+  if percentile(differences, 80) > 1 { return :uneven }
+  if differences.all(difference => difference == 0) { :in_step } else { :out_of_step }
 }
 
 // The runs that end in a climb with no dips, which is twice as long as any cycle and twice as high

@@ -1,6 +1,7 @@
 import leakfinder { Range, Report, analyze }
+import random
 import ./helpers {
-  gauge, heaps, holds, is_within, leak_in, minute, most_in, operations, passes, soak, timer,
+  whole, gauge, heaps, holds, is_within, leak_in, minute, most_in, operations, passes, soak, timer,
   traffic,
 }
 
@@ -96,4 +97,48 @@ test "a pause between two stairs isn't a cache that has filled" {
   minutes = each(100, 170, 250, 300)
   found = report(List.filled_by(1440, m => 1000 * (m % 5) + 1_000_000 * (m / minutes)))
   expect most_in(found) >= 0.8 * 6e7 / F64(minutes)
+}
+
+test "the range holds the rate of a leak that strikes at random" {
+  chance = each(0.1, 0.5)
+  in_use = each(0, 3)
+  found = List.filled_by(100, seed => {
+    var rng = random.new(seed), leaked = 0
+    report(List.filled_by(1440, m => {
+      if rng.chance(chance) { leaked += 1 }
+      leaked + in_use * (m % 5)
+    }))
+  })
+
+  expect found.count(each => holds(each, 60 * chance)) >= 95
+}
+
+test "the range holds the trend of a floor that wanders" {
+  leak = each(0.0, 20, 200)
+  found = List.filled_by(200, seed => {
+    var rng = random.new(seed), level = 1e6
+    report(List.filled_by(1000, _ => {
+      level += leak + 100 * rng.normal()
+      whole(level)
+    }))
+  })
+
+  expect found.count(each => holds(each, 60 * leak)) >= 190
+}
+
+test "readings that are taken at uneven collections give a range far narrower than the garbage" {
+  found = List.filled_by(40, seed => {
+    analyze(operations, soak(seed, traffic(seed, 1000), 1e4, (time, _) => 2000 * time))
+  })
+
+  expect found.all(each => holds(each, 120_000))
+  expect found.count(each => most_in(each) - each.range.least < 24_000) >= 38
+}
+
+test "a cache that filled unevenly isn't taken for a floor that still wanders" {
+  seed = each(0..10)
+  counts = traffic(seed, 600)
+  entries = F64(counts[..420].sum(row => row[1]))
+  readings = soak(seed, counts, 1e4, (_, done) => 1000 * min(entries, done[1]))
+  expect most_in(analyze(operations, readings)) < 5e4
 }
