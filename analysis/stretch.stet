@@ -26,9 +26,12 @@ pub fn Stretch.pace(self) -> F64 { @rise / @ticks }
 // The pace that the readings show for certain. It's negative if they show none.
 pub fn Stretch.sure_pace(self) -> F64 { (@rise - max(@doubt, @fall)) / @ticks }
 
+// The fastest pace that the readings allow.
+fn Stretch.top_pace(self) -> F64 { (@rise + max(@doubt, @fall)) / @ticks }
+
 pub fn Stretch.least(self) -> F64 { min(@sure_pace(), (@expected - @doubt) / @ticks) }
 
-pub fn Stretch.most(self) -> F64 { max(@rise + max(@doubt, @fall), @expected + @doubt) / @ticks }
+pub fn Stretch.most(self) -> F64 { max(@top_pace(), (@expected + @doubt) / @ticks) }
 
 // The stretches that give the least and the most.
 pub data Ending { lower: Stretch, upper: Stretch }
@@ -61,7 +64,9 @@ pub fn ending(outline: Outline, clock: [F64], leak: F64) -> Ending? {
     upper = since.min_by(each => each.most()) else panic("it's one of the long stretches")
   }
 
-  Ending { lower: if upper.most() < half.sure_pace() { upper } else { half }, upper }
+  // It's safe to lower the least on less evidence than that.
+  slowest = all.filter(each => each.ticks >= whole / 8).min_by(each => each.top_pace()) else half
+  Ending { lower: if slowest.top_pace() < half.sure_pace() { slowest } else { half }, upper }
 }
 
 // One stretch for each low from the `first` on, so from the longest to the shortest.

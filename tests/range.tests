@@ -142,3 +142,12 @@ test "a cache that filled unevenly isn't taken for a floor that still wanders" {
   readings = soak(seed, counts, 1e4, (_, done) => 1000 * min(entries, done[1]))
   expect most_in(analyze(operations, readings)) < 5e4
 }
+
+test "a cache that filled late doesn't lift a leak's least" {
+  found = heaps.map(heap => {
+    levels = heap.levels(400)
+    report(List.filled_by(1440, m => levels[m] + 2000 * min(m, 1000)))
+  })
+
+  expect found.count(each => holds(each, 24_000)) >= 194
+}
