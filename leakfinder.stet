@@ -71,6 +71,9 @@ pub data Report {
   // Operations that always ran in the same proportion share a group. Any other that ran is alone.
   groups: List<List<Text>>,
   range: Range = Range {},
+  // How soon after the last reading the peaks could reach the limit, if the floor gained the most.
+  // This is none if there's no limit or no most.
+  safe_time: Duration? = none,
 }
 
 // Analyzes one gauge. The readings have to be in order of time, and the restarts needn't be.
@@ -140,7 +143,7 @@ pub fn analyze(
   judgment = trend.judge(readings, floor.find(readings, lives), alike)
   prove floor.find(readings, lives).map(each => each.run) == lives
   floors = judgment.floors
-  var gaining = Range {}
+  var gaining = Range {}, safe_time: Duration? = none
   verdict: Verdict = match judgment.trend {
     :steady => :steady
     :leveled_off => :leveled_off
@@ -151,6 +154,8 @@ pub fn analyze(
       per_second = leaking.average(readings, lives)
       latest_per_second = per_second * growth.speed_up()
       gaining = range.of_leak(readings, floors, leaking, per_second, latest_per_second)
+      safe_time =
+        forecast.safe_time(limit, gaining.most, leaking, latest_per_second, readings, floors)
       suspects = blame.suspects(growth, operations, alike)
       background = blame.background(growth)
       ranked = suspects.sorted_by(suspect => (Int(suspect.standing), -suspect.share))
@@ -176,7 +181,10 @@ pub fn analyze(
     }
   }
 
-  if verdict is not :leak(_) { gaining = range.without_leak(readings, judgment, alike) }
+  if verdict is not :leak(_) {
+    gaining = range.without_leak(readings, judgment, alike)
+    safe_time = forecast.safe_time(limit, gaining.most, pace.no_leak(), 0, readings, floors)
+  }
 
   Report {
     verdict,
@@ -184,5 +192,6 @@ pub fn analyze(
     low_points: floors.flat_map(each => each.low_points),
     groups: names,
     range: gaining,
+    safe_time,
   }
 }

@@ -22,7 +22,7 @@ pub fn until(
   readings: [Reading],
   floors: [Floor],
 ) -> Forecast {
-  last = floors.last() else panic("a leak was measured in some run")
+  last = floors.last() else panic("a rate was measured in some run")
   longest = floors.max_by(floor => age(readings, floor, floor.run.end - 1)) else last
 
   // A process that was just restarted hasn't yet warmed up or shown its peaks, but an older one
@@ -34,6 +34,21 @@ pub fn until(
     peaks_reach_limit: time_to_use(F64(limit) - level - peaks, peaks_per_second),
     floor_reaches_limit: time_to_use(F64(limit) - level, per_second),
   }
+}
+
+// How soon the peaks could reach the limit if the floor gained the most. `pace` is what has leaked
+// so far, and `latest` is the rate in a second that a forecast goes by.
+pub fn safe_time(
+  limit: Level?,
+  most_per_hour: F64?,
+  pace: Pace,
+  latest: F64,
+  readings: [Reading],
+  floors: [Floor],
+) -> Duration? {
+  // The most covers the forecast's rate, but could round to just below it.
+  per_second = max((try most_per_hour) / 3600, latest)
+  until(try limit, pace, per_second, readings, floors).peaks_reach_limit
 }
 
 fn age(readings: [Reading], floor: Floor, at: Size) -> Duration {

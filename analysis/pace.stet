@@ -31,6 +31,8 @@ pub fn Pace.new(growth: Growth, readings: [Reading], lives: [Run]) -> Pace {
   Pace { per_second, per_call }
 }
 
+pub fn no_leak() -> Pace { Pace { per_second: 0, per_call: [] } }
+
 // What leaked from the first of some readings to the last.
 pub fn Pace.leaked_over(self, readings: [Reading]) -> F64 {
   [first, .., last] = readings else return 0

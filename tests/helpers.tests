@@ -89,3 +89,16 @@ pub fn most_in(report: Report) -> F64 { report.range.most else panic("expected a
 pub fn holds(report: Report, per_hour: F64) -> Bool {
   report.range.most is some(most) and report.range.least <= per_hour <= most
 }
+
+// README.md's example, which leaks 484 handles an hour.
+pub fn handles_report() -> Report {
+  var readings = List<Reading>(), leaked = 0
+  for m in 0..240 {
+    uploads = m * m % 11
+    leaked += 2 * uploads
+    level = leaked + 40 * (m % 6)
+    readings.push(Reading { at: minute(m), level, counts: [m * 7 % 31, uploads] })
+  }
+
+  analyze(["download", "upload"], readings, limit: 4096)
+}

@@ -19,6 +19,7 @@ fn check(report: Report) {
   expect leak.background.standing is :confirmed | :possible or not leak.culprits().is_empty()
   if leak.forecast is some(left) {
     expect 0s <= left.peaks_reach_limit <= left.floor_reaches_limit
+    expect report.safe_time is some(safe) and 0s <= safe <= left.peaks_reach_limit
   }
 
   if leak.plan is some(plan) { expect plan.phase_length > 0s }
