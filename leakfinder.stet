@@ -5,6 +5,7 @@ pub module
 part summary
 
 import ./analysis/blame
+import ./analysis/budget
 import ./analysis/cycles
 import ./analysis/floor
 import ./analysis/forecast
@@ -30,6 +31,9 @@ pub type Cost = least_squares.Weight
 pub type Background = blame.Background
 pub type Forecast = forecast.Forecast
 pub type Range = range.Range
+pub type Budget = budget.Budget
+pub type Outcome = budget.Outcome
+pub type BadBudget = budget.BadBudget
 pub type Plan = plan.Plan
 pub type Phase = plan.Phase
 pub type Rate = plan.Rate
@@ -74,6 +78,10 @@ pub data Report {
   // How soon after the last reading the peaks could reach the limit, if the floor gained the most.
   // This is none if there's no limit or no most.
   safe_time: Duration? = none,
+  // The time from each run's first reading to its last.
+  run_lengths: List<Duration> = [],
+  // This is none unless the report came from `with_budget`.
+  budget: Budget? = none,
 }
 
 // Analyzes one gauge. The readings have to be in order of time, and the restarts needn't be.
@@ -130,6 +138,9 @@ pub fn analyze(
       and judged.trend is :growing(growth)
       and trend.is_true_rise(growth.model.steps, readings, result.runs)
   }
+
+  // Only a leak has a least above 0, so nothing else is ever over a budget.
+  claim if succeeds and result.verdict is not :leak(_) { result.range.least == 0 }
 
   input.check_names(operations)
   input.check_readings(readings, operations.size)
@@ -193,5 +204,39 @@ pub fn analyze(
     groups: names,
     range: gaining,
     safe_time,
+    run_lengths: lives.map(run => readings[run.end - 1].at - readings[run.start].at),
+  }
+}
+
+// The same report, judged against the growth that's acceptable, in the gauge's unit an hour.
+pub fn Report.with_budget(self, per_hour: F64) -> Report fails BadBudget {
+  claim succeeds == (per_hour.is_finite() and per_hour > 0)
+
+  // A budget changes nothing else in the report.
+  claim if succeeds { identical(Report { ..result, budget: @budget }, self) }
+
+  // It's within exactly if its most is no more than the budget, and over if its least is more.
+  claim if succeeds {
+    result.budget is some(judged)
+      and judged.per_hour == per_hour
+      and (judged.outcome is :within) == (@range.most is some(most) and most <= per_hour)
+      and (judged.outcome is :over) == (@range.least > per_hour)
+  }
+
+  if not (per_hour.is_finite() and per_hour > 0) { fail BadBudget {} }
+  outcome = budget.outcome(@range, per_hour, @run_lengths)
+  Report { ..self, budget: Budget { per_hour, outcome } }
+}
+
+// Raising the budget never makes the outcome worse.
+pub proof fn raising_never_hurts(report: Report, lower: F64, higher: F64) {
+  require lower <= higher
+  claim if report.with_budget(lower) returns strict {
+    if report.with_budget(higher) returns lenient {
+      strict.budget is some(was)
+        and lenient.budget is some(now)
+        and (was.outcome is not :within or now.outcome is :within)
+        and (now.outcome is not :over or was.outcome is :over)
+    }
   }
 }

@@ -40,6 +40,8 @@ pub fn of_leak(
 
 // A leak that wasn't found could go by any clock, so the most is the highest that one allows.
 pub fn without_leak(readings: [Reading], judgment: Judgment, groups: [List<Size>]) -> Range {
+  claim result.least == 0
+
   runaways = outline.runaways(readings, judgment.floors)
   outlines = outline.find(readings, judgment.floors, runaways)
   if not is_bounded(judgment, outlines, runaways) { return Range {} }

@@ -1,4 +1,4 @@
-import leakfinder { Count, Leak, Reading, Report, Verdict, analyze }
+import leakfinder { Count, Leak, Outcome, Reading, Report, Verdict, analyze }
 import random
 
 pub fn minute(n: Int) -> Moment { Moment.epoch() + 1m * n }
@@ -101,4 +101,8 @@ pub fn handles_report() -> Report {
   }
 
   analyze(["download", "upload"], readings, limit: 4096)
+}
+
+pub fn outcome(report: Report, budget: F64) -> Outcome {
+  report.with_budget(budget).budget?.outcome else panic("it was given a budget")
 }

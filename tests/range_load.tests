@@ -1,6 +1,6 @@
 // The range is for the test's average workload, however the load was spread.
 import leakfinder { Reading, Report, analyze }
-import ./helpers { TimedHeap, gauge, heaps, holds, minute, most_in, timer, with_cache }
+import ./helpers { TimedHeap, gauge, heaps, holds, minute, outcome, most_in, timer, with_cache }
 
 // One operation runs 30 times a minute by day, and `at_night` times after that. Each call leaks 5.
 fn by_day_and_night(heap: TimedHeap, at_night: Int) -> List<Reading> {
@@ -14,6 +14,7 @@ fn by_day_and_night(heap: TimedHeap, at_night: Int) -> List<Reading> {
 test "a quiet night doesn't hide a leak" {
   found = heaps.map(heap => analyze(["serve"], by_day_and_night(heap, 10)))
   expect found.count(each => holds(each, 6000)) >= 194
+  expect found.count(each => outcome(each, 3000) is :within) == 0
 }
 
 test "a quiet night doesn't hide a leak when no counts are given" {
