@@ -30,3 +30,40 @@ test "a summary names time when it's a suspect" {
       nothing
     """
 }
+
+test "a summary with a budget adds the outcome, the range and the times" {
+  readings = List.filled_by(121, i => Reading { at: Moment.epoch() + 1m * i, level: 7, counts: [] })
+  report = analyze([], readings, limit: 31)
+  expect report.with_budget(12_345).summary("handles") == """
+    No leak found: the floor is steady.
+    Within the budget of 12,345 handles an hour.
+    The floor may be gaining from 0 to 1 handles an hour.
+    At the most, peaks could reach the limit in 24 h.
+    """
+  expect report.with_budget(0.5).summary("handles") == """
+    No leak found: the floor is steady.
+    Unsettled against the budget of 0.5 handles an hour.
+    The floor may be gaining from 0 to 1 handles an hour.
+    To settle it, let the last run go on for about 4 h more.
+    At the most, peaks could reach the limit in 24 h.
+    """
+}
+
+test "a summary says when a leak is over its budget" {
+  readings = List.filled_by(121, i => Reading { at: Moment.epoch() + 1m * i, level: i, counts: [] })
+  expect analyze([], readings).with_budget(10).summary("handles") == """
+    Leaking 60 handles an hour.
+      confirmed: time alone (100% of the leak)
+    Over the budget of 10 handles an hour.
+    The floor may be gaining from 58 to 62 handles an hour.
+    """
+}
+
+test "a summary says when there's no most and no estimate" {
+  expect analyze([], []).with_budget(100).summary("bytes") == """
+    Undecided: there are too few low points between restarts.
+    Unsettled against the budget of 100 bytes an hour.
+    The floor may be gaining 0 or more bytes an hour: the readings give no most.
+    There's no estimate of how much longer to run.
+    """
+}

@@ -4,6 +4,12 @@ part of leakfinder
 
 // A few lines for a test's log. `unit` names what the gauge counts, such as "bytes".
 pub fn Report.summary(self, unit: Str) -> Text {
+  found = @verdict_text(unit)
+  judged = @budget else return found
+  "{found}\n{@budget_lines(judged, unit).join("\n")}"
+}
+
+fn Report.verdict_text(self, unit: Str) -> Text {
   match @verdict {
     :steady => "No leak found: the floor is steady."
     :leveled_off => "No leak found: the floor rose and then leveled off."
@@ -11,6 +17,36 @@ pub fn Report.summary(self, unit: Str) -> Text {
     :undecided(doubt) => "Undecided: {doubt.explanation}."
     :leak(leak) => leak_lines(leak, unit).join("\n")
   }
+}
+
+fn Report.budget_lines(self, judged: Budget, unit: Str) -> List<Text> {
+  outcome = match judged.outcome {
+    :within => "Within"
+    :unsettled(_) => "Unsettled against"
+    :over => "Over"
+  }
+
+  var lines: List<Text> = ["{outcome} the budget of {in_full(judged.per_hour)} {unit} an hour."]
+  least = amount(@range.least)
+  if @range.most is some(most) {
+    lines.push("The floor may be gaining from {least} to {amount(most)} {unit} an hour.")
+  } else {
+    lines.push(
+      "The floor may be gaining {least} or more {unit} an hour: the readings give no most."
+    )
+  }
+
+  if judged.outcome is :unsettled(some(time)) {
+    lines.push("To settle it, let the last run go on for about {length(time)} more.")
+  } else if judged.outcome is :unsettled(none) {
+    lines.push("There's no estimate of how much longer to run.")
+  }
+
+  if @safe_time is some(time) {
+    lines.push("At the most, peaks could reach the limit in {length(time)}.")
+  }
+
+  lines
 }
 
 fn leak_lines(leak: Leak, unit: Str) -> List<Text> {
@@ -72,10 +108,13 @@ fn amount(number: F64) -> Text {
   exponent = (number.log10().floor() - 2).to_int() else panic("a report's numbers are finite")
   digits =
     (number / F64.from_decimal(1, exponent)).round().to_int() else panic("it has three digits")
-  rounded = F64.from_decimal(digits, exponent)
-  if exponent >= 0 and rounded.to_int() is some(whole) {
+  in_full(F64.from_decimal(digits, exponent))
+}
+
+fn in_full(number: F64) -> Text {
+  if number == number.floor() and number.to_int() is some(whole) {
     whole.with_commas()
   } else {
-    rounded.without_exponent()
+    number.without_exponent()
   }
 }

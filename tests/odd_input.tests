@@ -1,10 +1,15 @@
 import leakfinder { Count, Level, Reading, Report, analyze }
 import random
-import ./helpers { gauge, holds, minute, passes }
+import ./helpers { gauge, holds, minute, outcome, passes }
 
 // What has to be true of any report.
 fn check(report: Report) {
   expect not report.summary("bytes").is_empty()
+  for budget in [5e-324, 0.5, 1e6, F64.max_value()] {
+    expect report.with_budget(budget).summary("bytes").starts_with("{report.summary("bytes")}\n")
+    if outcome(report, budget) is :unsettled(some(time)) { expect time > 0s }
+  }
+
   range = report.range
   if range.most is some(most) { expect 0 <= range.least <= most and most.is_finite() }
   if passes(report.verdict) { expect range.most is not none }
