@@ -1,5 +1,9 @@
 # Notes
 
+## Open questions
+- Should a pass that ends in a climb that dwarfs its cycles have a most? The ticket on budgets says that a pass always has one, and that such a climb has none. On about 2 timers in 100 the verdict misses the climb and is steady, which is itself a fault. For now that pass has a most, which counts the climb.
+- Should the most count what a start-up operation left behind, if no leak was found? It looks just like a cache that has filled. For now it doesn't, if three quarters of the operation's calls came within an eighth of the longest run's length from a start.
+
 ## Rules that must always hold
 1. No trend is ever measured across a restart.
 2. Operations that always occurred in the same proportion are reported together, and none of them is blamed alone.
@@ -44,6 +48,10 @@
 - The range holds the true rate at least 95 times in 100. Its least is never negative or above its most, and is 0 unless the verdict is a leak. A leak's rate lies in it, and so does the pace that its forecast goes by.
 - A leak or a pass always has a most. Any other verdict has one too, unless there's too little input, or the gauge ends in a climb that dwarfs its cycles.
 - The most leaves out a cache that has clearly filled, and counts one that's still filling. It allows for the troughs' scatter, two timers and a quiet end.
+- A climb that dwarfs the cycles counts toward the most of a leak or a pass.
+- The most is always above 0, since a level that never moved may have gained nearly 1.
+- With too few low points for a verdict, there's still a most if some run has five troughs or low points.
+- The time to run takes the last run to one and a half times the length at which the range would just settle the budget.
 - A budget that isn't a finite number above 0 is refused, after the other checks.
 - An unsettled outcome has a time to run, above zero, unless there's no most or a hundred times the test wouldn't do.
 - The safe time counts as a forecast does, at the most. It's 0 if the peaks already reach the limit, and never later than a leak's forecast for its peaks.
