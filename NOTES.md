@@ -1,8 +1,7 @@
 # Notes
 
 ## Open questions
-- Should a pass that ends in a climb that dwarfs its cycles have a most? The ticket on budgets says that a pass always has one, and that such a climb has none. On about 2 timers in 100 the verdict misses the climb and is steady, which is itself a fault. For now that pass has a most, which counts the climb.
-- Should the most count what a start-up operation left behind, if no leak was found? It looks just like a cache that has filled. For now it doesn't, if three quarters of the operation's calls came within an eighth of the longest run's length from a start.
+- What if the counts that a blackout adds to a reading come to more than an Int holds? The ticket doesn't say. For now that's refused, naming the kept reading, since any smaller number would give wrong costs.
 
 ## Rules that must always hold
 1. No trend is ever measured across a restart.
@@ -16,6 +15,8 @@
 9. A gauge whose troughs keep coming back to the same floor, over dozens of cycles, passes though its readings don't keep step with its collections. README.md says how often they have to come back.
 10. A test is within its budget only if its report has a most that's no more than the budget, and over it only if it's a leak whose least is more.
 11. A budget changes neither the range nor anything else that a report holds without one, and raising it never makes the outcome worse.
+12. The levels recorded during a blackout change nothing in the report.
+13. A blackout that holds no reading changes nothing in the report.
 
 ## Other rules
 - "Clearly higher" in rule 8 means by more, over the second half of the run, than troughs can scatter, which is usually what the gauge climbs between two readings around its last low point. A fifth of that is enough if every cycle rose, and its other readings rose with it. A smaller rise can pass.
@@ -43,15 +44,21 @@
 - A suspect is cleared once it can't be behind a tenth of the leak. A smaller leak that's certain is still confirmed.
 - If operations explain a leak as well as time does, they get the cost, and both are possible.
 - The rate counts every call in the test, even before the first low point. But an operation that isn't confirmed, and that the whole test ran over twice as often as the fitted steps did, only counts at the steps' rate.
-- A forecast counts from the last reading, for the last run, and supposes no further restart. If the leak was clearly faster in the last quarter of the fitted steps, the forecast goes by that pace, though `per_hour` and the costs stay averages. If the longest run's cycles were clearly getting taller, they're taken to go on doing so. A time past 36,000 years is given as the longest Duration.
+- A forecast counts from the last kept reading, for the last run, and supposes no further restart. If the leak was clearly faster in the last quarter of the fitted steps, the forecast goes by that pace, though `per_hour` and the costs stay averages. If the longest run's cycles were clearly getting taller, they're taken to go on doing so. A time past 36,000 years is given as the longest Duration.
 - A plan leaves out an operation that's confirmed by itself, and runs the cleared ones throughout. A rare suspect is sped up to five calls a phase. The plan doesn't know if one operation needs another.
 - The range holds the true rate at least 95 times in 100. Its least is never negative or above its most, and is 0 unless the verdict is a leak. A leak's rate lies in it, and so does the pace that its forecast goes by.
 - A leak or a pass always has a most. Any other verdict has one too, unless there's too little input, or the gauge ends in a climb that dwarfs its cycles.
 - The most leaves out a cache that has clearly filled, and counts one that's still filling. It allows for the troughs' scatter, two timers and a quiet end.
-- A climb that dwarfs the cycles counts toward the most of a leak or a pass.
+- A climb that dwarfs the cycles counts toward the most of a leak or a pass. So on the 2 timers in 100 or so where the verdict misses such a climb and is steady, there's a most, which counts it.
+- If no leak was found, the most leaves out what a start-up operation left behind. That's one with three quarters of its calls within an eighth of the longest run's length from a start.
 - The most is always above 0, since a level that never moved may have gained nearly 1.
 - With too few low points for a verdict, there's still a most if some run has five troughs or low points.
 - The time to run takes the last run to one and a half times the length at which the range would just settle the budget.
 - A budget that isn't a finite number above 0 is refused, after the other checks.
 - An unsettled outcome has a time to run, above zero, unless there's no most or a hundred times the test wouldn't do.
 - The safe time counts as a forecast does, at the most. It's 0 if the peaks already reach the limit, and never later than a leak's forecast for its peaks.
+- A blackout includes both of its ends. Blackouts may come in any order, overlap, or lie outside the test. One that ends before it begins is refused, after the checks of the names and of all the readings.
+- A reading in a blackout is left out, and its counts are added to the next kept reading's. They aren't used if there's none, or if that's a run's first.
+- A blackout doesn't break up a run, though a restart during one does. The test lasts from the first kept reading to the last, and each run begins and ends with a kept one.
+- Positions in a report or a refusal refer to the caller's whole list.
+- A report counts the readings in blackouts, each once, and even one at the very time of a restart. If there are any, the summary's last line gives their number.
