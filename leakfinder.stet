@@ -4,6 +4,7 @@ pub module
 
 part summary
 
+import ./analysis/blackout
 import ./analysis/blame
 import ./analysis/budget
 import ./analysis/cycles
@@ -23,6 +24,8 @@ pub type Level = input.Level
 pub type Count = input.Count
 pub type Reading = input.Reading
 pub type Problem = input.Problem
+pub type Blackout = blackout.Blackout
+pub type BadBlackout = blackout.BadBlackout
 pub type Run = runs.Run
 pub type Doubt = trend.Doubt
 pub type Standing = blame.Standing
@@ -75,13 +78,15 @@ pub data Report {
   // Operations that always ran in the same proportion share a group. Any other that ran is alone.
   groups: List<List<Text>>,
   range: Range = Range {},
-  // How soon after the last reading the peaks could reach the limit, if the floor gained the most.
-  // This is none if there's no limit or no most.
+  // How soon after the last kept reading the peaks could reach the limit, if the floor gained the
+  // most. This is none if there's no limit or no most.
   safe_time: Duration? = none,
   // The time from each run's first reading to its last.
   run_lengths: List<Duration> = [],
   // This is none unless the report came from `with_budget`.
   budget: Budget? = none,
+  // How many readings the blackouts left out.
+  left_out: Size = 0,
 }
 
 // Analyzes one gauge. The readings have to be in order of time, and the restarts needn't be.
@@ -205,6 +210,35 @@ pub fn analyze(
     range: gaining,
     safe_time,
     run_lengths: lives.map(run => readings[run.end - 1].at - readings[run.start].at),
+  }
+}
+
+// Analyzes a gauge without the readings of some blackouts, whose counts go to the next kept
+// reading. Positions still refer to the whole list. This is apart from `analyze`, whose callers may
+// match on every way that it can fail.
+pub fn analyze_with_blackouts(
+  operations: [Text],
+  readings: [Reading],
+  blackouts: [Blackout],
+  restarts: [Moment] = [],
+  limit: Level? = none,
+) -> Report fails Problem | BadBlackout {
+  input.check_names(operations)
+  input.check_readings(readings, operations.size)
+  blackout.check(blackouts)
+
+  positions = blackout.kept_positions(readings, blackouts)
+  if positions.size == readings.size { return analyze(operations, readings, restarts, limit) }
+
+  report = analyze(operations, blackout.kept_readings(readings, positions), restarts, limit)
+  Report {
+    ..report,
+    runs: report.runs.map(run => Run {
+      start: positions[run.start],
+      end: positions[run.end - 1] + 1,
+    }),
+    low_points: report.low_points.map(low => positions[low]),
+    left_out: readings.size - positions.size,
   }
 }
 

@@ -1,4 +1,4 @@
-import leakfinder { Count, Leak, Outcome, Reading, Report, Verdict, analyze }
+import leakfinder { Blackout, Count, Leak, Outcome, Reading, Report, Verdict, analyze }
 import random
 
 pub fn minute(n: Int) -> Moment { Moment.epoch() + 1m * n }
@@ -91,7 +91,7 @@ pub fn holds(report: Report, per_hour: F64) -> Bool {
 }
 
 // README.md's example, which leaks 484 handles an hour.
-pub fn handles_report() -> Report {
+pub fn handles() -> List<Reading> {
   var readings = List<Reading>(), leaked = 0
   for m in 0..240 {
     uploads = m * m % 11
@@ -100,7 +100,23 @@ pub fn handles_report() -> Report {
     readings.push(Reading { at: minute(m), level, counts: [m * 7 % 31, uploads] })
   }
 
-  analyze(["download", "upload"], readings, limit: 4096)
+  readings
+}
+
+pub fn handles_report() -> Report { analyze(["download", "upload"], handles(), limit: 4096) }
+
+// Each span is a first and a last minute.
+pub fn blackouts(spans: [(Int, Int)]) -> List<Blackout> {
+  spans.map(((from, to)) => Blackout { from: minute(from), to: minute(to) })
+}
+
+// What monitoring records if it's stuck at one level during some blackouts.
+pub fn stuck(take readings: List<Reading>, during: [Blackout], level: Int = 0) -> List<Reading> {
+  for edit reading in readings {
+    if during.any(each => each.from <= reading.at <= each.to) { reading.level = level }
+  }
+
+  readings
 }
 
 pub fn outcome(report: Report, budget: F64) -> Outcome {
