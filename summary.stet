@@ -4,9 +4,13 @@ part of leakfinder
 
 // A few lines for a test's log. `unit` names what the gauge counts, such as "bytes".
 pub fn Report.summary(self, unit: Str) -> Text {
-  found = @verdict_text(unit)
-  judged = @budget else return found
-  "{found}\n{@budget_lines(judged, unit).join("\n")}"
+  var lines: List<Text> = [@verdict_text(unit)]
+  if @budget is some(judged) { lines.append(@budget_lines(judged, unit)) }
+  if @left_out > 0 {
+    lines.push("Readings left out in blackouts: {@left_out.with_commas()}.")
+  }
+
+  lines.join("\n")
 }
 
 fn Report.verdict_text(self, unit: Str) -> Text {

@@ -36,6 +36,17 @@ test "a trend is measured straight across a blackout, and positions are in the w
   expect outcome(found, 100) is :over
 }
 
+test "the summary ends with how many readings were left out, with or without a budget" {
+  found = report([(100, 129)])
+  line = "\nReadings left out in blackouts: 30."
+  expect found.summary("handles") == Report { ..found, left_out: 0 }.summary("handles") + line
+
+  judged = found.with_budget(100)
+  expect judged.summary("handles") == Report { ..judged, left_out: 0 }.summary("handles") + line
+  expect report([(200, 200)]).summary("handles").ends_with("in blackouts: 1.")
+  expect Report { ..found, left_out: 1200 }.summary("handles").ends_with("in blackouts: 1,200.")
+}
+
 test "it doesn't matter what a blackout recorded" {
   expect report([(100, 129)], each(1_000_000_000, handles()[99].level)) == report([(100, 129)])
 }
