@@ -1,5 +1,6 @@
 // Analyzes a week of readings, one a second, with 50 operations, a restart each day and one leak.
-import leakfinder { Count, Reading }
+// Then does it again with a blackout each minute, and many more that overlap.
+import leakfinder { Blackout, Count, Reading, Report }
 import random
 
 fn main() -> u8 {
@@ -29,10 +30,32 @@ fn main() -> u8 {
   }
 
   Console.print("{report.summary("bytes")}\nThat took {Clock.monotonic() - started}.")
-  is_right = report.verdict is :leak(leak)
+
+  var blackouts = List<Blackout>()
+  for second in 0..readings.size by 60 {
+    readings[second].level = 0
+    blackouts.push(Blackout { from: readings[second].at, to: readings[second].at })
+  }
+
+  for second in 100_000..110_000 {
+    readings[second].level = 0
+    blackouts.push(Blackout { from: readings[100_000].at, to: readings[second].at })
+  }
+
+  started_again = Clock.monotonic()
+  patchy = leakfinder.analyze_with_blackouts(operations, readings, blackouts, restarts) catch e {
+    Log.line("{e}")
+    return 1
+  }
+
+  Console.print("{patchy.summary("bytes")}\nThat took {Clock.monotonic() - started_again}.")
+  if is_right(report) and is_right(patchy) and patchy.left_out == 19_913 { 0 } else { 1 }
+}
+
+fn is_right(report: Report) -> Bool {
+  report.verdict is :leak(leak)
     and leak.per_hour.is_near(24 * 9.5 * 3600, 20_000)
     and leak.culprits() is [culprit]
     and culprit.operations == ["operation 17"]
     and culprit.standing == :confirmed
-  if is_right { 0 } else { 1 }
 }
