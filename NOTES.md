@@ -62,3 +62,4 @@
 - A blackout doesn't break up a run, though a restart during one does. The test lasts from the first kept reading to the last, and each run begins and ends with a kept one.
 - Positions in a report or a refusal refer to the caller's whole list.
 - A report counts the readings in blackouts, each once, and even one at the very time of a restart. If there are any, the summary's last line gives their number.
+- Rule 3 wins over measuring across a blackout. If a run has one, a leak is undecided instead where collections come at even intervals, the troughs whose falls were seen only crept as two timers would take them, and the growth doesn't follow the operations. Its most and its safe time stay.

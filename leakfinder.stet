@@ -6,6 +6,7 @@ part summary
 
 import ./analysis/blackout
 import ./analysis/blame
+import ./analysis/blind_spots { View }
 import ./analysis/budget
 import ./analysis/cycles
 import ./analysis/floor
@@ -230,7 +231,8 @@ pub fn analyze_with_blackouts(
   positions = blackout.kept_positions(readings, blackouts)
   if positions.size == readings.size { return analyze(operations, readings, restarts, limit) }
 
-  report = analyze(operations, blackout.kept_readings(readings, positions), restarts, limit)
+  kept = blackout.kept_readings(readings, positions)
+  report = allow_for_blind_spots(analyze(operations, kept, restarts, limit), kept, positions)
   Report {
     ..report,
     runs: report.runs.map(run => Run {
@@ -240,6 +242,26 @@ pub fn analyze_with_blackouts(
     low_points: report.low_points.map(low => positions[low]),
     left_out: readings.size - positions.size,
   }
+}
+
+// Withdraws a verdict that the blackouts could have brought about. The most still holds.
+fn allow_for_blind_spots(take report: Report, kept: [Reading], positions: [Size]) -> Report {
+  views = report.runs.map(run => View(kept, positions, run))
+  is_in_doubt = match report.verdict {
+    :leak(leak) => not leak.follows_operations() and blind_spots.could_feign_leak(views)
+    else => false
+  }
+
+  if not is_in_doubt { return report }
+  Report {
+    ..report,
+    verdict: :undecided(:unclear_growth),
+    range: Range { most: report.range.most },
+  }
+}
+
+fn Leak.follows_operations(self) -> Bool {
+  @background.standing is :cleared or @suspects.any(suspect => suspect.standing is :confirmed)
 }
 
 // The same report, judged against the growth that's acceptable, in the gauge's unit an hour.

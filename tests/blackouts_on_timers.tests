@@ -1,6 +1,8 @@
 // Gauges that are collected on a timer, and whose monitoring records 0 during some blackouts.
 import leakfinder { Report, analyze_with_blackouts }
-import ./helpers { blackouts, gauge, outcome, passes, stuck, timer }
+import ./helpers {
+  blackouts, gauge, minute, operations, outcome, passes, stuck, timer, traffic, with_cache,
+}
 
 fn report(levels: [Int], spans: [(Int, Int)]) -> Report {
   during = blackouts(spans)
@@ -27,4 +29,48 @@ test "with a few blackouts, no leak of twice the budget passes or is within it" 
   found = on_all_timers(400, three_outages)
   expect found.count(each => each.verdict is :leak(_)) >= 1570
   expect not found.any(each => passes(each.verdict) or outcome(each, 12_000) is :within)
+}
+
+// Five minutes in each `period` of the day.
+fn regular_outages(period: Int) -> List<(Int, Int)> {
+  List.filled_by(1440 / period, i => (period * i + 10, period * i + 14))
+}
+
+test "blackouts don't make a leak of two drifting timers" {
+  // Either the cycles seem uneven, or the last few readings seem to begin with a high trough.
+  spans = each(regular_outages(60), regular_outages(240), [(950, 1429)], [(957, 1436)])
+  levels = timer(60 * each(3..=30) - 1)
+  found = report(each(levels, with_cache(levels)), spans)
+  expect found.verdict is not :leak(_)
+  expect found.range.least == 0 and found.range.best_guess == 0
+}
+
+test "a restart doesn't let blackouts make a leak of two drifting timers" {
+  during = blackouts(regular_outages(60))
+  readings = stuck(gauge(timer(1739) + timer(1739, 0, each(20, 600))), during)
+  expect analyze_with_blackouts([], readings, during, [minute(1440) - 30s]).verdict is not :leak(_)
+}
+
+test "with blackouts, a leak far smaller than a reading's climb is found if it follows an operation" {
+  var readings = gauge(timer(300)), leaked = 0
+  for m, counts in traffic(each(0..5), 1440) {
+    leaked += counts[2]
+    readings[m].level = 100 * readings[m].level + leaked
+    readings[m].counts = counts
+  }
+
+  during = blackouts([(301, 305), (701, 730)])
+  expect analyze_with_blackouts(operations, stuck(readings, during), during).verdict is :leak(_)
+}
+
+test "with blackouts, a steady climb with a few dips together is still a leak" {
+  from = each(20, 800, 1400)
+  levels = List.filled_by(1440, m => if from <= m < from + 8 {
+    100 * from + 5 * (m - from) - 50 * (m % 2)
+  } else {
+    100 * m
+  })
+
+  expect report(levels, []).verdict is :leak(_)
+  expect report(levels, [(300, 309)]).verdict is :leak(_)
 }

@@ -1,0 +1,65 @@
+// Says whether a verdict could be down to what the blackouts hid.
+//
+// The reading after a blackout may be anywhere in its cycle, and looks like a trough if it's lower
+// than the one before. The cycles around it seem uneven, too. So this only goes by the troughs
+// whose falls were seen.
+
+import ./floor
+import ./input { Reading }
+import ./runs { Run }
+import ./timers
+import ./trace { Trace }
+
+// What one run shows between its blackouts.
+pub type View {
+  trace: Trace,
+  has_blackout: Bool = false,
+  // Positions in the trace.
+  troughs: List<Size> = [],
+  // How many readings each whole cycle had.
+  cycle_lengths: List<Int> = [],
+  // Each rise from one reading to the next.
+  climbs: List<Int> = [],
+}
+
+// `positions` says where each of the kept readings is in the caller's list.
+pub fn View.new(kept: [Reading], positions: [Size], run: Run) -> View {
+  var view = View { trace: Trace(kept, run) }
+  all: List<Size> = List.filled_by(view.trace.size(), at => at)
+  for unbroken in all.chunks_by(at => positions[run.start + at] - at) {
+    if unbroken.size < all.size { view.has_blackout = true }
+    troughs = floor.troughs(unbroken.map(at => view.trace.heights[at]))
+    for at in troughs { view.troughs.push(unbroken[at]) }
+    for i in 1..troughs.size { view.cycle_lengths.push(troughs[i] - troughs[i - 1]) }
+    view.climbs.append(view.trace.changes(unbroken).filter(change => change > 0))
+  }
+
+  view
+}
+
+fn View.seconds(self) -> F64 { @trace.age(@trace.size() - 1) }
+
+// The troughs that come after some eighths of the run's readings.
+fn View.troughs_after(self, eighths: Int) -> List<Size> {
+  @troughs.filter(at => at * 8 >= @trace.size() * eighths)
+}
+
+// Whether the troughs only crept as two timers would take them. A shorter run may have too few.
+pub fn could_feign_leak(views: [View]) -> Bool {
+  longest = views.max_by(view => view.seconds()) else return false
+  views.any(view => view.has_blackout)
+    and longest.only_creeps()
+    and views.all(view => view.troughs.size < 3 or view.only_creeps())
+}
+
+// The first quarter is left out as warm-up, and so is a quarter of what two timers could feign.
+fn View.only_creeps(self) -> Bool {
+  settled = @troughs_after(2)
+  [lowest, .., highest] = settled.sorted_by(at => @trace.heights[at]) else return false
+
+  // A few dips that are close together say nothing about the rest of a climb.
+  spans_the_run = settled.size > @troughs_after(4).size and not @troughs_after(6).is_empty()
+  spans_the_run
+    and timers.may_drift(@troughs.map(at => @trace.heights[at]), @cycle_lengths)
+    and F64(@trace.rise(lowest, highest)) <= 0.75 * timers.most_creep(@climbs)
+}
