@@ -1,6 +1,7 @@
 # Notes
 
 ## Open questions
+- Should a test whose blackouts hide too much be undecided outright, and how much is that? The ticket measures across any blackout, and sets no limit. So rules 3 and 8 are kept by the troughs that were seen (the last two rules below), which falls short in two ways. A leak that's only just "clearly higher" sometimes passes. And with two thirds of a run lost, a larger leak may pass, a filled cache may be called a leak, and the range may miss.
 - What if the counts that a blackout adds to a reading come to more than an Int holds? The ticket doesn't say. For now that's refused, naming the kept reading, since any smaller number would give wrong costs.
 
 ## Rules that must always hold
@@ -63,3 +64,4 @@
 - Positions in a report or a refusal refer to the caller's whole list.
 - A report counts the readings in blackouts, each once, and even one at the very time of a restart. If there are any, the summary's last line gives their number.
 - Rule 3 wins over measuring across a blackout. If a run has one, a leak is undecided instead where collections come at even intervals, the troughs whose falls were seen only crept as two timers would take them, and the growth doesn't follow the operations. Its most and its safe time stay.
+- So does rule 8. If the longest run has a blackout, a pass is undecided instead where the lowest of the troughs whose falls were seen rose by more than a reading's climb from the second quarter to the last, and was still rising in the last eighth.

@@ -249,7 +249,8 @@ fn allow_for_blind_spots(take report: Report, kept: [Reading], positions: [Size]
   views = report.runs.map(run => View(kept, positions, run))
   is_in_doubt = match report.verdict {
     :leak(leak) => not leak.follows_operations() and blind_spots.could_feign_leak(views)
-    else => false
+    :steady | :leveled_off => blind_spots.could_hide_leak(views)
+    :filling | :undecided(_) => false
   }
 
   if not is_in_doubt { return report }

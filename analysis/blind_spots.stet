@@ -8,7 +8,7 @@ import ./floor
 import ./input { Reading }
 import ./runs { Run }
 import ./timers
-import ./trace { Trace }
+import ./trace { Trace, percentile }
 
 // What one run shows between its blackouts.
 pub type View {
@@ -62,4 +62,26 @@ fn View.only_creeps(self) -> Bool {
   spans_the_run
     and timers.may_drift(@troughs.map(at => @trace.heights[at]), @cycle_lengths)
     and F64(@trace.rise(lowest, highest)) <= 0.75 * timers.most_creep(@climbs)
+}
+
+// Whether the longest run's floor was clearly rising to the end. A shorter one may be warming up.
+pub fn could_hide_leak(views: [View]) -> Bool {
+  longest = views.max_by(view => view.seconds()) else return false
+  longest.has_blackout and longest.keeps_rising()
+}
+
+// Goes by the lowest trough that's still to come, since a blackout may hide a major collection.
+fn View.keeps_rising(self) -> Bool {
+  lows =
+    [2, 4, 6, 7].filter_map(eighths => { @troughs_after(eighths).min_by(at => @trace.heights[at]) })
+
+  [early, middle, late, last] = lows else return false
+  @trace.rise(early, late) > percentile(@climbs, 95)
+    and @pace(middle, late) > @pace(early, late) / 2
+    and @pace(late, last) > @pace(early, late) / 4
+}
+
+fn View.pace(self, from: Size, to: Size) -> F64 {
+  seconds = @trace.age(to) - @trace.age(from)
+  if seconds > 0 { F64(@trace.rise(from, to)) / seconds } else { 0 }
 }

@@ -18,3 +18,9 @@ test "a level run with blackouts doesn't excuse another's leak" {
   expect could_feign_leak([view_of(1440, 0, 5), view_of(each(10, 600), 0, 0)])
   expect not could_feign_leak([view_of(1440, 0, 5), view_of(600, 400, 0)])
 }
+
+test "only a blackout in the longest run can hide a leak" {
+  expect could_hide_leak([view_of(600, 0, 0), view_of(1440, 400, 5)])
+  expect not could_hide_leak([view_of(1440, 400, 0)])
+  expect not could_hide_leak([view_of(600, 400, 5), view_of(1440, 0, 5)])
+}

@@ -1,7 +1,7 @@
 // Gauges that are collected on a timer, and whose monitoring records 0 during some blackouts.
 import leakfinder { Report, analyze_with_blackouts }
 import ./helpers {
-  blackouts, gauge, minute, operations, outcome, passes, stuck, timer, traffic, with_cache,
+  blackouts, gauge, heaps, minute, operations, outcome, passes, stuck, timer, traffic, with_cache,
 }
 
 fn report(levels: [Int], spans: [(Int, Int)]) -> Report {
@@ -73,4 +73,16 @@ test "with blackouts, a steady climb with a few dips together is still a leak" {
 
   expect report(levels, []).verdict is :leak(_)
   expect report(levels, [(300, 309)]).verdict is :leak(_)
+}
+
+// Over the later half of the day, these gain a little more than they climb between two readings.
+test "blackouts don't get a pass for a floor that's clearly rising" {
+  set_time_limit(120s)
+  expect not on_all_timers(100, regular_outages(120)).any(each => passes(each.verdict))
+  expect not heaps.any(heap => passes(report(heap.levels(100), three_outages).verdict))
+}
+
+test "with a few blackouts, most heaps whose caches have filled still pass" {
+  found = heaps.map(heap => report(heap.levels(0), three_outages).verdict)
+  expect found.count(passes) >= 175 and not found.any(each => each is :leak(_))
 }
