@@ -145,6 +145,8 @@ pub fn analyze(
       and trend.is_true_rise(growth.model.steps, readings, result.runs)
   }
 
+  claim if succeeds { result.left_out == 0 }
+
   // Only a leak has a least above 0, so nothing else is ever over a budget.
   claim if succeeds and result.verdict is not :leak(_) { result.range.least == 0 }
 
@@ -224,6 +226,36 @@ pub fn analyze_with_blackouts(
   restarts: [Moment] = [],
   limit: Level? = none,
 ) -> Report fails Problem | BadBlackout {
+  // Every reading is checked, and that comes before the blackouts.
+  spec makes_sense = input.are_distinct(operations)
+    and input.is_in_order(readings)
+    and every reading in readings { reading.counts.size == operations.size }
+  claim if not makes_sense { fails Problem }
+  claim if makes_sense and (any each in blackouts { each.to < each.from }) { fails BadBlackout }
+
+  spec outside = blackout.outside(blackouts, readings, readings.size)
+  claim if succeeds { result.left_out == readings.size - outside.size }
+
+  // A run begins and ends with a kept reading, and spans no restart, even one in a blackout.
+  claim if succeeds {
+    every run in result.runs {
+      outside.has(run.start)
+        and outside.has(run.end - 1)
+        and run.spans_no_restart(readings, restarts)
+    }
+  }
+
+  // A blackout doesn't part the readings on either side of it.
+  claim if succeeds {
+    every i in 1..outside.size {
+      if runs.is_unbroken(restarts, readings[outside[i - 1]].at, readings[outside[i]].at) {
+        any run in result.runs { run.start <= outside[i - 1] and outside[i] < run.end }
+      }
+    }
+  }
+
+  claim if succeeds and result.verdict is not :leak(_) { result.range.least == 0 }
+
   input.check_names(operations)
   input.check_readings(readings, operations.size)
   blackout.check(blackouts)
@@ -233,6 +265,18 @@ pub fn analyze_with_blackouts(
 
   kept = blackout.kept_readings(readings, positions)
   report = allow_for_blind_spots(analyze(operations, kept, restarts, limit), kept, positions)
+  prove runs.only_restarts_part(report.runs, kept, restarts)
+  prove every i in 1..positions.size {
+    if runs.is_unbroken(restarts, readings[positions[i - 1]].at, readings[positions[i]].at) {
+      any run in report.runs {
+        run.start < i < run.end
+          and run.end <= positions.size
+          and positions[run.start] <= positions[i - 1]
+          and positions[i] <= positions[run.end - 1]
+      }
+    }
+  }
+
   Report {
     ..report,
     runs: report.runs.map(run => Run {
@@ -241,6 +285,51 @@ pub fn analyze_with_blackouts(
     }),
     low_points: report.low_points.map(low => positions[low]),
     left_out: readings.size - positions.size,
+  }
+}
+
+// The levels recorded during a blackout change nothing in the report.
+pub proof fn lost_levels_are_ignored(
+  operations: [Text],
+  a: [Reading],
+  b: [Reading],
+  blackouts: [Blackout],
+  restarts: [Moment],
+  limit: Level?,
+) {
+  require blackout.differ_only_in(blackouts, a, b)
+  claim if analyze_with_blackouts(operations, a, blackouts, restarts, limit) returns one {
+    if analyze_with_blackouts(operations, b, blackouts, restarts, limit) returns other {
+      identical(one, other)
+    }
+  }
+
+  if input.is_in_order(a) { blackout.keeps_the_same(a, b, blackouts) }
+}
+
+// Blackouts only matter by the readings that they hold, so one that holds none changes nothing.
+pub proof fn only_held_readings_matter(
+  operations: [Text],
+  readings: [Reading],
+  a: [Blackout],
+  b: [Blackout],
+  restarts: [Moment],
+  limit: Level?,
+) {
+  require every reading in readings {
+    blackout.covers(a, reading.at) == blackout.covers(b, reading.at)
+  }
+
+  claim if analyze_with_blackouts(operations, readings, a, restarts, limit) returns one {
+    if analyze_with_blackouts(operations, readings, b, restarts, limit) returns other {
+      identical(one, other)
+    }
+  }
+
+  claim if every reading in readings { not blackout.covers(a, reading.at) } {
+    if analyze_with_blackouts(operations, readings, a, restarts, limit) returns one {
+      if analyze(operations, readings, restarts, limit) returns other { identical(one, other) }
+    }
   }
 }
 
