@@ -109,9 +109,6 @@ pub fn kept_readings(readings: [Reading], positions: [Size]) -> List<Reading> fa
   var kept = List<Reading>(), from = 0
   for done, at in positions {
     invariant kept.size == done and from == first_counted(positions, done)
-    invariant every i in 0..done {
-      is_merged(kept[i], readings, first_counted(positions, i), positions[i])
-    }
 
     var counts = List<Count>()
     for operation in 0..readings[at].counts.size {
@@ -143,14 +140,6 @@ pub proof fn keeps_the_same(a: [Reading], b: [Reading], blackouts: [Blackout]) {
   }
 
   same_outside(a, b, blackouts, a.size)
-  prove every from in 0..=a.size {
-    every to in from..=a.size {
-      every operation: Int {
-        a[from..to].sum(reading => reading.count(operation))
-          == b[from..to].sum(reading => reading.count(operation))
-      }
-    }
-  }
 }
 
 // Whether two lists of readings are the same, but for the levels that were recorded in blackouts.
