@@ -21,6 +21,10 @@ Below, reading m is at minute m, from 0 to 1439. There are no operations, restar
    - Right: over or unsettled. With no blackout the range is 1,080 to 1,280, and it's over. This blackout takes 2% of the readings, and one major collection of seven. The ticket was meant to stop a monitoring failure from passing such a build, and README.md only warns of the range when two thirds of a run are lost.
    - Got: undecided, but "Within the budget of 600", with a most of 340. Any half hour that begins from 1182 to 1200 is within too. That's 19 places of 1,410, so the range's 95 in 100 still holds overall.
    - The other way round: 200,000 + 1,000 × (m mod 6) + 2,000 × (m / 6 mod 10) + 20m is rightly within a budget of 1,300. With a blackout from 1365 to 1394 it's over, with a least of 1,370, and the floor is forecast to reach 400,000 in 3.2 days instead of 5.95.
+4. **A one-off release can put a noisy leak within a budget of a tenth of its rate.**
+   - Input: the level is 200,000 + 100m + noise, with 300,000 more before minute 900, as if a cache was dropped then. For the noise, start with x = 45. For each reading, set x to 48,271x mod 2,147,483,647 four times, and add up the four values of x mod 1,000. The budget is 600.
+   - Right: over or unsettled. The floor gains 6,000 an hour all day, and has gained 54,000 in the nine hours since the release, where the noise spans under 4,000. Without the release, the range is 5,880 to 6,110.
+   - Got: undecided, but "Within the budget of 600", with a most of 196. It's rare: 6 of the starting values from 1 to 400 are within, or 11 if the release is at minute 1200.
 
 ### Known gaps that could hurt, for the owner to decide
 README.md or NOTES.md names each of these, and I saw each.
