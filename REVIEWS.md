@@ -34,3 +34,40 @@ README.md or NOTES.md names each of these, and I saw each.
 - **A preload is a leak.** 1,000 + 40 × (m mod 6) + 10 × min(m, 120), with an operation that runs 5 times a minute until minute 120 and another that runs 7m mod 31 times, is "Leaking 50 an hour". Its least is 46.6, though the floor is level for the last 22 hours.
 - **Blackouts that hide every collection can break rule 3.** 200,000 + (1,000 + 5m) × (m mod 10) keeps one floor. With every tenth reading in a blackout, from reading 0, it's a leak of 300 an hour. The kept readings can't show otherwise.
 - **A warm-up and a single cycle can be a leak, though the gauge came back to its floor.** Take 145 readings that rise by 200 from 0 to 1,000, stay there until minute 25, climb by 10 a minute, fall back to 1,000 at minute 45, and climb by 10 a minute again. That's a leak of 600 an hour. If the first five are 1,000 too, it's undecided. README.md warns of so few cycles, but also said that such a run is checked for on every call, which I've corrected.
+
+## 2027-01-09, a second review
+I looked where the review above didn't, again from a caller that isn't committed: gauges that reach their limit, forecasts soon after a restart, workloads in phases, changes in how often the gauge is read, crash loops and idle ends. I didn't try its four bugs again. Its notation holds here too.
+
+These held up:
+- I ran 1,440 suggested plans, and each confirmed the guilty operation and no other.
+- I let 971 unsettled tests go on for their `run_for`, and 898 were then settled.
+- 9,000 simulated services, with mixed collectors, loads, restarts and gaps, gave no panic, and never cleared the guilty operation. 21 confirmed an innocent one or time alone, 13 passed a large leak but not its budget, and 8 healthy ones on timers were leaks.
+- A week of readings, one a minute with 1,000 operations, took 3 seconds.
+
+### Bugs, worst first
+1. **A leak that uses up the resource passes, and is within the budget.**
+   - Input: the level is min(4,096, 100 + 8m), with a limit of 4,096 and a budget of 100. That's a count of handles that runs out at minute 500, in a process that stays up.
+   - Right: a leak, or at least undecided, and not within. The floor rose in a straight line, and stopped only at the level where the caller said that the resource runs out. Readings 0 to 499 alone are "Leaking 480 an hour", and over. Running for longer shouldn't turn that into a pass.
+   - Got: `:leveled_off`, "No leak found: the floor rose and then leveled off", and within, with a most of 0.0833 an hour. The only sign is a safe time of 0.
+   - Counts don't help. README.md's example, run for 1,440 minutes with `in_use` at 0 and the level capped at 4,096, passes in the same way, though the uploads go on all day.
+2. **A cache at start-up hides the larger of two leaks, and puts the test within its budget.**
+   - Input: operation A runs m² mod 199 times a minute while m < 360, and never after. B runs 7m mod 31 times a minute. Each call of either leaks 50. The level is 200,000 + all that has leaked + 10,000 × (m mod 6) + 5,000 × min(m, 60). The budget is 50,000, and the limit is 10,000,000.
+   - Right: 113,000 an hour, with both confirmed, over the budget, and peaks at the limit in about 2.5 days. Without the cache, the report gives that rate, those standings and that outcome. A ran for five hours and 50 cycles after the cache was full, with no noise. By rule 4 a filled cache doesn't hide a leak, and NOTES.md says that the rate counts every call in the test.
+   - Got: "Leaking 45,000 an hour", with B as "100% of the leak", and within, with a most of 46,000. The safe time is 6.11 days. A leaked 60% of the total, but is `unmeasured`, so it isn't among the culprits. It does get a phase in the plan.
+   - It's the same wherever A's end is, from minute 100 to 361. From 362 on, A is confirmed and it's over.
+3. **Soon after a restart, the forecast and the safe time are more than twice too late.**
+   - Input: F(m) is 200,000 + 5,000 × min(m, 60) + 1,000 × (m mod 5) + 100m. There's a day of F, a restart half a minute after its last reading, and then F(0) to F(9), a minute apart. The limit is 700,000.
+   - Right: about 32.6 h, since F first reaches the limit at minute 1964, and the first run shows the warm-up that's still to come. The safe time is meant to be the soonest that it could happen. With 70 readings after the restart, the forecast is rightly 31.5 h.
+   - Got: "Peaks reach the limit in 3.13 days", and "At the most, peaks could reach the limit in 3.08 days." With 40 readings after the restart, the safe time is still 48.1 h, against a true 32.1.
+4. **Reading a gauge twice as often as it changes can put a leak within a twelfth of its rate.**
+   - Input: the level is T(1309, m) + 20m, which leaks 1,200 an hour, and the budget is 100. Each level is read again half a minute later, as when a metric is refreshed once a minute and read twice. Listing each reading twice at the same time does the same.
+   - Right: unsettled, as it is without the repeats, where the most is 6,450. Repeats add nothing, and README.md says that on a timer the range is no narrower than a reading's climb allows.
+   - Got: filling, but within, with a most of 0.275 an hour. It's rare: with repeats at the same time, the range misses this leak on 24 of the timers, and 6 are within a budget of 600. Without them it misses on none.
+5. **A healthy gauge is called a leak if it's read less often from midway.**
+   - Input: the level is T(727, m), but from minute 720 on, only the even minutes are read.
+   - Right: a pass or undecided, by rule 3. Every cycle begins at exactly 200,000, and the lowest trough of each quarter differs by 5,000 at most, where a reading's climb is 60,000 or more. It's steady if it's read every minute all day, or every other minute all day.
+   - Got: "Leaking 291 an hour", with time alone confirmed. That's so on 35 of the timers, and on none at either even pace. Their leasts are low enough that none is over a budget of 100.
+
+### Known gaps that could hurt, for the owner to decide
+- **Two readings after a shutdown can pass a clear leak.** README.md only discounts a fall that the last reading alone shows. T(394, m) + 400m with one more reading of 0 is "Leaking 23,900 an hour". With two, it's "No leak found: the floor is steady", as on 220 of the timers, and the rest are undecided. At a quarter of that leak, 799 are steady. None was within a budget of half its leak. A user would have to know to list the shutdown as a blackout.
+- **A leak in a shorter last run is usually within the budget,** as when a new build is deployed during the test. Take a day of T(P, m), a restart, and 300 readings of T(P, m) + 400m, which leaks 24,000 an hour. 1,259 of the timers are within a budget of 12,000. At 60,000 an hour, 69 are within a budget of 30,000. README.md names this under the range's limits.
