@@ -1,0 +1,66 @@
+// Gauges whose monitor goes on recording 0 once the process has exited.
+import leakfinder { Report, analyze }
+import ./helpers { gauge, is_within, leak_in, minute, outcome, passes, timer }
+
+fn report(levels: [Int], zeros: Size) -> Report {
+  analyze([], gauge(levels + List.filled(zeros, 0)), limit: 5_000_000)
+}
+
+fn is_judged_alike(one: Report, other: Report) -> Bool {
+  one.verdict == other.verdict and one.range == other.range and one.safe_time == other.safe_time
+}
+
+test "a shutdown doesn't hide a leak" {
+  found = report(timer(394, 400), each(1, 2, 3, 30))
+  expect found.summary("bytes").starts_with("Leaking 23,900 bytes an hour.")
+  expect outcome(found, 12_000) is :over
+  expect is_judged_alike(found, report(timer(394, 400), 0))
+}
+
+test "a shutdown doesn't put a noisy leak of handles within its budget" {
+  var x = 29
+  levels = List.filled_by(1440, m => {
+    var noise = 0
+    for _ in 0..4 {
+      x = 48_271 * x % 2_147_483_647
+      noise += x % 1000
+    }
+
+    50 + m / 5 + noise / 100
+  })
+
+  found = report(levels, each(1, 2, 3, 30))
+  expect is_within(leak_in(found).per_hour, 5, of: 12) and outcome(found, 6) is :over
+  expect is_judged_alike(found, report(levels, 0))
+}
+
+// Each timer gets one of these, in turn.
+const zero_counts = [1, 2, 3, 30]
+
+test "on every timer, a shutdown changes nothing" {
+  set_time_limit(120s)
+  leak = each(0, 400)
+  for period in 180..=1800 {
+    found = report(timer(period, leak), zero_counts[period % 4])
+    expect is_judged_alike(found, report(timer(period, leak), 0))
+    if leak > 0 { expect not passes(found.verdict) }
+  }
+}
+
+fn restarted(before: [Int], zeros: Size, after: [Int]) -> Report {
+  analyze([], gauge(before + List.filled(zeros, 0) + after), [minute(before.size + zeros) - 30s])
+}
+
+test "on every timer, a shutdown before a restart changes nothing" {
+  set_time_limit(120s)
+  for period in 180..=1800 {
+    levels = timer(period, 400)
+    found = restarted(levels, zero_counts[period % 4], levels[..10])
+    expect is_judged_alike(found, restarted(levels, 0, levels[..10])) and not passes(found.verdict)
+  }
+}
+
+test "a gauge whose floor is 0 is still steady" {
+  in_use = each(40, 0)
+  expect report(List.filled_by(1440, m => in_use * (m % 6)), 3).verdict is :steady
+}
