@@ -1,6 +1,7 @@
 // Gauges whose monitor goes on recording 0 once the process has exited.
-import leakfinder { Report, analyze }
-import ./helpers { gauge, is_within, leak_in, minute, outcome, passes, timer }
+import leakfinder { Reading, Report, analyze, analyze_with_blackouts }
+import random
+import ./helpers { blackouts, gauge, is_within, leak_in, minute, outcome, passes, timer }
 
 fn report(levels: [Int], zeros: Size) -> Report {
   analyze([], gauge(levels + List.filled(zeros, 0)), limit: 5_000_000)
@@ -63,4 +64,48 @@ test "on every timer, a shutdown before a restart changes nothing" {
 test "a gauge whose floor is 0 is still steady" {
   in_use = each(40, 0)
   expect report(List.filled_by(1440, m => in_use * (m % 6)), 3).verdict is :steady
+}
+
+test "any shutdowns give the report that deleting their readings would" (seed: u32) {
+  var rng = random.new(seed), readings = List<Reading>(), restarts = List<Moment>()
+  var alive = List<Reading>(), positions = List<Size>()
+  (cost, period) = (rng.below(3), rng.between(60, 600))
+  for _ in 0..rng.between(1, 3) {
+    restarts.push(minute(readings.size) - 30s)
+    var floor = rng.between(1, 1000)
+    for m in 0..rng.between(1, 200) {
+      calls = rng.below(5)
+      floor += cost * calls
+      level = floor + 60 * m % period
+      reading = Reading { at: minute(readings.size), level, counts: [calls, 2 * calls] }
+      positions.push(readings.size)
+      readings.push(reading)
+      alive.push(reading)
+    }
+
+    for _ in 0..rng.below(4).pow(5) {
+      readings.push(Reading { at: minute(readings.size), level: 0, counts: [rng.below(2), 0] })
+    }
+  }
+
+  during = blackouts(List.filled_by(rng.below(3), _ => {
+    from = rng.below(readings.size)
+    (from, from + rng.below(10))
+  }))
+
+  // A run whose only kept readings are zeros didn't begin above 0.
+  whole = analyze_with_blackouts(["a", "b"], readings, during, restarts, limit: 5000)
+  if whole.runs.any(run => readings[run.start].level == 0) { return }
+
+  // The runs and the count of readings left out still go by the whole list.
+  kept = readings.filter(reading => not during.any(each => each.from <= reading.at <= each.to))
+  lives = kept.group_by(reading => restarts.count(restart => restart < reading.at)).values()
+  expect whole.left_out == readings.size - kept.size
+  expect whole.runs.map(run => readings[run.end - 1]) == lives.map(life => life[life.size - 1])
+  expect whole.run_lengths == lives.map(life => life[life.size - 1].at - life[0].at)
+
+  expected = analyze_with_blackouts(["a", "b"], alive, during, restarts, limit: 5000)
+  expect is_judged_alike(whole, expected) and whole.groups == expected.groups
+  expect whole.low_points == expected.low_points.map(low => positions[low])
+  expect outcome(whole, 50) == outcome(expected, 50)
 }
