@@ -23,11 +23,12 @@
 - "Clearly higher" in rule 8 means by more, over the second half of the run, than troughs can scatter, which is usually what the gauge climbs between two readings around its last low point. A fifth of that is enough if every cycle rose, and its other readings rose with it. A smaller rise can pass.
 - "Slowing" in rule 8 means both by the time and by the whole load, which is judged by how fast the gauge climbs, and not by each operation's counts. So a leak with few major cycles may pass if its operation alone dies down.
 - Rule 3 covers a run that has had no cycle yet, if a run with at least as many readings cycles on its floor. A longer climb may be called a leak.
-- A heap with minor collections, but no major one yet, may be called a leak. A major collection that only the last reading shows doesn't count, since a shutdown looks the same.
+- A heap with minor collections, but no major one yet, may be called a leak. A major collection that only the last reading shows doesn't count, since a crash looks the same.
 - On a timer, rule 3 wins over finding the smallest leaks, since two drifting timers give the same readings as a leak that adds less than the gauge climbs between two of them.
 - What an operation that only runs at start-up leaves behind, as a preload does, is a leak and not a cache, since nothing shows that it would stop.
 - Levels and counts are whole numbers, and never negative. Readings may share a time, and restarts may come in any order.
 - A reading at the very time of a restart is left out.
+- A shutdown is found among the readings that the blackouts leave. Its counts aren't used, even for the groups, and the low points, the safe time and the time to run leave it out too.
 - The counts of a run's first reading aren't used, since some of that work came before the restart.
 - An operation that never ran is in no group, and isn't a suspect.
 - A verdict needs four steps from one low point to the next, over all the runs, unless the floor keeps falling in each. One that falls all through the second half passes, even if it ends higher than it began.

@@ -84,6 +84,8 @@ pub data Report {
   safe_time: Duration? = none,
   // The time from each run's first reading to its last.
   run_lengths: List<Duration> = [],
+  // The same, without the zeros of any shutdown.
+  uptimes: List<Duration> = [],
   // This is none unless the report came from `with_budget`.
   budget: Budget? = none,
   // How many readings the blackouts left out.
@@ -106,7 +108,12 @@ pub fn analyze(
 
   // Operations that always ran in the same proportion are reported together.
   claim if succeeds {
-    groups.is_grouping(result.groups, operations, readings, result.runs)
+    groups.is_grouping(
+      result.groups,
+      operations,
+      readings,
+      runs.without_shutdowns(readings, result.runs),
+    )
   }
 
   // Each group is one suspect, so none of its operations is blamed alone.
@@ -135,14 +142,19 @@ pub fn analyze(
 
   // A gauge that returns to its floor is never called a leak.
   claim if succeeds and result.verdict is :leak(_) {
-    any run in result.runs { not cycles.counts_as_level(readings, result.runs, run) }
+    judged_runs = runs.without_shutdowns(readings, result.runs)
+    any run in judged_runs { not cycles.counts_as_level(readings, judged_runs, run) }
   }
 
   // Nor does a run that returns to its floor add to a leak in another.
   claim if succeeds and result.verdict is :leak(_) {
     last trend.judge returned judged
       and judged.trend is :growing(growth)
-      and trend.is_true_rise(growth.model.steps, readings, result.runs)
+      and trend.is_true_rise(
+        growth.model.steps,
+        readings,
+        runs.without_shutdowns(readings, result.runs),
+      )
   }
 
   claim if succeeds { result.left_out == 0 }
@@ -153,7 +165,12 @@ pub fn analyze(
   input.check_names(operations)
   input.check_readings(readings, operations.size)
 
-  lives = runs.split(readings, restarts)
+  whole_runs = runs.split(readings, restarts)
+  lives = runs.without_shutdowns(readings, whole_runs)
+  prove every i, run in lives { run.spans_no_restart(readings, restarts) } by {
+    runs.shorter_is_unbroken(whole_runs[i], run, readings, restarts)
+  }
+
   counted = runs.counted(lives)
   counts = input.counts_at(readings, counted, operations.size)
   alike = groups.find(counts)
@@ -207,12 +224,13 @@ pub fn analyze(
 
   Report {
     verdict,
-    runs: lives,
+    runs: whole_runs,
     low_points: floors.flat_map(each => each.low_points),
     groups: names,
     range: gaining,
     safe_time,
-    run_lengths: lives.map(run => readings[run.end - 1].at - readings[run.start].at),
+    run_lengths: whole_runs.map(run => run.length(readings)),
+    uptimes: lives.map(run => run.length(readings)),
   }
 }
 
@@ -335,7 +353,7 @@ pub proof fn only_held_readings_matter(
 
 // Withdraws a verdict that the blackouts could have brought about. The most still holds.
 fn allow_for_blind_spots(take report: Report, kept: [Reading], positions: [Size]) -> Report {
-  views = report.runs.map(run => View(kept, positions, run))
+  views = report.runs.map(run => View(kept, positions, run.without_shutdown(kept)))
   is_in_doubt = match report.verdict {
     :leak(leak) => not leak.follows_operations() and blind_spots.could_feign_leak(views)
     :steady | :leveled_off => blind_spots.could_hide_leak(views)
@@ -370,7 +388,7 @@ pub fn Report.with_budget(self, per_hour: F64) -> Report fails BadBudget {
   }
 
   if not (per_hour.is_finite() and per_hour > 0) { fail BadBudget {} }
-  outcome = budget.outcome(@range, per_hour, @run_lengths)
+  outcome = budget.outcome(@range, per_hour, @uptimes)
   Report { ..self, budget: Budget { per_hour, outcome } }
 }
 

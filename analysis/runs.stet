@@ -67,6 +67,48 @@ fn is_before(at: Moment, restart: Moment?) -> Bool {
   if restart is some(end) { at < end } else { true }
 }
 
+// Whether the readings from `from` on are a shutdown: the zeros that end a run which had no others.
+spec fn Run.shuts_down_at(self, readings: [Reading], from: Int) -> Bool {
+  @start < from < @end <= readings.size
+    and every i in @start..@end { (readings[i].level == 0) == (i >= from) }
+}
+
+// A monitor may go on recording 0 once the process has exited, which says nothing about the floor.
+pub fn Run.without_shutdown(self, readings: [Reading]) -> Run {
+  require @end <= readings.size
+  claim result == self or (result.start == @start and @shuts_down_at(readings, result.end))
+  claim every from in @start..@end {
+    if @shuts_down_at(readings, from) { result.end == from }
+  }
+
+  var end = @start
+  while end < @end and readings[end].level > 0 { end += 1 }
+  has_exited = end > @start and every i in end..@end { readings[i].level == 0 }
+  if has_exited { Run { start: @start, end } } else { self }
+}
+
+pub fn without_shutdowns(readings: [Reading], runs: [Run]) -> List<Run> {
+  runs.map(run => run.without_shutdown(readings))
+}
+
+// Cutting a run short brings no restart into it.
+pub proof fn shorter_is_unbroken(
+  whole: Run,
+  shorter: Run,
+  readings: [Reading],
+  restarts: [Moment],
+) {
+  require input.is_in_order(readings), whole.spans_no_restart(readings, restarts)
+  require shorter.start == whole.start, shorter.end <= whole.end
+  claim shorter.spans_no_restart(readings, restarts)
+
+  prove readings[shorter.end - 1].at <= readings[whole.end - 1].at
+}
+
+pub fn Run.length(self, readings: [Reading]) -> Duration {
+  readings[@end - 1].at - readings[@start].at
+}
+
 // Whether a reading's counts are used. Those of a run's first reading aren't, since some of that
 // work was done before the restart, and nothing says how much.
 pub spec fn is_counted(runs: [Run], at: Int) -> Bool {
@@ -92,5 +134,5 @@ pub fn counted(runs: [Run]) -> List<Size> {
 
 // The time that the runs cover, without the gaps between them.
 pub fn seconds(readings: [Reading], runs: [Run]) -> F64 {
-  math.sum_of(runs, run => (readings[run.end - 1].at - readings[run.start].at).float_seconds())
+  math.sum_of(runs, run => run.length(readings).float_seconds())
 }

@@ -226,11 +226,12 @@ fn without_leak(model: Model) -> Trend {
   if is_slowing { :filling } else { :undecided(:unclear_growth) }
 }
 
-// Whether over a third of the readings come after their run's last low point and end above it, or
+// Whether over a third of the runs' readings come after a last low point and end above it, or
 // some run ends in a climb that dwarfs the finished cycles.
 fn has_long_unfinished_cycles(readings: [Reading], floors: [Floor]) -> Bool {
   climbs = floors.map(floor => floor.last_climb(readings)).filter(climb => climb.height > 0)
-  if climbs.sum(climb => climb.length) * 3 > readings.size { return true }
+  size = floors.sum(floor => floor.run.end - floor.run.start)
+  if climbs.sum(climb => climb.length) * 3 > size { return true }
 
   // A falling floor has too few low points to show its cycles.
   if is_falling(readings, floors) { return floors.any(floor => floor.ends_highest(readings)) }

@@ -66,6 +66,13 @@ test "a gauge whose floor is 0 is still steady" {
   expect report(List.filled_by(1440, m => in_use * (m % 6)), 3).verdict is :steady
 }
 
+test "zeros aren't a shutdown if the run began at 0, or had another" {
+  var levels = timer(394, 400)
+  levels[each(0, 700)] = 0
+  expect report(levels, 2).uptimes == [1441m]
+  expect report(timer(394, 400), 2).uptimes == [1439m]
+}
+
 test "any shutdowns give the report that deleting their readings would" (seed: u32) {
   var rng = random.new(seed), readings = List<Reading>(), restarts = List<Moment>()
   var alive = List<Reading>(), positions = List<Size>()

@@ -57,7 +57,8 @@ test "a single major collection at the end isn't enough to call a gauge healthy"
 
 test "a leak that ends in a crash isn't called healthy because start-up had a spike" {
   handles = List.filled_by(1000, i => if 10 < i < 30 { 5000 } else { 20 + i })
-  expect analyze([], gauge(handles + [0])).verdict is :undecided(:too_few_low_points)
+  expect analyze([], gauge(handles + [1])).verdict is :undecided(:too_few_low_points)
+  expect analyze([], gauge(handles + [0])).verdict is :leak(_)
 }
 
 test "no start or ending lets a floor pass that rose until its last readings" {
