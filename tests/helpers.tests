@@ -84,6 +84,29 @@ pub fn TimedHeap.levels(self, leak: Int, minutes: Size = 1440) -> List<Int> {
 pub const heaps: List<TimedHeap> =
   List.filled_by(204, i => TimedHeap { period: 150 + 7 * (i / 4), minors: 15 + 5 * (i % 4) })
 
+// What a healthy gauge holds above its floor. It climbs by up to 60,000 between two readings.
+pub type Garbage = nothing | noise | in_step | on_a_timer | uneven | with_minors
+
+pub fn Garbage.draw(self, seed: Int, minutes: Size) -> List<Int> {
+  var rng = random.new(seed + 2_000_000), collected = 0, next_collection = 0
+  period = if self is :with_minors { rng.between(150, 300) } else { rng.between(180, 900) }
+  List.filled_by(minutes, m => {
+    if next_collection <= 60 * m {
+      collected = next_collection
+      next_collection += rng.between(period / 2, period * 3 / 2)
+    }
+
+    match self {
+      :nothing => 0
+      :noise => rng.below(30_000) + rng.below(30_000)
+      :in_step => 60_000 * (m % (period / 60))
+      :on_a_timer => 1000 * (60 * m % period)
+      :uneven => 1000 * (60 * m - collected)
+      :with_minors => 8000 * (60 * m / period % 15) + 700 * (60 * m % period)
+    }
+  })
+}
+
 pub fn most_in(report: Report) -> F64 { report.range.most else panic("expected a most") }
 
 pub fn holds(report: Report, per_hour: F64) -> Bool {

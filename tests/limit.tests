@@ -1,6 +1,7 @@
 // Gauges that run into the limit that they were given.
-import leakfinder { Level, Reading, Report, analyze }
-import ./helpers { gauge, minute, outcome, passes }
+import leakfinder { Level, Reading, Report, analyze, analyze_with_blackouts }
+import random
+import ./helpers { Garbage, blackouts, gauge, minute, outcome, passes, stuck }
 
 // Either the most covers the floor's pace before it stopped, or there's none.
 fn expect_used_up(found: Report, per_hour: F64) {
@@ -58,4 +59,53 @@ test "a floor that stops short of the limit has leveled off" {
 test "peaks that reach the limit over a level floor are steady" {
   levels = List.filled_by(1440, m => 1096 + 600 * (m % 6))
   expect analyze([], gauge(levels), limit: 4096).verdict is :steady
+}
+
+type Sequel = nothing | shutdown | release | restart | blackout
+
+test "no floor that rose to the limit passes, or gets a most below its pace" {
+  set_time_limit(120s)
+  (kind, sequel) = (each(Garbage.all), each(Sequel.all))
+  for seed in 0..30 {
+    var rng = random.new(seed)
+    limit = 20_000_000
+    (start, top) = (rng.between(1, 16_000_000), rng.between(19_000_000, limit))
+    (onset, rising, stopped) = (rng.below(600), rng.between(30, 800), rng.between(130, 600))
+    pace = (top - start).ceil_div(rising)
+    garbage = kind.draw(seed, onset + rising + stopped)
+    var levels = List.filled_by(garbage.size, m => {
+      min(limit, min(top, start + pace * max(0, m - onset)) + garbage[m])
+    })
+
+    restarts = List.filled(if sequel is :restart { 1 } else { 0 }, minute(levels.size) - 30s)
+    if sequel is :shutdown { levels += List.filled(rng.between(1, 100), 0) }
+    if sequel is :release | :restart { levels += garbage[..130].map(level => start + level) }
+    during = blackouts(if sequel is :blackout { [(onset + 5, onset + 9)] } else { [] })
+    found = analyze_with_blackouts([], stuck(gauge(levels), during), during, restarts, limit)
+    expect_used_up(found, 0.98 * 60 * F64(pace))
+  }
+}
+
+test "no peaks over a low, level floor change the verdict by reaching the limit" {
+  kind = each(Garbage.all)
+  for seed in 0..60 {
+    var rng = random.new(seed)
+    garbage = kind.draw(seed, 1440)
+    tallest = garbage.max() else panic("there are readings")
+    limit = 1000 + tallest * rng.between(80, 100) / 100
+    if tallest == 0 { continue }
+
+    // The last run may end at any point of a cycle.
+    levels = garbage.map(level => min(limit, 1000 + level))
+    readings = gauge(levels + levels[..rng.below(300)])
+    restarts = [minute(1440) - 30s]
+    found = analyze([], readings, restarts, limit)
+    expect not found.summary("bytes").contains("reached its limit")
+    expect passes(found.verdict) == passes(analyze([], readings, restarts).verdict)
+  }
+}
+
+test "a floor that was always at the limit hasn't risen to it" {
+  levels = each(Garbage.all).draw(each(0..10), 1440).map(level => 20_000_000 + level)
+  expect analyze([], gauge(levels), limit: 20_500_000).verdict == analyze([], gauge(levels)).verdict
 }
