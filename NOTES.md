@@ -18,6 +18,7 @@
 11. A budget changes neither the range nor anything else that a report holds without one, and raising it never makes the outcome worse.
 12. The levels recorded during a blackout change nothing in the report.
 13. A blackout that holds no reading changes nothing in the report.
+14. A test whose floor rose to the limit never passes.
 
 ## Other rules
 - "Clearly higher" in rule 8 means by more, over the second half of the run, than troughs can scatter, which is usually what the gauge climbs between two readings around its last low point. A fifth of that is enough if every cycle rose, and its other readings rose with it. A smaller rise can pass.
@@ -49,10 +50,12 @@
 - A forecast counts from the last kept reading, for the last run, and supposes no further restart. If the leak was clearly faster in the last quarter of the fitted steps, the forecast goes by that pace, though `per_hour` and the costs stay averages. If the longest run's cycles were clearly getting taller, they're taken to go on doing so. A time past 36,000 years is given as the longest Duration.
 - A plan leaves out an operation that's confirmed by itself, and runs the cleared ones throughout. A rare suspect is sped up to five calls a phase. The plan doesn't know if one operation needs another.
 - The range holds the true rate at least 95 times in 100. Its least is never negative or above its most, and is 0 unless the verdict is a leak. A leak's rate lies in it, and so does the pace that its forecast goes by.
-- A leak or a pass always has a most. Any other verdict has one too, unless there's too little input, or the gauge ends in a climb that dwarfs its cycles.
+- A leak or a pass always has a most. Any other verdict has one too, unless there's too little input, the gauge ends in a climb that dwarfs its cycles, or its floor rose to the limit.
 - The most leaves out a cache that has clearly filled, and counts one that's still filling. It allows for the troughs' scatter, two timers and a quiet end.
 - A climb that dwarfs the cycles counts toward the most of a leak or a pass. So on the 2 timers in 100 or so where the verdict misses such a climb and is steady, there's a most, which counts it.
 - If no leak was found, the most leaves out what a start-up operation left behind. That's one with three quarters of its calls within an eighth of the longest run's length from a start.
+- If the floor rose to the limit, a leak's most covers the steepest stretch on the later half of the way there, with the troughs' scatter added. Its rate, costs and least are still the fit's. If no such stretch can be measured, the verdict is undecided.
+- A floor that's at the limit from a run's first reading has only risen to it if it gained more than a reading's climb.
 - The most is always above 0, since a level that never moved may have gained nearly 1.
 - With too few low points for a verdict, there's still a most if some run has five troughs or low points.
 - The time to run takes the last run to one and a half times the length at which the range would just settle the budget.

@@ -9,6 +9,7 @@ import ./analysis/blame
 import ./analysis/blind_spots { View }
 import ./analysis/budget
 import ./analysis/cycles
+import ./analysis/exhaustion
 import ./analysis/floor
 import ./analysis/forecast
 import ./analysis/groups
@@ -64,6 +65,8 @@ pub data Leak {
   forecast: Forecast?,
   // A workload that would separate the remaining suspects, or none if that's been done.
   plan: Plan?,
+  // Whether some run's floor has already risen to 95% of the limit.
+  reached_limit: Bool = false,
 }
 
 // The suspects that are confirmed or possible, with the likeliest first.
@@ -176,9 +179,14 @@ pub fn analyze(
   alike = groups.find(counts)
   names = groups.named(alike, operations)
   proof groups.named_rightly(alike, names, counts, counted, operations, readings, lives)
-  judgment = trend.judge(readings, floor.find(readings, lives), alike)
+  var judgment = trend.judge(readings, floor.find(readings, lives), alike)
   prove floor.find(readings, lives).map(each => each.run) == lives
   floors = judgment.floors
+  exhausted = if limit is some(level) { exhaustion.find(readings, floors, level) } else { none }
+  if exhausted is some(found) and (found.pace is none or judgment.trend is not :growing(_)) {
+    judgment.trend = :undecided(:reached_limit)
+  }
+
   var gaining = Range {}, safe_time: Duration? = none
   verdict: Verdict = match judgment.trend {
     :steady => :steady
@@ -189,7 +197,8 @@ pub fn analyze(
       leaking = Pace(growth, readings, lives)
       per_second = leaking.average(readings, lives)
       latest_per_second = per_second * growth.speed_up()
-      gaining = range.of_leak(readings, floors, leaking, per_second, latest_per_second)
+      to_limit = exhausted?.pace else 0
+      gaining = range.of_leak(readings, floors, leaking, per_second, latest_per_second, to_limit)
       safe_time =
         forecast.safe_time(limit, gaining.most, leaking, latest_per_second, readings, floors)
       suspects = blame.suspects(growth, operations, alike)
@@ -213,6 +222,7 @@ pub fn analyze(
           level => forecast.until(level, leaking, latest_per_second, readings, floors)
         ),
         plan: workload,
+        reached_limit: exhausted is not none,
       })
     }
   }
@@ -351,7 +361,8 @@ pub proof fn only_held_readings_matter(
   }
 }
 
-// Withdraws a verdict that the blackouts could have brought about. The most still holds.
+// Withdraws a verdict that the blackouts could have brought about. The most still holds, unless
+// the floor reached the limit.
 fn allow_for_blind_spots(take report: Report, kept: [Reading], positions: [Size]) -> Report {
   views = report.runs.map(run => View(kept, positions, run.without_shutdown(kept)))
   is_in_doubt = match report.verdict {
@@ -361,6 +372,15 @@ fn allow_for_blind_spots(take report: Report, kept: [Reading], positions: [Size]
   }
 
   if not is_in_doubt { return report }
+  if report.verdict is :leak(leak) and leak.reached_limit {
+    return Report {
+      ..report,
+      verdict: :undecided(:reached_limit),
+      range: Range {},
+      safe_time: none,
+    }
+  }
+
   Report {
     ..report,
     verdict: :undecided(:unclear_growth),

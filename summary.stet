@@ -60,6 +60,7 @@ fn leak_lines(leak: Leak, unit: Str) -> List<Text> {
     lines.push("  {leak.background.standing}: time alone{best_fit(leak.background.share)}")
   }
 
+  if leak.reached_limit { lines.push("The gauge reached its limit.") }
   if leak.forecast is some(left) {
     peaks = length(left.peaks_reach_limit)
     lines.push(

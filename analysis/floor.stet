@@ -149,6 +149,12 @@ pub fn troughs(levels: [Int]) -> List<Size> {
   found
 }
 
+// How many readings there were from each trough to the next.
+pub fn cycle_lengths(levels: [Int]) -> List<Int> {
+  bottoms = troughs(levels)
+  List.filled_by(max(0, bottoms.size - 1), i => bottoms[i + 1] - bottoms[i])
+}
+
 // A gauge that mostly just climbs, as a count of handles may, is its own floor. Its few dips would
 // give too few low points.
 fn is_cycling(levels: [Level], bottoms: [Size]) -> Bool {

@@ -20,12 +20,14 @@ pub data Range {
 } where 0 <= least <= best_guess and best_guess <= (most else best_guess)
 
 // `average` is the leak's rate in a second, and `latest` is the pace that its forecast goes by.
+// `to_limit` is the pace at which the floor rose to the limit, or 0 if it didn't.
 pub fn of_leak(
   readings: [Reading],
   floors: [Floor],
   pace: Pace,
   average: F64,
   latest: F64,
+  to_limit: F64,
 ) -> Range {
   outlines = outline.find(readings, floors, outline.runaways(readings, floors))
   found = per_second(outlines, clocks.by_leak(outlines, readings, pace, average), average)
@@ -34,7 +36,7 @@ pub fn of_leak(
   Range {
     least: max(0, min(found.least, average)) * 3600,
     best_guess: latest * 3600,
-    most: max(found.most, latest) * 3600,
+    most: max(max(found.most, latest), to_limit) * 3600,
   }
 }
 
@@ -57,6 +59,7 @@ pub fn without_leak(readings: [Reading], judgment: Judgment, groups: [List<Size>
 fn is_bounded(judgment: Judgment, outlines: [Outline], runaways: [Run]) -> Bool {
   match judgment.trend {
     :steady | :leveled_off | :growing(_) => true
+    :undecided(:reached_limit) => false
     :undecided(:unfinished_cycle) => runaways.is_empty()
     :undecided(:too_few_low_points) =>
       runaways.is_empty() and outlines.any(each => each.sightings > fewest_steps)

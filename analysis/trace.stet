@@ -23,6 +23,20 @@ pub fn Trace.changes(self, positions: [Size]) -> List<Int> {
   List.filled_by(max(0, positions.size - 1), i => @rise(positions[i], positions[i + 1]))
 }
 
+// The lowest height among the readings in `start..end`.
+pub fn Trace.lowest(self, start: Size, end: Size) -> Int {
+  @heights[start..end].min() else panic("a stretch has readings")
+}
+
+// How far a reading can miss the floor by. That's what the gauge climbs between two of them, but
+// for what it never gives back.
+pub fn Trace.scatter(self) -> Int {
+  changes = @changes(List.filled_by(@size(), i => i))
+  climbs = changes.filter(change => change > 0)
+  falls = changes.filter(change => change < 0).map(change => -change)
+  min(percentile(climbs, 95), percentile(falls, 95))
+}
+
 // The seconds since the run's first reading.
 pub fn Trace.age(self, at: Size) -> F64 { @ages[at].float_seconds() }
 
