@@ -41,7 +41,7 @@ fn on_every_timer(leak: Int) -> List<Verdict> {
 test "a level floor passes on nearly every timer, and is a leak on none" {
   set_time_limit(120s)
   found = on_every_timer(0)
-  expect found.count(passes) >= 1450
+  expect found.count(passes) >= 1520
   expect found.count(each => each is :leak(_)) == 0
 }
 

@@ -1,0 +1,58 @@
+// Floors that stay level for long, and are climbing when their run ends.
+import leakfinder { Verdict, analyze }
+import ./helpers { gauge, minute, passes, timer, with_cache, with_restart }
+
+fn verdict(levels: [Int]) -> Verdict { analyze([], gauge(levels)).verdict }
+
+// Adds a leak of `pace` a minute, which begins at minute `onset`.
+fn leaking(levels: [Int], pace: Int, onset: Int) -> List<Int> {
+  List.filled_by(levels.size, m => levels[m] + pace * max(0, m - onset))
+}
+
+// The periods of the timers on which a verdict is a pass.
+fn passing_timers(judge: fn(Int) -> Verdict) -> List<Int> {
+  List.filled_by(1621, i => 180 + i).filter(period => passes(judge(period)))
+}
+
+test "a leak that begins late passes on no timer" {
+  set_time_limit(120s)
+  (pace, onset) = each((20_000, 1080), (2000, 1200))
+  expect passing_timers(period => verdict(leaking(timer(period), pace, onset))) == []
+}
+
+test "a gauge whose collections stop passes on no timer" {
+  set_time_limit(120s)
+  expect passing_timers(period => {
+    level = timer(period, 0, 1200)
+    verdict(level + List.filled_by(240, i => level[1199] + 60_000 * (i + 1)))
+  }) == []
+}
+
+test "a leak in a shorter run passes on no timer" {
+  set_time_limit(120s)
+  (pace, minutes) = each((20_000, 360), (2000, 400))
+  expect passing_timers(period => with_restart(timer(period), timer(period, pace, minutes))) == []
+}
+
+fn heap(period: Int) -> List<Int> {
+  List.filled_by(1440, m => 200_000 + 8000 * (60 * m / period % 25) + 700 * (60 * m % period))
+}
+
+test "a leak that begins late passes in no heap with minor collections" {
+  expect not passes(verdict(leaking(heap(each(150..=500)), 4000, 1300)))
+}
+
+test "most of those heaps pass without the leak, and none is a leak" {
+  found = List.filled_by(351, i => verdict(heap(150 + i)))
+  expect found.count(passes) >= 200 and not found.any(each => each is :leak(_))
+}
+
+test "a shorter run may still warm up as the longest did" {
+  set_time_limit(120s)
+  found = passing_timers(period => {
+    day = with_cache(timer(period))
+    with_restart(day, day[..100])
+  })
+
+  expect found.size >= 1450
+}
