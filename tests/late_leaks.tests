@@ -1,6 +1,9 @@
 // Floors that stay level for long, and are climbing when their run ends.
-import leakfinder { Verdict, analyze }
-import ./helpers { gauge, minute, passes, timer, with_cache, with_restart }
+import leakfinder { Verdict, analyze, analyze_with_blackouts }
+import random
+import ./helpers {
+  Garbage, blackouts, gauge, stuck, minute, passes, timer, with_cache, with_restart,
+}
 
 fn verdict(levels: [Int]) -> Verdict { analyze([], gauge(levels)).verdict }
 
@@ -55,4 +58,37 @@ test "a shorter run may still warm up as the longest did" {
   })
 
   expect found.size >= 1450
+}
+
+type Setting = alone | cache | spike | shutdown | blackout | shorter_first | shorter_last
+
+test "no floor that's climbing far above its scatter at the end of a run passes" {
+  set_time_limit(120s)
+  (kind, setting) = (each(Garbage.all), each(Setting.all))
+  for seed in 0..60 {
+    var rng = random.new(seed)
+    day = kind.draw(seed, 1440).map(level => 200_000 + level)
+    var levels = match setting {
+      :cache => with_cache(day)
+      :spike => List.filled_by(1440, m => day[m] + if 10 < m < 30 { 5_000_000 } else { 0 })
+      :shorter_first | :shorter_last => copy day[..rng.between(200, 1400)]
+      else => copy day
+    }
+
+    // It gains from 10 to 640 times what the gauge climbs between two readings.
+    minutes = rng.between(60, 200)
+    levels = leaking(levels, (600_000 << rng.below(7)) / minutes, levels.size - minutes)
+    found = match setting {
+      :shutdown => verdict(levels + List.filled(rng.between(1, 300), 0))
+      :blackout => {
+        during = blackouts([(700, 729), (1400, 1404)])
+        analyze_with_blackouts([], stuck(gauge(levels), during), during).verdict
+      }
+      :shorter_first => with_restart(levels, day)
+      :shorter_last => with_restart(day, levels)
+      else => verdict(levels)
+    }
+
+    expect not passes(found)
+  }
 }
