@@ -19,10 +19,13 @@
 12. The levels recorded during a blackout change nothing in the report.
 13. A blackout that holds no reading changes nothing in the report.
 14. A test whose floor rose to the limit never passes.
+15. A floor that's still clearly climbing at the end of a run never passes, even if a shutdown's zeros follow.
 
 ## Other rules
 - "Clearly higher" in rule 8 means by more, over the second half of the run, than troughs can scatter, which is usually what the gauge climbs between two readings around its last low point. A fifth of that is enough if every cycle rose, and its other readings rose with it. A smaller rise can pass.
 - "Slowing" in rule 8 means both by the time and by the whole load, which is judged by how fast the gauge climbs, and not by each operation's counts. So a leak with few major cycles may pass if its operation alone dies down.
+- "Clearly climbing" in rule 15 goes by the lowest reading in each block, for blocks of any length from a usual cycle to a sixth of the longest run. The last three have to rise, the second time by over half as much as the first. They or the run's last fifth have to gain one and a half times the scatter, and over a thousandth of the whole rise. The scatter is a reading's climb, or the deepest fall between blocks after the first quarter, but no more than three times the next deepest.
+- Rule 15 excuses a shorter run if the longest rose as much by the same age, taking up to half as long again or a third less.
 - Rule 3 covers a run that has had no cycle yet, if a run with at least as many readings cycles on its floor. A longer climb may be called a leak.
 - A heap with minor collections, but no major one yet, may be called a leak. A major collection that only the last reading shows doesn't count, since a crash looks the same.
 - On a timer, rule 3 wins over finding the smallest leaks, since two drifting timers give the same readings as a leak that adds less than the gauge climbs between two of them.
@@ -52,7 +55,7 @@
 - The range holds the true rate at least 95 times in 100. Its least is never negative or above its most, and is 0 unless the verdict is a leak. A leak's rate lies in it, and so does the pace that its forecast goes by.
 - A leak or a pass always has a most. Any other verdict has one too, unless there's too little input, the gauge ends in a climb that dwarfs its cycles, or its floor rose to the limit.
 - The most leaves out a cache that has clearly filled, and counts one that's still filling. It allows for the troughs' scatter, two timers and a quiet end.
-- A climb that dwarfs the cycles counts toward the most of a leak or a pass. So on the 2 timers in 100 or so where the verdict misses such a climb and is steady, there's a most, which counts it.
+- A climb that dwarfs the cycles counts toward the most of a leak.
 - If no leak was found, the most leaves out what a start-up operation left behind. That's one with three quarters of its calls within an eighth of the longest run's length from a start.
 - If the floor rose to the limit, a leak's most covers the steepest stretch on the later half of the way there, with the troughs' scatter added. Its rate, costs and least are still the fit's. If no such stretch can be measured, the verdict is undecided.
 - A floor that's at the limit from a run's first reading has only risen to it if it gained more than a reading's climb.

@@ -60,7 +60,7 @@ fn is_bounded(judgment: Judgment, outlines: [Outline], runaways: [Run]) -> Bool 
   match judgment.trend {
     :steady | :leveled_off | :growing(_) => true
     :undecided(:reached_limit) => false
-    :undecided(:unfinished_cycle) => runaways.is_empty()
+    :undecided(:unfinished_cycle | :still_climbing) => runaways.is_empty()
     :undecided(:too_few_low_points) =>
       runaways.is_empty() and outlines.any(each => each.sightings > fewest_steps)
 

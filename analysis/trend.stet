@@ -5,9 +5,11 @@ import ./cycles
 import ./floor { Floor }
 import ./growth { Growth }
 import ./input { Reading }
+import ./late_climb
 import ./major_cycles
 import ./model { Model, clear_evidence, slight_evidence, sum_at }
 import ./out_of_step
+import ./outline
 import ./runs { Run }
 import ./steps { Step }
 import ./timers
@@ -25,6 +27,7 @@ pub table Doubt      | explanation: Str {
   too_few_low_points | "there are too few low points between restarts"
   unfinished_cycle   | "the gauge climbed for long without finishing a cycle"
   unclear_growth     | "the floor rose, but too little or too unevenly to call it a leak"
+  still_climbing     | "the floor was still climbing when a run ended"
   reached_limit      | "the gauge reached its limit, and so couldn't show any more growth"
 }
 
@@ -46,12 +49,27 @@ pub fn judge(readings: [Reading], floors: [Floor], groups: [List<Size>]) -> Judg
   }
 
   found = reconsider(first_look(readings, floors, groups), readings, groups)
-  if found.trend is not :growing(_) { return allow_for_timers(found, readings) }
+  if found.trend is not :growing(_) {
+    return check_endings(allow_for_timers(found, readings), readings)
+  }
 
   may_leak = cycles.runs_that_may_leak(readings, floors.map(floor => floor.run))
   rest = without_false_rises(found, may_leak, readings, groups)
   if rest.trend is :growing(left) and rises_only_in(may_leak, left.model.steps) { return rest }
-  allow_for_timers(Judgment { trend: :undecided(:unfinished_cycle), floors }, readings)
+  doubtful = Judgment { trend: :undecided(:unfinished_cycle), floors }
+  check_endings(allow_for_timers(doubtful, readings), readings)
+}
+
+// However level the low points were, nothing passes if some run was climbing when it ended.
+fn check_endings(take found: Judgment, readings: [Reading]) -> Judgment {
+  if found.trend is not :steady | :leveled_off { return found }
+  if not outline.runaways(readings, found.floors).is_empty() {
+    found.trend = :undecided(:unfinished_cycle)
+  } else if late_climb.is_in_any(readings, found.floors.map(floor => floor.run)) {
+    found.trend = :undecided(:still_climbing)
+  }
+
+  found
 }
 
 // Troughs that wander with two timers leave the fit in doubt, but may still show a level floor.

@@ -52,10 +52,9 @@ test "a climb that dwarfs the cycles has no most" {
   expect report(with_runaway(timer(907, 0, 1140))).range == Range { least: 0, most: none }
 }
 
-// On a few timers the verdict misses the climb, and a pass always has a most.
-test "on any timer, such a climb has no most, or else a pass has one that counts it" {
+test "on any timer, such a climb is undecided, and has no most" {
   found = report(with_runaway(timer(180 + 7 * each(0..232), 0, 1140)))
-  expect if passes(found.verdict) { most_in(found) > 3_500_000 } else { found.range.most is none }
+  expect found.verdict is :undecided(_) and found.range.most is none
 }
 
 test "a leak's most counts such a climb" {

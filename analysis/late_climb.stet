@@ -1,0 +1,126 @@
+// Recognizes a floor that's still climbing when its run ends.
+//
+// The low points may stop hours before the end, since what follows them could be an unfinished
+// cycle. So this goes by all of the readings, and takes the lowest in each block of them. Short
+// blocks show a climb that has only just begun, and long ones see past minor collections and bumps.
+
+import ./floor
+import ./input { Reading }
+import ./runs { Run }
+import ./trace { Trace, percentile }
+
+// The floor has to rise by this many times as much as it could by chance.
+const clear_margin = 1.5
+
+// One run may take this many times as long as another to warm up.
+const warm_up_leeway = 1.5
+
+// The longest run is divided into at least this many blocks, unless it has fewer cycles.
+const fewest_blocks = 6
+
+pub fn is_in_any(readings: [Reading], runs: [Run]) -> Bool {
+  all = runs.map(run => Gauge(Trace(readings, run)))
+  longest = all.find_max_by(each => each.trace.age(each.trace.size() - 1)) else return false
+
+  var width = all[longest].cycle
+  widest = max(width, all[longest].trace.size() / fewest_blocks)
+  while width <= widest {
+    known = Blocks(all[longest], width)
+    for i, each in all {
+      if each.cycle > width or 3 * width > each.trace.size() { continue }
+      own = Blocks(each, width)
+      chance = clear_margin * F64(max(own.scatter, known.scatter))
+      climb = own.last_climb() else continue
+      if F64(climb.to - climb.from) <= chance { continue }
+      if i == longest or F64(climb.beyond_warm_up(known)) > chance { return true }
+    }
+
+    width += width.ceil_div(4)
+  }
+
+  false
+}
+
+// One run, and how many readings its usual cycle has.
+data Gauge { trace: Trace, cycle: Int, scatter: Int, bottom: Int }
+
+fn Gauge.new(take trace: Trace) -> Gauge {
+  cycle = max(1, percentile(floor.cycle_lengths(trace.heights), 50))
+  Gauge { cycle, scatter: trace.scatter(), bottom: trace.lowest(0, trace.size()), trace }
+}
+
+data Blocks {
+  // How far each block's lowest reading is above the run's. The last block ends with the run.
+  lows: List<Int>,
+  // The run's age at the start of each.
+  ages: List<F64>,
+  // How far one of them may be above the floor.
+  scatter: Int,
+}
+
+fn Blocks.new(gauge: Gauge, width: Int) -> Blocks {
+  size = gauge.trace.size()
+  starts: List<Size> = List.filled_by(size / width, i => size % width + i * width)
+  lows = starts.map(start => gauge.trace.lowest(start, start + width) - gauge.bottom)
+  ages = starts.map(start => gauge.trace.age(start))
+
+  // Blocks that began elsewhere might have missed more collections, so these overlap. The first
+  // quarter is left out as warm-up.
+  var possible = List<Int>()
+  for start in size / 4..=size - width by width.ceil_div(4) {
+    possible.push(gauge.trace.lowest(start, start + width))
+  }
+
+  Blocks { lows, ages, scatter: scatter_of(possible, gauge.scatter) }
+}
+
+// What the lows have given back before, they may again. But a fall that dwarfs all the others is
+// the end of a bump, and only counts as three of them.
+fn scatter_of(lows: [Int], least: Int) -> Int {
+  deepest = deepest_fall(lows)
+
+  // Several falls may lie between the highest and the lowest, and then there's a climb between
+  // them.
+  others = [lows[..deepest.from], lows[deepest.from..deepest.to].reversed(), lows[deepest.to..]]
+  var usual = least
+  for part in others { usual = max(usual, deepest_fall(part).depth) }
+  if deepest.depth / 3 > usual { 3 * usual } else { max(usual, deepest.depth) }
+}
+
+data Fall { from: Size = 0, to: Size = 0, depth: Int = 0 }
+
+fn deepest_fall(lows: [Int]) -> Fall {
+  var deepest = Fall {}, top: Size = 0
+  for i, low in lows {
+    if low >= lows[top] { top = i }
+    if lows[top] - low > deepest.depth {
+      deepest = Fall { from: top, to: i, depth: lows[top] - low }
+    }
+  }
+
+  deepest
+}
+
+// From one block's low to the last block's, and the ages at which those blocks began.
+data Climb { from: Int, to: Int, from_age: F64, to_age: F64 }
+
+// The climb in the last fifth of the run, or none unless the last blocks rose with little slowing.
+// A thousandth of the whole rise is only the tail of a cache.
+fn Blocks.last_climb(self) -> Climb? {
+  [.., a, b, c] = @lows else return none
+  late = @lows.size - max(3, @lows.size / 5)
+  base = late + (@lows[late..].find_min_by(low => low) else panic("there are three blocks"))
+  if b <= a or c - b <= (b - a) / 2 or c - @lows[base] <= c / 1000 { return none }
+  Climb { from: @lows[base], to: c, from_age: @ages[base], to_age: @ages[@ages.size - 1] }
+}
+
+// A shorter run may warm up as the longest did, and somewhat faster or slower.
+fn Climb.beyond_warm_up(self, longest: Blocks) -> Int {
+  @to
+    - longest.risen_by(@to_age * warm_up_leeway)
+    + max(0, longest.risen_by(@from_age / warm_up_leeway) - @from)
+}
+
+fn Blocks.risen_by(self, age: F64) -> Int {
+  @lows[..@ages.partition_point(start => start <= age)].max() else 0
+}
