@@ -5,6 +5,7 @@ import ./cycles
 import ./floor { Floor }
 import ./growth { Growth }
 import ./input { Reading }
+import ./late_cache
 import ./late_climb
 import ./major_cycles
 import ./model { Model, clear_evidence, slight_evidence, sum_at }
@@ -48,16 +49,26 @@ pub fn judge(readings: [Reading], floors: [Floor], groups: [List<Size>]) -> Judg
     is_true_rise(found.model.steps, readings, floors.map(floor => floor.run))
   }
 
-  found = reconsider(first_look(readings, floors, groups), readings, groups)
-  if found.trend is not :growing(_) {
-    return check_endings(allow_for_timers(found, readings), readings)
+  var found = reconsider(first_look(readings, floors, groups), readings, groups)
+  if found.trend is :growing(first) {
+    filled = late_cache.filled_runs(first, readings, found.floors)
+    not_level = cycles.runs_that_may_leak(readings, floors.map(floor => floor.run))
+    may_leak = not_level.difference(filled)
+    rest = without_false_rises(found, may_leak, readings, groups)
+
+    // Another fit may rest on another run's cache.
+    if rest.trend is :growing(left)
+        and rises_only_in(may_leak, left.model.steps)
+        and (rest.floors == found.floors
+          or late_cache.filled_runs(left, readings, rest.floors).is_empty()) {
+      return rest
+    }
+
+    doubt: Doubt = if filled.is_empty() { :unfinished_cycle } else { :unclear_growth }
+    found = Judgment { trend: :undecided(doubt), floors }
   }
 
-  may_leak = cycles.runs_that_may_leak(readings, floors.map(floor => floor.run))
-  rest = without_false_rises(found, may_leak, readings, groups)
-  if rest.trend is :growing(left) and rises_only_in(may_leak, left.model.steps) { return rest }
-  doubtful = Judgment { trend: :undecided(:unfinished_cycle), floors }
-  check_endings(allow_for_timers(doubtful, readings), readings)
+  check_endings(allow_for_timers(found, readings), readings)
 }
 
 // However level the low points were, nothing passes if some run was climbing when it ended.
@@ -95,8 +106,8 @@ fn rises_only_in(runs: Set<Run>, fitted: [Step]) -> Bool {
   fitted.any(step => step.rise > 0) and fitted.all(step => step.rise <= 0 or runs.has(step.run))
 }
 
-// Where a run counts as level, a rise in its low points is only an unfinished cycle. Its level
-// steps stay in the fit, since they help to clear the operations that ran then.
+// Where a run can't be leaking, a rise in its low points is only an unfinished cycle or a cache.
+// Its level steps stay in the fit, since they help to clear the operations that ran then.
 fn without_false_rises(
   take found: Judgment,
   may_leak: Set<Run>,
