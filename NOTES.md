@@ -7,7 +7,7 @@
 ## Rules that must always hold
 1. No trend is ever measured across a restart.
 2. Operations that always occurred in the same proportion are reported together, and none of them is blamed alone.
-3. A gauge that returns to the same floor after every cycle is never called a leak, however high its peaks. Nor does a run that does so add to a leak in another.
+3. A gauge that returns to the same floor after every cycle is never called a leak, however high its peaks, and even if the time between readings changes. Nor does a run that does so add to a leak in another.
 4. A cache that has clearly filled isn't called a leak, and doesn't hide one that stands out from the noise.
 5. No operation is given a negative cost.
 6. The suggested workload runs each remaining suspect without the others.
@@ -41,7 +41,8 @@
 - Growth that lies mostly in the last major cycle is undecided, until its troughs have climbed half as far again as a major collection usually frees. So is growth that the last major collection mostly gave back.
 - If the major cycles rise, but are too few or too uneven to show a leak, the verdict is undecided. One of filling stays as it is.
 - A run that's shorter than the longest is taken to be warming up, unless its major cycles rose twice as much as the longest's did at the same age.
-- If collections come at even intervals, growth is undecided until a run has gained one and a half times what the gauge usually climbs between two readings. Less is enough if it follows the operations' counts, or if a third of the troughs in a row are exactly level.
+- If collections come at even intervals, growth is undecided until a run has gained one and a half times what the gauge usually climbs between two readings. Less is enough if it follows the operations' counts, or if the readings keep one pace and a third of the troughs in a row are exactly level.
+- If a run's readings change pace, that climb is the one at the slowest pace, up to the height of a cycle. Less is enough if some low point rose by more than the gauge could have climbed since the reading before it, and half a fast climb. If one pace is half as slow again as another, this holds even for uneven collections. A pace has to last for most of nine readings.
 - Troughs that keep coming back on two timers turn a verdict of undecided or filling into a pass, whatever the low points and the major cycles left in doubt, and are then the report's low points. They never overrule a leak.
 - Before such troughs settle, a warm-up may take an eighth of the run, or half if it rose by more than a reading's climb. It makes the verdict leveled off. A few troughs may be higher than the timers explain, if a later one came back down. They don't pass if they're overdue to come back and have stayed a fifth of a climb higher, or if the run ends over two cycles after the last.
 - With restarts, each run's troughs have to come back like that. One that's at most half as long as the longest needn't, if they rose no further than the longest's did by the same age, give or take a reading's climb.
