@@ -46,7 +46,7 @@
 - Troughs that keep coming back on two timers turn a verdict of undecided or filling into a pass, whatever the low points and the major cycles left in doubt, and are then the report's low points. They never overrule a leak.
 - Before such troughs settle, a warm-up may take an eighth of the run, or half if it rose by more than a reading's climb. It makes the verdict leveled off. A few troughs may be higher than the timers explain, if a later one came back down. They don't pass if they're overdue to come back and have stayed a fifth of a climb higher, or if the run ends over two cycles after the last.
 - With restarts, each run's troughs have to come back like that. One that's at most half as long as the longest needn't, if they rose no further than the longest's did by the same age, give or take a reading's climb.
-- A run shows no leak, and adds none of its rise to another's, if its floor stopped. That takes a level stretch of its last fifth and last eight cycles, or up to two fifths if major collections are far apart. It's level if the lowest readings of its four quarters are within the troughs' scatter. It also has to fall short of the earlier pace by more than that scatter, or vary by under a quarter of what that pace would add. The pace is scaled down if the load or the leaking operations died down. A gauge that hardly ever dips needs no cycles.
+- A run shows no leak, and adds none of its rise to another's, if its floor stopped. That takes a level stretch of its last fifth and last eight cycles, or a longer one of up to two fifths. It's level if the lowest readings of its four quarters are within the troughs' scatter. It also has to fall short of the earlier pace by more than that scatter, or vary by under a quarter of what that pace would add. That pace is the run's average, or a faster one in its later half. It's scaled down if the load or the leaking operations died down. A gauge that hardly ever dips needs no cycles.
 - Growth that came mostly in one step isn't called a leak, since it may be something set up on first use.
 - A floor that stops rising only because an operation stopped running is still a leak, if there are enough low points to show that the rise follows that operation's counts more closely than a warm-up's curve. With few major cycles, or troughs that scatter widely, it may pass.
 - A suspect is cleared once it can't be behind a tenth of the leak. A smaller leak that's certain is still confirmed.

@@ -10,7 +10,7 @@ import ./pace { Pace }
 import ./runs { Run }
 
 // The floor has to stay level for this many cycles, and for one of these parts of the run. The
-// longer ones are for major collections that are far apart.
+// longer ones see past major collections that are far apart, and show up a slower cache.
 const level_cycles = 8
 const level_parts = [0.2, 0.25, 0.3, 0.4]
 
@@ -27,11 +27,11 @@ pub fn filled_runs(growth: Growth, readings: [Reading], floors: [Floor]) -> Set<
     gained = sum_at(growth.model.rises, own) - sum_at(warm_up, own)
     if gained <= shape.scatter { continue }
 
-    tail = level_tail(shape) else continue
     fitted = Span(shape, readings, leaking, first.from, last.to)
-    since = Span(shape, readings, leaking, first.run.start + tail.start, first.run.end - 1)
-    if tail.has_stopped(shape, gained * since.seconds / fitted.seconds, since.work_beside(fitted)) {
-      filled.add(first.run)
+    for tail in level_tails(shape) {
+      since = Span(shape, readings, leaking, first.run.start + tail.start, first.run.end - 1)
+      usual = gained * since.seconds / fitted.seconds
+      if tail.has_stopped(shape, usual, since.work_beside(fitted)) { filled.add(first.run) }
     }
   }
 
@@ -42,14 +42,15 @@ pub fn filled_runs(growth: Growth, readings: [Reading], floors: [Floor]) -> Set<
 // last, and how far apart those of all four quarters are.
 data Tail { start: Size, first: Int, last: Int, spread: Int }
 
-// This is none unless the floor stayed within its scatter for long enough.
-fn level_tail(shape: Outline) -> Tail? {
+// The ends in which the floor stayed within its scatter for long enough.
+fn level_tails(shape: Outline) -> List<Tail> {
   size = shape.trace.size()
   ages = shape.trace.seconds()
 
   // A gauge that hardly ever dips is its own floor, and has no cycles to wait for.
   troughs = floor.troughs(shape.trace.heights)
   latest = if troughs.size < many_cycles { size } else { troughs[troughs.size - level_cycles] }
+  var tails = List<Tail>()
   for part in level_parts {
     start = min(latest, ages.partition_point(age => age < (1 - part) * shape.seconds()))
     length = size - start
@@ -61,10 +62,12 @@ fn level_tail(shape: Outline) -> Tail? {
 
     in_order = lows.sorted()
     spread = in_order[3] - in_order[0]
-    if F64(spread) <= shape.scatter { return Tail { start, first: lows[0], last: lows[3], spread } }
+    if F64(spread) <= shape.scatter {
+      tails.push(Tail { start, first: lows[0], last: lows[3], spread })
+    }
   }
 
-  none
+  tails
 }
 
 // A small leak stays within the scatter too. So the floor has to fall short of its earlier pace by
@@ -72,10 +75,19 @@ fn level_tail(shape: Outline) -> Tail? {
 // on average in as long a time, and `work` is how much of the earlier work still went on.
 fn Tail.has_stopped(self, shape: Outline, usual: F64, work: F64) -> Bool {
   size = shape.trace.size()
-  just_before = F64(@first - shape.trace.lowest(max(0, 2 * @start - size), size)) - shape.scatter
+  length = size - @start
+
+  // It may have been faster just before, or since the middle. A cache that filled in the first half
+  // says nothing about a leak after it.
+  var earlier = usual
+  for from in [max(size / 2, @start - length), size / 2] {
+    if from >= @start { continue }
+    risen = F64(@first - shape.trace.lowest(from, size)) - shape.scatter
+    earlier = max(earlier, risen * F64(length) / F64(@start - from))
+  }
 
   // The first and last quarters begin three quarters apart.
-  expected = 0.75 * work * max(usual, just_before)
+  expected = 0.75 * work * earlier
   expected - F64(max(0, @last - @first)) > shape.scatter
     or (work > 1.0 / 3 and F64(@spread) < expected / 4)
 }

@@ -79,6 +79,11 @@ test "no cache that has been full for a fifth of its run and eight major cycles 
   }
 }
 
+test "nor is a small, slow one, in two runs whose troughs scatter widely" {
+  day = draw(:uneven, each(127, 139, 147, 423))
+  expect_no_leak(analyze([], gauge(day + day), [minute(1440) - 30s]))
+}
+
 test "such a cache adds nothing to a leak in another run" {
   day = filling(timer(each(300, 538)), 12_500, 900, 1140)
   found = analyze([], gauge(day + timer(300, 4000)), [minute(1440) - 30s])
