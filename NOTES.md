@@ -1,8 +1,7 @@
 # Notes
 
 ## Open questions
-- Should a test whose blackouts hide too much be undecided outright, and how much is that? The ticket measures across any blackout, and sets no limit. So rules 3 and 8 are kept by the troughs that were seen (the last two rules below), which falls short in two ways. A leak that's only just "clearly higher" sometimes passes. And with two thirds of a run lost, a larger leak may pass, a filled cache may be called a leak, and the range may miss.
-- What if the counts that a blackout adds to a reading come to more than an Int holds? The ticket doesn't say. For now that's refused, naming the kept reading, since any smaller number would give wrong costs.
+- Should a test that's undecided because its floor is still climbing be allowed within a budget? The ticket only says that it doesn't pass, so it keeps its most, and that can be far too low for a leak in a shorter run or in the last sixteenth of one.
 
 ## Rules that must always hold
 1. No trend is ever measured across a restart.
@@ -69,6 +68,8 @@
 - The safe time counts as a forecast does, at the most. It's 0 if the peaks already reach the limit, and never later than a leak's forecast for its peaks.
 - A blackout includes both of its ends. Blackouts may come in any order, overlap, or lie outside the test. One that ends before it begins is refused, after the checks of the names and of all the readings.
 - A reading in a blackout is left out, and its counts are added to the next kept reading's. They aren't used if there's none, or if that's a run's first.
+- If those counts come to more than an Int holds, the input is refused, naming the kept reading.
+- However much the blackouts hide, that alone doesn't make a test undecided. Rules 3 and 8 go by the troughs that were seen, as the last two rules say.
 - A blackout doesn't break up a run, though a restart during one does. The test lasts from the first kept reading to the last, and each run begins and ends with a kept one.
 - Positions in a report or a refusal refer to the caller's whole list.
 - A report counts the readings in blackouts, each once, and even one at the very time of a restart. If there are any, the summary's last line gives their number.

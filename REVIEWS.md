@@ -1,5 +1,7 @@
 # Reviews
 
+These have since been mended: the first review's bugs 1 and 2 and its climb with no dips, and the second's bugs 1 and 5 and its readings after a shutdown. README.md gives the limits of each mend.
+
 ## 2027-01-09, after the ticket on blackouts
 I called the library from a program that isn't committed. I tried gauges with known leaks, culprits and forecasts, restarts, late leaks and late caches, spikes, shutdowns, uneven and repeated readings, and blackouts of many places and lengths. 40,000 small odd inputs, with tied times and huge levels, gave no panic. A week of readings with 86,400 blackouts, or 40,000 restarts, took 3 seconds at most. On 2,400 simulated services, the guilty operation was never cleared, and no innocent one was confirmed.
 
