@@ -39,7 +39,7 @@
 - A climb with no dips after level cycles is undecided, however long it goes on, once it's twice as long as any cycle and twice as high as the usual one. After a falling floor, it's undecided once it ends above the later peaks.
 - Growth that lies mostly in the last major cycle is undecided, until its troughs have climbed half as far again as a major collection usually frees. So is growth that the last major collection mostly gave back.
 - If the major cycles rise, but are too few or too uneven to show a leak, the verdict is undecided. One of filling stays as it is.
-- A run that's shorter than the longest is taken to be warming up, unless its major cycles rose twice as much as the longest's did at the same age.
+- A run that's shorter than the longest is taken to be warming up, unless its major cycles rose twice as much as the longest's did at the same age, or rule 15 applies.
 - If collections come at even intervals, growth is undecided until a run has gained one and a half times what the gauge usually climbs between two readings. Less is enough if it follows the operations' counts, or if the readings keep one pace and a third of the troughs in a row are exactly level.
 - If a run's readings change pace, that climb is the one at the slowest pace, up to the height of a cycle. Less is enough if some low point rose by more than the gauge could have climbed since the reading before it, and half a fast climb. If one pace is half as slow again as another, this holds even for uneven collections. A pace has to last for most of nine readings.
 - Troughs that keep coming back on two timers turn a verdict of undecided or filling into a pass, whatever the low points and the major cycles left in doubt, and are then the report's low points. They never overrule a leak.

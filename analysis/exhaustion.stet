@@ -32,8 +32,7 @@ pub fn find(readings: [Reading], floors: [Floor], limit: Level) -> Exhaustion? {
   for stay in all {
     // A peak may be at the limit too, but soon comes down, or is one of many that are as long.
     own = floors[stay.run]
-    holds_floor =
-      stay.last - stay.first > cycle or own.low_points.has(Size(own.run.start + stay.last))
+    holds_floor = stay.last - stay.first > cycle or own.last_low() == own.run.start + stay.last
     other_peak = peaks.first_where(peak => peak != stay)?.seconds else 0
     is_floor = stay.seconds > longest_run / 5
       or (stay.seconds >= 2 * other_peak

@@ -1,5 +1,6 @@
 // Analyzes a week of readings, one a second, with 50 operations, a restart each day and one leak.
-// Then does it again with a blackout each minute, and many more that overlap.
+// Then does it again with a blackout each minute, and many more that overlap. Last, it tries a
+// healthy week whose peaks all reach the limit.
 import leakfinder { Blackout, Count, Reading, Report }
 import random
 
@@ -49,7 +50,21 @@ fn main() -> u8 {
   }
 
   Console.print("{patchy.summary("bytes")}\nThat took {Clock.monotonic() - started_again}.")
-  if is_right(report) and is_right(patchy) and patchy.left_out == 19_913 { 0 } else { 1 }
+  is_leak_right = is_right(report) and is_right(patchy) and patchy.left_out == 19_913
+  if is_leak_right and passes_at_the_limit() { 0 } else { 1 }
+}
+
+fn passes_at_the_limit() -> Bool {
+  readings = List.filled_by(7 * 86_400, second => Reading {
+    at: Moment.epoch() + 1s * second,
+    level: 1096 + 1000 * (second % 4),
+    counts: [],
+  })
+
+  started = Clock.monotonic()
+  report = leakfinder.analyze([], readings, limit: 4096) catch _ { return false }
+  Console.print("{report.summary("handles")}\nThat took {Clock.monotonic() - started}.")
+  report.verdict is :steady
 }
 
 fn is_right(report: Report) -> Bool {
