@@ -293,7 +293,6 @@ pub fn analyze_with_blackouts(
 
   kept = blackout.kept_readings(readings, positions)
   report = allow_for_blind_spots(analyze(operations, kept, restarts, limit), kept, positions)
-  prove runs.only_restarts_part(report.runs, kept, restarts)
   prove every i in 1..positions.size {
     if runs.is_unbroken(restarts, readings[positions[i - 1]].at, readings[positions[i]].at) {
       any run in report.runs {

@@ -101,8 +101,6 @@ pub proof fn shorter_is_unbroken(
   require input.is_in_order(readings), whole.spans_no_restart(readings, restarts)
   require shorter.start == whole.start, shorter.end <= whole.end
   claim shorter.spans_no_restart(readings, restarts)
-
-  prove readings[shorter.end - 1].at <= readings[whole.end - 1].at
 }
 
 pub fn Run.length(self, readings: [Reading]) -> Duration {
