@@ -1,8 +1,5 @@
 # Notes
 
-## Open questions
-- Should a test that's undecided because its floor is still climbing be allowed within a budget? The ticket only says that it doesn't pass, so it keeps its most, and that can be far too low for a leak in a shorter run or in the last sixteenth of one.
-
 ## Rules that must always hold
 1. No trend is ever measured across a restart.
 2. Operations that always occurred in the same proportion are reported together, and none of them is blamed alone.
@@ -55,6 +52,7 @@
 - A plan leaves out an operation that's confirmed by itself, and runs the cleared ones throughout. A rare suspect is sped up to five calls a phase. The plan doesn't know if one operation needs another.
 - The range holds the true rate at least 95 times in 100. Its least is never negative or above its most, and is 0 unless the verdict is a leak. A leak's rate lies in it, and so does the pace that its forecast goes by.
 - A leak or a pass always has a most. Any other verdict has one too, unless there's too little input, the gauge ends in a climb that dwarfs its cycles, or its floor rose to the limit.
+- A test that's undecided because it's still climbing keeps its most, and may be within a budget.
 - The most leaves out a cache that has clearly filled, and counts one that's still filling. It allows for the troughs' scatter, two timers and a quiet end.
 - A climb that dwarfs the cycles counts toward the most of a leak.
 - If no leak was found, the most leaves out what a start-up operation left behind. That's one with three quarters of its calls within an eighth of the longest run's length from a start.
