@@ -57,6 +57,11 @@ pub fn is_within(found: F64, percent: F64, of: F64) -> Bool {
   found.is_near(of, of * percent / 100)
 }
 
+// Whether a number is shown as `shown`, which has three digits as in a summary.
+pub fn rounds_to(found: F64, shown: F64) -> Bool {
+  found.is_near(shown, F64(10).pow(shown.log10().floor() - 2) / 2)
+}
+
 pub fn leak_in(report: Report) -> Leak {
   :leak(leak) = report.verdict else panic("expected a leak")
   leak

@@ -2,7 +2,8 @@
 import leakfinder { Verdict, analyze, analyze_with_blackouts }
 import random
 import ./helpers {
-  Garbage, blackouts, gauge, stuck, minute, passes, timer, with_cache, with_restart,
+  Garbage, blackouts, gauge, leak_in, most_in, outcome, passes, rounds_to, stuck, timer, with_cache,
+  with_restart,
 }
 
 fn verdict(levels: [Int]) -> Verdict { analyze([], gauge(levels)).verdict }
@@ -15,6 +16,19 @@ fn leaking(levels: [Int], pace: Int, onset: Int) -> List<Int> {
 // The periods of the timers on which a verdict is a pass.
 fn passing_timers(judge: fn(Int) -> Verdict) -> List<Int> {
   List.filled_by(1621, i => 180 + i).filter(period => passes(judge(period)))
+}
+
+test "a floor that's still climbing keeps its most, and may be within a budget" {
+  found = analyze([], gauge(leaking(timer(418), 20_000, 1080)))
+  expect found.verdict is :undecided(:still_climbing)
+  expect found.summary("bytes") == "Undecided: the floor was still climbing when a run ended."
+  expect found.range.least == 0 and rounds_to(most_in(found), 1_300_000)
+  expect outcome(found, 12_000) is :unsettled(_) and outcome(found, 2_000_000) is :within
+}
+
+test "a late leak's rate is its average, and its best guess is its latest pace" {
+  found = analyze([], gauge(leaking(timer(600), 400, 1080)))
+  expect rounds_to(leak_in(found).per_hour, 11_800) and rounds_to(found.range.best_guess, 24_000)
 }
 
 test "a leak that begins late passes on no timer" {

@@ -1,7 +1,9 @@
 // Gauges that run into the limit that they were given.
 import leakfinder { Level, Reading, Report, analyze, analyze_with_blackouts }
 import random
-import ./helpers { Garbage, blackouts, gauge, minute, outcome, passes, stuck }
+import ./helpers {
+  Garbage, blackouts, gauge, leak_in, minute, most_in, outcome, passes, rounds_to, stuck, timer,
+}
 
 // Either the most covers the floor's pace before it stopped, or there's none.
 fn expect_used_up(found: Report, per_hour: F64) {
@@ -48,6 +50,39 @@ test "nor does it pass if the operation that leaks goes on" {
 test "a leak that has only just reached the limit is measured as before" {
   found = analyze([], gauge(capped(500)), limit: 4096)
   expect found.verdict is :leak(_) and found.range == analyze([], gauge(capped(500))).range
+}
+
+test "a leak says whether it has reached the limit" {
+  reached = analyze([], gauge(capped(500)), limit: 4096)
+  expect leak_in(reached).reached_limit
+  expect reached.summary("bytes") == """
+    Leaking 480 bytes an hour.
+      confirmed: time alone (100% of the leak)
+    The gauge reached its limit.
+    Peaks reach the limit in 0.5 min, and the floor in 0.5 min.
+    """
+
+  halfway = analyze([], gauge(capped(500)), limit: 8192)
+  expect not leak_in(halfway).reached_limit
+  expect halfway.summary("bytes") == """
+    Leaking 480 bytes an hour.
+      confirmed: time alone (100% of the leak)
+    Peaks reach the limit in 8.54 h, and the floor in 8.54 h.
+    """
+}
+
+test "a leak that a blackout could have feigned keeps its most, unless it reached the limit" {
+  leaking = timer(1319, 50)
+  readings = gauge(List.filled_by(1440, m => leaking[m] + 400_000 * min(m, 100)))
+  during = blackouts([(950, 1429)])
+  unlimited = analyze_with_blackouts([], readings, during)
+  expect unlimited.verdict is :undecided(:unclear_growth) and unlimited.left_out == 480
+  expect rounds_to(most_in(unlimited), 10_700)
+
+  limited = analyze_with_blackouts([], readings, during, limit: 42_000_000)
+  expect limited.verdict is :undecided(:reached_limit)
+  expect limited.range.most is none and limited.safe_time is none
+  expect analyze([], readings[..950] + readings[1430..], limit: 42_000_000).verdict is :leak(_)
 }
 
 test "a floor that stops short of the limit has leveled off" {

@@ -1,7 +1,7 @@
 // Gauges whose monitor goes on recording 0 once the process has exited.
-import leakfinder { Reading, Report, analyze, analyze_with_blackouts }
+import leakfinder { Reading, Report, Run, analyze, analyze_with_blackouts }
 import random
-import ./helpers { blackouts, gauge, is_within, leak_in, minute, outcome, passes, timer }
+import ./helpers { blackouts, gauge, is_within, leak_in, minute, outcome, passes, rounds_to, timer }
 
 fn report(levels: [Int], zeros: Size) -> Report {
   analyze([], gauge(levels + List.filled(zeros, 0)), limit: 5_000_000)
@@ -71,6 +71,17 @@ test "zeros aren't a shutdown if the run began at 0, or had another" {
   levels[each(0, 700)] = 0
   expect report(levels, 2).uptimes == [1441m]
   expect report(timer(394, 400), 2).uptimes == [1439m]
+}
+
+test "a zero that's in a blackout doesn't stop the last zeros from being a shutdown" {
+  var levels = timer(394, 400)
+  levels[700] = 0
+  during = blackouts([(700, 700)])
+  found = analyze_with_blackouts([], gauge(levels + List.filled(30, 0)), during)
+  expect rounds_to(leak_in(found).per_hour, 23_900) and outcome(found, 12_000) is :over
+  expect found.range == analyze_with_blackouts([], gauge(levels), during).range
+  expect found.runs == [Run { start: 0, end: 1470 }] and found.uptimes == [1439m]
+  expect found.left_out == 1
 }
 
 test "any shutdowns give the report that deleting their readings would" (seed: u32) {
