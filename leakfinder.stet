@@ -9,7 +9,7 @@ import ./analysis/blame
 import ./analysis/blind_spots { View }
 import ./analysis/budget
 import ./analysis/cycles
-import ./analysis/exhaustion
+import ./analysis/doubt
 import ./analysis/floor
 import ./analysis/forecast
 import ./analysis/groups
@@ -20,7 +20,7 @@ import ./analysis/pace { Pace }
 import ./analysis/plan
 import ./analysis/range
 import ./analysis/runs
-import ./analysis/trend
+import ./analysis/verdict
 
 pub type Level = input.Level
 pub type Count = input.Count
@@ -29,7 +29,7 @@ pub type Problem = input.Problem
 pub type Blackout = blackout.Blackout
 pub type BadBlackout = blackout.BadBlackout
 pub type Run = runs.Run
-pub type Doubt = trend.Doubt
+pub type Doubt = doubt.Doubt
 pub type Standing = blame.Standing
 pub type Suspect = blame.Suspect
 pub type Cost = least_squares.Weight
@@ -151,9 +151,9 @@ pub fn analyze(
 
   // Nor does a run that returns to its floor add to a leak in another.
   claim if succeeds and result.verdict is :leak(_) {
-    last trend.judge returned judged
+    last verdict.judge returned judged
       and judged.trend is :growing(growth)
-      and trend.is_true_rise(
+      and verdict.is_true_rise(
         growth.model.steps,
         readings,
         runs.without_shutdowns(readings, result.runs),
@@ -179,16 +179,12 @@ pub fn analyze(
   alike = groups.find(counts)
   names = groups.named(alike, operations)
   proof groups.named_rightly(alike, names, counts, counted, operations, readings, lives)
-  var judgment = trend.judge(readings, floor.find(readings, lives), alike)
+  judgment = verdict.judge(readings, floor.find(readings, lives), alike, limit)
   prove floor.find(readings, lives).map(each => each.run) == lives
   floors = judgment.floors
-  exhausted = if limit is some(level) { exhaustion.find(readings, floors, level) } else { none }
-  if exhausted is some(found) and (found.pace is none or judgment.trend is not :growing(_)) {
-    judgment.trend = :undecided(:reached_limit)
-  }
 
   var gaining = Range {}, safe_time: Duration? = none
-  verdict: Verdict = match judgment.trend {
+  found: Verdict = match judgment.trend {
     :steady => :steady
     :leveled_off => :leveled_off
     :filling => :filling
@@ -197,7 +193,7 @@ pub fn analyze(
       leaking = Pace(growth, readings, lives)
       per_second = leaking.average(readings, lives)
       latest_per_second = per_second * growth.speed_up()
-      to_limit = exhausted?.pace else 0
+      to_limit = judgment.exhaustion?.pace else 0
       gaining = range.of_leak(readings, floors, leaking, per_second, latest_per_second, to_limit)
       safe_time =
         forecast.safe_time(limit, gaining.most, leaking, latest_per_second, readings, floors)
@@ -222,18 +218,18 @@ pub fn analyze(
           level => forecast.until(level, leaking, latest_per_second, readings, floors)
         ),
         plan: workload,
-        reached_limit: exhausted is not none,
+        reached_limit: judgment.exhaustion is not none,
       })
     }
   }
 
-  if verdict is not :leak(_) {
+  if found is not :leak(_) {
     gaining = range.without_leak(readings, judgment, alike)
     safe_time = forecast.safe_time(limit, gaining.most, pace.no_leak(), 0, readings, floors)
   }
 
   Report {
-    verdict,
+    verdict: found,
     runs: whole_runs,
     low_points: floors.flat_map(each => each.low_points),
     groups: names,

@@ -7,7 +7,8 @@ import ./outline { Outline }
 import ./pace { Pace }
 import ./runs { Run }
 import ./stretch
-import ./trend { Judgment, fewest_steps }
+import ./trend { fewest_steps }
+import ./verdict { Judgment }
 
 // What the floor may still be gaining in an hour, under the test's average workload.
 pub data Range {

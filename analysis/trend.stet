@@ -1,17 +1,11 @@
-// Decides what the floor is doing.
+// Fits a trend to some low points. verdict.stet decides how far to believe it.
 
 import math
-import ./cycles
+import ./doubt { Doubt }
 import ./floor { Floor }
 import ./growth { Growth }
 import ./input { Reading }
-import ./late_cache
-import ./late_climb
-import ./major_cycles
 import ./model { Model, clear_evidence, slight_evidence, sum_at }
-import ./out_of_step
-import ./outline
-import ./runs { Run }
 import ./steps { Step }
 import ./timers
 import ./trace { percentile }
@@ -23,137 +17,12 @@ const fine_steps = 1000
 const steps_per_group = 10
 const coarse_steps = 16
 
-// Why the readings don't settle the question.
-pub table Doubt      | explanation: Str {
-  too_few_low_points | "there are too few low points between restarts"
-  unfinished_cycle   | "the gauge climbed for long without finishing a cycle"
-  unclear_growth     | "the floor rose, but too little or too unevenly to call it a leak"
-  still_climbing     | "the floor was still climbing when a run ended"
-  reached_limit      | "the gauge reached its limit, and so couldn't show any more growth"
-}
-
 pub type Trend = steady | leveled_off | filling | growing(Growth) | undecided(Doubt)
 
-// A trend, and the floors that showed it.
-pub data Judgment { trend: Trend, floors: List<Floor> }
+pub fn Trend.passes(self) -> Bool { self is :steady | :leveled_off }
 
-pub fn judge(readings: [Reading], floors: [Floor], groups: [List<Size>]) -> Judgment {
-  require every floor in floors { floor.run.end <= readings.size }
-  proved require every floor in floors { floor.is_within_run() }
-  claim before Model.new(_, fitted) {
-    every step in fitted { step.is_measured_on(readings, floors) }
-  }
-
-  // A leak rests on some rise, and on none in a run that counts as level.
-  claim if result.trend is :growing(found) {
-    is_true_rise(found.model.steps, readings, floors.map(floor => floor.run))
-  }
-
-  var found = reconsider(first_look(readings, floors, groups), readings, groups)
-  if found.trend is :growing(first) {
-    filled = late_cache.filled_runs(first, readings, found.floors)
-    not_level = cycles.runs_that_may_leak(readings, floors.map(floor => floor.run))
-    may_leak = not_level.difference(filled)
-    rest = without_false_rises(found, may_leak, readings, groups)
-
-    // Another fit may rest on another run's cache.
-    if rest.trend is :growing(left)
-        and rises_only_in(may_leak, left.model.steps)
-        and (rest.floors == found.floors
-          or late_cache.filled_runs(left, readings, rest.floors).is_empty()) {
-      return rest
-    }
-
-    doubt: Doubt = if filled.is_empty() { :unfinished_cycle } else { :unclear_growth }
-    found = Judgment { trend: :undecided(doubt), floors }
-  }
-
-  check_endings(allow_for_timers(found, readings), readings)
-}
-
-// However level the low points were, nothing passes if some run was climbing when it ended.
-fn check_endings(take found: Judgment, readings: [Reading]) -> Judgment {
-  if found.trend is not :steady | :leveled_off { return found }
-  if not outline.runaways(readings, found.floors).is_empty() {
-    found.trend = :undecided(:unfinished_cycle)
-  } else if late_climb.is_in_any(readings, found.floors.map(floor => floor.run)) {
-    found.trend = :undecided(:still_climbing)
-  }
-
-  found
-}
-
-// Troughs that wander with two timers leave the fit in doubt, but may still show a level floor.
-fn allow_for_timers(take found: Judgment, readings: [Reading]) -> Judgment {
-  if found.trend is not :filling | :undecided(_) { return found }
-  settled = out_of_step.find(readings, found.floors) else return found
-  Judgment {
-    trend: if settled.has_warmed_up { :leveled_off } else { :steady },
-    floors: settled.floors,
-  }
-}
-
-// Whether some step rose, and none did in a run that counts as level.
-pub spec fn is_true_rise(fitted: [Step], readings: [Reading], runs: [Run]) -> Bool {
-  (any step in fitted { step.rise > 0 }) and every step in fitted {
-    if step.rise > 0 {
-      runs.has(step.run) and not cycles.counts_as_level(readings, runs, step.run)
-    }
-  }
-}
-
-fn rises_only_in(runs: Set<Run>, fitted: [Step]) -> Bool {
-  fitted.any(step => step.rise > 0) and fitted.all(step => step.rise <= 0 or runs.has(step.run))
-}
-
-// Where a run can't be leaking, a rise in its low points is only an unfinished cycle or a cache.
-// Its level steps stay in the fit, since they help to clear the operations that ran then.
-fn without_false_rises(
-  take found: Judgment,
-  may_leak: Set<Run>,
-  readings: [Reading],
-  groups: [List<Size>],
-) -> Judgment {
-  proved require every floor in found.floors { floor.is_within_run() }
-
-  floors =
-    found.floors.map(floor => if may_leak.has(floor.run) { floor } else { floor.leveled(readings) })
-  if floors == found.floors { return found }
-  reconsider(first_look(readings, floors, groups), readings, groups)
-}
-
-fn first_look(readings: [Reading], floors: [Floor], groups: [List<Size>]) -> Judgment {
-  proved require every floor in floors { floor.is_within_run() }
-
-  Judgment { trend: estimate(readings, floors, groups, clear_evidence), floors }
-}
-
-// The major cycles may show a leak that the low points hid, and while they rise, nothing passes.
-// They may also show that a seeming leak is only minor troughs, which a major collection clears.
-fn reconsider(take first: Judgment, readings: [Reading], groups: [List<Size>]) -> Judgment {
-  majors = major_cycles.find(readings, first.floors)
-  if first.trend is :growing(found) {
-    is_minor = found.is_mostly_after(majors.open_cycles) or found.is_undone(readings, majors.floors)
-    if not is_minor { return first }
-    first.trend = :undecided(:unfinished_cycle)
-  }
-
-  if majors.rise is :stopped or is_falling(readings, first.floors) { return first }
-
-  // The rise has already been weighed against the scatter, so less is asked of these few steps.
-  second = estimate(readings, majors.floors, groups, slight_evidence)
-  is_leak = second is :growing(_) and majors.rise is :clear
-  if not is_leak and first.trend is not :steady | :leveled_off { return first }
-  trend: Trend = if is_leak or second is :undecided(_) {
-    second
-  } else {
-    :undecided(:unclear_growth)
-  }
-
-  Judgment { trend, floors: majors.floors }
-}
-
-fn estimate(
+// `evidence_needed` is how clearly a leak has to stand out, on the scale of `Model.evidence`.
+pub fn estimate(
   readings: [Reading],
   floors: [Floor],
   groups: [List<Size>],
@@ -189,7 +58,7 @@ fn estimate(
 
 // A floor that keeps falling undercuts all of its low points but the last, however long it's
 // watched.
-fn is_falling(readings: [Reading], floors: [Floor]) -> Bool {
+pub fn is_falling(readings: [Reading], floors: [Floor]) -> Bool {
   floors.all(floor => floor.has_fallen) and floors.any(floor => {
     floor.undercut > fewest_steps and readings[floor.last_low()].at > readings[floor.run.start].at
   })
