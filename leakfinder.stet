@@ -13,14 +13,15 @@ import ./analysis/doubt
 import ./analysis/floor
 import ./analysis/forecast
 import ./analysis/groups
+import ./analysis/growth { Growth }
 import ./analysis/input
 import ./analysis/least_squares
 import ./analysis/model
-import ./analysis/pace { Pace }
+import ./analysis/pace { Leakage }
 import ./analysis/plan
 import ./analysis/range
 import ./analysis/runs
-import ./analysis/verdict
+import ./analysis/verdict { Judgment }
 
 pub type Level = input.Level
 pub type Count = input.Count
@@ -181,62 +182,67 @@ pub fn analyze(
   proof groups.named_rightly(alike, names, counts, counted, operations, readings, lives)
   judgment = verdict.judge(readings, floor.find(readings, lives), alike, limit)
   prove floor.find(readings, lives).map(each => each.run) == lives
-  floors = judgment.floors
-
-  var gaining = Range {}, safe_time: Duration? = none
-  found: Verdict = match judgment.trend {
-    :steady => :steady
-    :leveled_off => :leveled_off
-    :filling => :filling
-    :undecided(doubt) => :undecided(doubt)
-    :growing(growth) => {
-      leaking = Pace(growth, readings, lives)
-      per_second = leaking.average(readings, lives)
-      latest_per_second = per_second * growth.speed_up()
-      to_limit = judgment.exhaustion?.pace else 0
-      gaining = range.of_leak(readings, floors, leaking, per_second, latest_per_second, to_limit)
-      safe_time =
-        forecast.safe_time(limit, gaining.most, leaking, latest_per_second, readings, floors)
-      suspects = blame.suspects(growth, operations, alike)
-      background = blame.background(growth)
-      ranked = suspects.sorted_by(suspect => (Int(suspect.standing), -suspect.share))
-      workload = plan.separating(
-        operations,
-        suspects,
-        alike,
-        plan.rates_per_minute(counts, runs.seconds(readings, lives)),
-        background.standing,
-        plan.phase_length(growth, per_second, readings, floors),
-      )
-
-      proof plan.order_is_ignored(workload, suspects, ranked)
-      :leak(Leak {
-        per_hour: per_second * 3600,
-        suspects: ranked,
-        background,
-        forecast: limit.map(
-          level => forecast.until(level, leaking, latest_per_second, readings, floors)
-        ),
-        plan: workload,
-        reached_limit: judgment.exhaustion is not none,
-      })
-    }
-  }
-
-  if found is not :leak(_) {
-    gaining = range.without_leak(readings, judgment, alike)
-    safe_time = forecast.safe_time(limit, gaining.most, pace.no_leak(), 0, readings, floors)
-  }
-
+  leakage = Leakage(judgment.trend, readings, lives)
+  gaining = range.find(readings, judgment, leakage, alike)
   Report {
-    verdict: found,
+    verdict: match judgment.trend {
+      :steady => :steady
+      :leveled_off => :leveled_off
+      :filling => :filling
+      :undecided(doubt) => :undecided(doubt)
+      :growing(growth) =>
+        :leak(describe_leak(growth, judgment, leakage, operations, alike, counts, readings, limit))
+    },
     runs: whole_runs,
-    low_points: floors.flat_map(each => each.low_points),
+    low_points: judgment.floors.flat_map(each => each.low_points),
     groups: names,
     range: gaining,
-    safe_time,
+    safe_time: forecast.safe_time(limit, gaining.most, leakage, readings, judgment.floors),
     run_lengths: whole_runs.map(run => run.length(readings)),
     uptimes: lives.map(run => run.length(readings)),
+  }
+}
+
+// Says what a leak is down to, when it will use up the resource, and what to run next. `alike` has
+// the groups of operations, and `counts` has each operation's counts.
+fn describe_leak(
+  growth: Growth,
+  judgment: Judgment,
+  leakage: Leakage,
+  operations: [Text],
+  alike: [List<Size>],
+  counts: [List<Count>],
+  readings: [Reading],
+  limit: Level?,
+) -> Leak {
+  proved require groups.are_disjoint(alike)
+  proved require every group in alike {
+    every operation in group { operation < operations.size }
+  }
+
+  floors = judgment.floors
+  suspects = blame.suspects(growth, operations, alike)
+  background = blame.background(growth)
+  ranked = suspects.sorted_by(suspect => (Int(suspect.standing), -suspect.share))
+  workload = plan.separating(
+    operations,
+    suspects,
+    alike,
+    plan.rates_per_minute(counts, runs.seconds(readings, floors.map(each => each.run))),
+    background.standing,
+    plan.phase_length(growth, leakage.average, readings, floors),
+  )
+
+  proof plan.order_is_ignored(workload, suspects, ranked)
+  Leak {
+    per_hour: leakage.average * 3600,
+    suspects: ranked,
+    background,
+    forecast: limit.map(
+      level => forecast.until(level, leakage.pace, leakage.latest, readings, floors)
+    ),
+    plan: workload,
+    reached_limit: judgment.exhaustion is not none,
   }
 }
 

@@ -4,7 +4,7 @@ import ./floor { Floor }
 import ./input { Level, Reading }
 import ./least_squares { System }
 import ./model { clear_evidence }
-import ./pace { Pace }
+import ./pace { Leakage, Pace }
 
 // Both times count from the last reading, and suppose the test's average workload and no restart.
 // If the leak has sped up, they go by its latest pace.
@@ -36,19 +36,17 @@ pub fn until(
   }
 }
 
-// How soon the peaks could reach the limit if the floor gained the most. `pace` is what has leaked
-// so far, and `latest` is the rate in a second that a forecast goes by.
+// How soon the peaks could reach the limit if the floor gained the most.
 pub fn safe_time(
   limit: Level?,
   most_per_hour: F64?,
-  pace: Pace,
-  latest: F64,
+  leakage: Leakage,
   readings: [Reading],
   floors: [Floor],
 ) -> Duration? {
   // The most covers the forecast's rate, but could round to just below it.
-  per_second = max((try most_per_hour) / 3600, latest)
-  until(try limit, pace, per_second, readings, floors).peaks_reach_limit
+  per_second = max((try most_per_hour) / 3600, leakage.latest)
+  until(try limit, leakage.pace, per_second, readings, floors).peaks_reach_limit
 }
 
 fn age(readings: [Reading], floor: Floor, at: Size) -> Duration {

@@ -4,6 +4,7 @@ import math
 import ./growth { Growth }
 import ./input { Reading }
 import ./runs { Run }
+import ./trend { Trend }
 
 // What leaks for each second, and for each call of some operations.
 pub type Pace { per_second: F64, per_call: List<(Size, F64)> }
@@ -31,8 +32,6 @@ pub fn Pace.new(growth: Growth, readings: [Reading], lives: [Run]) -> Pace {
   Pace { per_second, per_call }
 }
 
-pub fn no_leak() -> Pace { Pace { per_second: 0, per_call: [] } }
-
 // What leaked from the first of some readings to the last.
 pub fn Pace.leaked_over(self, readings: [Reading]) -> F64 {
   [first, .., last] = readings else return 0
@@ -40,12 +39,25 @@ pub fn Pace.leaked_over(self, readings: [Reading]) -> F64 {
     + math.sum_of(@per_call, ((operation, cost)) => cost * calls_over(readings, operation))
 }
 
-// What leaked in a second, under the whole test's average workload.
-pub fn Pace.average(self, readings: [Reading], lives: [Run]) -> F64 {
-  math.sum_of(lives, run => @leaked_over(readings[run.start..run.end]))
-    / runs.seconds(readings, lives)
-}
-
 fn calls_over(readings: [Reading], operation: Size) -> F64 {
   math.sum_of(readings[1..], reading => F64(reading.counts[operation]))
+}
+
+// What a trend says is leaking, which is nothing unless it's a leak.
+pub data Leakage {
+  pace: Pace,
+  // What leaked in a second, under the whole test's average workload.
+  average: F64,
+  // The same, but higher if the leak had sped up by the end. A forecast goes by this.
+  latest: F64,
+}
+
+pub fn Leakage.new(trend: Trend, readings: [Reading], lives: [Run]) -> Leakage {
+  :growing(growth) = trend
+    else return Leakage { pace: Pace { per_second: 0, per_call: [] }, average: 0, latest: 0 }
+
+  pace = Pace(growth, readings, lives)
+  average = math.sum_of(lives, run => pace.leaked_over(readings[run.start..run.end]))
+    / runs.seconds(readings, lives)
+  Leakage { pace, average, latest: average * growth.speed_up() }
 }

@@ -1,10 +1,9 @@
 // Says how fast the floor may still be rising.
 
 import ./clocks { Progress }
-import ./floor { Floor }
 import ./input { Reading }
 import ./outline { Outline }
-import ./pace { Pace }
+import ./pace { Leakage }
 import ./runs { Run }
 import ./stretch
 import ./trend { fewest_steps }
@@ -20,41 +19,46 @@ pub data Range {
   most: F64? = none,
 } where 0 <= least <= best_guess and best_guess <= (most else best_guess)
 
-// `average` is the leak's rate in a second, and `latest` is the pace that its forecast goes by.
-// `to_limit` is the pace at which the floor rose to the limit, or 0 if it didn't.
-pub fn of_leak(
+pub fn find(
   readings: [Reading],
-  floors: [Floor],
-  pace: Pace,
-  average: F64,
-  latest: F64,
-  to_limit: F64,
+  judgment: Judgment,
+  leakage: Leakage,
+  groups: [List<Size>],
 ) -> Range {
-  outlines = outline.find(readings, floors, outline.runaways(readings, floors))
-  found = per_second(outlines, clocks.by_leak(outlines, readings, pace, average), average)
+  claim if judgment.trend is not :growing(_) { result.least == 0 }
+
+  runaways = outline.runaways(readings, judgment.floors)
+  outlines = outline.find(readings, judgment.floors, runaways)
+  if judgment.trend is :growing(_) {
+    of_leak(readings, outlines, leakage, judgment.exhaustion?.pace else 0)
+  } else if is_bounded(judgment, outlines, runaways) {
+    Range { most: most_unseen(readings, outlines, groups) }
+  } else {
+    Range {}
+  }
+}
+
+// `to_limit` is the pace at which the floor rose to the limit, or 0 if it didn't.
+fn of_leak(readings: [Reading], outlines: [Outline], leakage: Leakage, to_limit: F64) -> Range {
+  average = leakage.average
+  found = per_second(outlines, clocks.by_leak(outlines, readings, leakage.pace, average), average)
     else per_second(outlines, clocks.by_time(outlines), average)
     else panic("a leak takes time")
   Range {
     least: max(0, min(found.least, average)) * 3600,
-    best_guess: latest * 3600,
-    most: max(max(found.most, latest), to_limit) * 3600,
+    best_guess: leakage.latest * 3600,
+    most: max(max(found.most, leakage.latest), to_limit) * 3600,
   }
 }
 
 // A leak that wasn't found could go by any clock, so the most is the highest that one allows.
-pub fn without_leak(readings: [Reading], judgment: Judgment, groups: [List<Size>]) -> Range {
-  claim result.least == 0
-
-  runaways = outline.runaways(readings, judgment.floors)
-  outlines = outline.find(readings, judgment.floors, runaways)
-  if not is_bounded(judgment, outlines, runaways) { return Range {} }
-
+fn most_unseen(readings: [Reading], outlines: [Outline], groups: [List<Size>]) -> F64 {
   var all = clocks.by_calls(outlines, readings, groups)
   all.push(clocks.by_time(outlines))
   if clocks.by_garbage(outlines) is some(progress) { all.push(progress) }
   found = all.filter_map(progress => per_second(outlines, progress, 0)).max_by(each => each.most)
     else panic("some run took time")
-  Range { most: found.most * 3600 }
+  found.most * 3600
 }
 
 fn is_bounded(judgment: Judgment, outlines: [Outline], runaways: [Run]) -> Bool {
