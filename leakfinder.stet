@@ -2,11 +2,10 @@
 
 pub module
 
-part summary
+part report, summary
 
 import ./analysis/blackout
 import ./analysis/blame
-import ./analysis/blind_spots { View }
 import ./analysis/budget
 import ./analysis/cycles
 import ./analysis/doubt
@@ -166,84 +165,7 @@ pub fn analyze(
   // Only a leak has a least above 0, so nothing else is ever over a budget.
   claim if succeeds and result.verdict is not :leak(_) { result.range.least == 0 }
 
-  input.check_names(operations)
-  input.check_readings(readings, operations.size)
-
-  whole_runs = runs.split(readings, restarts)
-  lives = runs.without_shutdowns(readings, whole_runs)
-  prove every i, run in lives { run.spans_no_restart(readings, restarts) } by {
-    runs.shorter_is_unbroken(whole_runs[i], run, readings, restarts)
-  }
-
-  counted = runs.counted(lives)
-  counts = input.counts_at(readings, counted, operations.size)
-  alike = groups.find(counts)
-  names = groups.named(alike, operations)
-  proof groups.named_rightly(alike, names, counts, counted, operations, readings, lives)
-  judgment = verdict.judge(readings, floor.find(readings, lives), alike, limit)
-  prove floor.find(readings, lives).map(each => each.run) == lives
-  leakage = Leakage(judgment.trend, readings, lives)
-  gaining = range.find(readings, judgment, leakage, alike)
-  Report {
-    verdict: match judgment.trend {
-      :steady => :steady
-      :leveled_off => :leveled_off
-      :filling => :filling
-      :undecided(doubt) => :undecided(doubt)
-      :growing(growth) =>
-        :leak(describe_leak(growth, judgment, leakage, operations, alike, counts, readings, limit))
-    },
-    runs: whole_runs,
-    low_points: judgment.floors.flat_map(each => each.low_points),
-    groups: names,
-    range: gaining,
-    safe_time: forecast.safe_time(limit, gaining.most, leakage, readings, judgment.floors),
-    run_lengths: whole_runs.map(run => run.length(readings)),
-    uptimes: lives.map(run => run.length(readings)),
-  }
-}
-
-// Says what a leak is down to, when it will use up the resource, and what to run next. `alike` has
-// the groups of operations, and `counts` has each operation's counts.
-fn describe_leak(
-  growth: Growth,
-  judgment: Judgment,
-  leakage: Leakage,
-  operations: [Text],
-  alike: [List<Size>],
-  counts: [List<Count>],
-  readings: [Reading],
-  limit: Level?,
-) -> Leak {
-  proved require groups.are_disjoint(alike)
-  proved require every group in alike {
-    every operation in group { operation < operations.size }
-  }
-
-  floors = judgment.floors
-  suspects = blame.suspects(growth, operations, alike)
-  background = blame.background(growth)
-  ranked = suspects.sorted_by(suspect => (Int(suspect.standing), -suspect.share))
-  workload = plan.separating(
-    operations,
-    suspects,
-    alike,
-    plan.rates_per_minute(counts, runs.seconds(readings, floors.map(each => each.run))),
-    background.standing,
-    plan.phase_length(growth, leakage.average, readings, floors),
-  )
-
-  proof plan.order_is_ignored(workload, suspects, ranked)
-  Leak {
-    per_hour: leakage.average * 3600,
-    suspects: ranked,
-    background,
-    forecast: limit.map(
-      level => forecast.until(level, leakage.pace, leakage.latest, readings, floors)
-    ),
-    plan: workload,
-    reached_limit: judgment.exhaustion is not none,
-  }
+  report_on(operations, readings, restarts, limit, positions: none)
 }
 
 // Analyzes a gauge without the readings of some blackouts, whose counts go to the next kept
@@ -294,7 +216,7 @@ pub fn analyze_with_blackouts(
   if positions.size == readings.size { return analyze(operations, readings, restarts, limit) }
 
   kept = blackout.kept_readings(readings, positions)
-  report = allow_for_blind_spots(analyze(operations, kept, restarts, limit), kept, positions)
+  report = report_on(operations, kept, restarts, limit, positions)
   prove every i in 1..positions.size {
     if runs.is_unbroken(restarts, readings[positions[i - 1]].at, readings[positions[i]].at) {
       any run in report.runs {
@@ -360,37 +282,6 @@ pub proof fn only_held_readings_matter(
       if analyze(operations, readings, restarts, limit) returns other { identical(one, other) }
     }
   }
-}
-
-// Withdraws a verdict that the blackouts could have brought about. The most still holds, unless
-// the floor reached the limit.
-fn allow_for_blind_spots(take report: Report, kept: [Reading], positions: [Size]) -> Report {
-  views = report.runs.map(run => View(kept, positions, run.without_shutdown(kept)))
-  is_in_doubt = match report.verdict {
-    :leak(leak) => not leak.follows_operations() and blind_spots.could_feign_leak(views)
-    :steady | :leveled_off => blind_spots.could_hide_leak(views)
-    :filling | :undecided(_) => false
-  }
-
-  if not is_in_doubt { return report }
-  if report.verdict is :leak(leak) and leak.reached_limit {
-    return Report {
-      ..report,
-      verdict: :undecided(:reached_limit),
-      range: Range {},
-      safe_time: none,
-    }
-  }
-
-  Report {
-    ..report,
-    verdict: :undecided(:unclear_growth),
-    range: Range { most: report.range.most },
-  }
-}
-
-fn Leak.follows_operations(self) -> Bool {
-  @background.standing is :cleared or @suspects.any(suspect => suspect.standing is :confirmed)
 }
 
 // The same report, judged against the growth that's acceptable, in the gauge's unit an hour.

@@ -54,6 +54,12 @@ pub fn background(growth: Growth) -> Background {
   Background { share: leaked_by(growth, time) / growth.total(), standing: standing(growth, time) }
 }
 
+// Whether time alone is cleared, or some operation is confirmed.
+pub fn points_to_operations(growth: Growth) -> Bool {
+  standing(growth, growth.model.time()) is :cleared
+    or growth.model.groups().any(column => growth.needs(column))
+}
+
 fn leaked_by(growth: Growth, column: Size) -> F64 {
   growth.fit.weights[column] * growth.model.total(column)
 }

@@ -29,8 +29,11 @@ pub fn find(
 
   runaways = outline.runaways(readings, judgment.floors)
   outlines = outline.find(readings, judgment.floors, runaways)
-  if judgment.trend is :growing(_) {
-    of_leak(readings, outlines, leakage, judgment.exhaustion?.pace else 0)
+  if judgment.measured() is :growing(_) {
+    found = of_leak(readings, outlines, leakage, judgment.exhaustion?.pace else 0)
+
+    // A leak that was withdrawn keeps only its most.
+    if judgment.trend is :growing(_) { found } else { Range { most: found.most } }
   } else if is_bounded(judgment, outlines, runaways) {
     Range { most: most_unseen(readings, outlines, groups) }
   } else {
@@ -62,7 +65,7 @@ fn most_unseen(readings: [Reading], outlines: [Outline], groups: [List<Size>]) -
 }
 
 fn is_bounded(judgment: Judgment, outlines: [Outline], runaways: [Run]) -> Bool {
-  match judgment.trend {
+  match judgment.measured() {
     :steady | :leveled_off | :growing(_) => true
     :undecided(:reached_limit) => false
     :undecided(:unfinished_cycle | :still_climbing) => runaways.is_empty()

@@ -1,5 +1,7 @@
 // Reaches a verdict, in the steps that `judge` lists.
 
+import ./blame
+import ./blind_spots { View }
 import ./cycles
 import ./doubt { Doubt }
 import ./exhaustion { Exhaustion }
@@ -21,15 +23,24 @@ pub data Judgment {
   floors: List<Floor>,
   // This is none unless some run's floor rose to the limit.
   exhaustion: Exhaustion? = none,
+  // The leak or the pass that the blackouts made undecided, if they did.
+  withdrawn: Trend? = none,
+}
+
+// The trend that the most and the safe time go by. They still hold if it was withdrawn.
+pub fn Judgment.measured(self) -> read Trend {
+  if @withdrawn is some(earlier) { earlier } else { @trend }
 }
 
 // Each step may overrule those before it, but only as its comment here says. A pass is a trend of
-// steady or leveled off.
+// steady or leveled off. If blackouts left out some readings, `positions` says where each of the
+// kept ones is in the caller's list.
 pub fn judge(
   readings: [Reading],
   floors: [Floor],
   groups: [List<Size>],
   limit: Level?,
+  positions: [Size]?,
 ) -> Judgment {
   require every floor in floors { floor.run.end <= readings.size }
   proved require every floor in floors { floor.is_within_run() }
@@ -58,7 +69,10 @@ pub fn judge(
   // 5. A climb at the end of a run makes a pass undecided.
   judgment = check_endings(judgment, readings)
 
-  // 6. A floor that rose to the limit makes anything undecided, but for a leak whose way there can
+  // 6. Blackouts make a leak or a pass undecided, if they could have brought it about.
+  judgment = check_blackouts(judgment, readings, positions)
+
+  // 7. A floor that rose to the limit makes anything undecided, but for a leak whose way there can
   // be measured.
   check_limit(judgment, readings, limit)
 }
@@ -167,14 +181,31 @@ fn check_endings(take judgment: Judgment, readings: [Reading]) -> Judgment {
   judgment
 }
 
+// Growth that points to an operation is real, whatever the blackouts hid.
+fn check_blackouts(take judgment: Judgment, readings: [Reading], positions: [Size]?) -> Judgment {
+  kept_at = positions else return judgment
+  views = judgment.floors.map(floor => View(readings, kept_at, floor.run))
+  is_in_doubt = match judgment.trend {
+    :growing(growth) =>
+      blind_spots.could_feign_leak(views) and not blame.points_to_operations(growth)
+    :steady | :leveled_off => blind_spots.could_hide_leak(views)
+    :filling | :undecided(_) => false
+  }
+
+  if is_in_doubt {
+    judgment.withdrawn = replace(edit judgment.trend, :undecided(:unclear_growth))
+  }
+
+  judgment
+}
+
 // A floor at the limit can't rise any further, so its stopping there shows nothing.
 fn check_limit(take judgment: Judgment, readings: [Reading], limit: Level?) -> Judgment {
   level = limit else return judgment
   found = exhaustion.find(readings, judgment.floors, level) else return judgment
-  judgment.exhaustion = found
-  if judgment.trend is not :growing(_) or found.pace is none {
-    judgment.trend = :undecided(:reached_limit)
+  if judgment.trend is :growing(_) and found.pace is not none {
+    return Judgment { ..judgment, exhaustion: found }
   }
 
-  judgment
+  Judgment { trend: :undecided(:reached_limit), floors: judgment.floors, exhaustion: found }
 }
