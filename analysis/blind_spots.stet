@@ -4,21 +4,20 @@
 // than the one before. The cycles around it seem uneven, too. So this only goes by the troughs
 // whose falls were seen.
 
-import ./floor
 import ./input { Reading }
 import ./runs { Run }
 import ./timers
-import ./trace { Trace, percentile }
+import ./trace { Trace, cycle_lengths, large, troughs_in }
 
 // What one run shows between its blackouts.
 pub type View {
   trace: Trace,
   has_blackout: Bool = false,
-  // Positions in the trace.
+  // The troughs whose falls were seen, which aren't all of the trace's.
   troughs: List<Size> = [],
   // How many readings each whole cycle had.
   cycle_lengths: List<Int> = [],
-  // Each rise from one reading to the next.
+  // The climbs from one reading to the next, but for those across a blackout.
   climbs: List<Int> = [],
 }
 
@@ -28,16 +27,15 @@ pub fn View.new(kept: [Reading], positions: [Size], run: Run) -> View {
   all: List<Size> = List.filled_by(view.trace.size(), at => at)
   for unbroken in all.chunks_by(at => positions[run.start + at] - at) {
     if unbroken.size < all.size { view.has_blackout = true }
-    troughs = floor.troughs(unbroken.map(at => view.trace.heights[at]))
-    for at in troughs { view.troughs.push(unbroken[at]) }
-    for i in 1..troughs.size { view.cycle_lengths.push(troughs[i] - troughs[i - 1]) }
-    view.climbs.append(view.trace.changes(unbroken).filter(change => change > 0))
+    (start, end) = (unbroken[0], unbroken[0] + unbroken.size)
+    seen = troughs_in(view.trace.heights[start..end])
+    for at in seen { view.troughs.push(start + at) }
+    view.cycle_lengths.append(cycle_lengths(seen))
+    view.climbs.append(view.trace.moves_in(start, end).climbs)
   }
 
   view
 }
-
-fn View.seconds(self) -> F64 { @trace.age(@trace.size() - 1) }
 
 // The troughs that come after some eighths of the run's readings.
 fn View.troughs_after(self, eighths: Int) -> List<Size> {
@@ -46,7 +44,7 @@ fn View.troughs_after(self, eighths: Int) -> List<Size> {
 
 // Whether the troughs only crept as two timers would take them. A shorter run may have too few.
 pub fn could_feign_leak(views: [View]) -> Bool {
-  longest = views.max_by(view => view.seconds()) else return false
+  longest = views.max_by(view => view.trace.seconds()) else return false
   views.any(view => view.has_blackout)
     and longest.only_creeps()
     and views.all(view => view.troughs.size < 3 or view.only_creeps())
@@ -60,13 +58,13 @@ fn View.only_creeps(self) -> Bool {
   // A few dips that are close together say nothing about the rest of a climb.
   spans_the_run = settled.size > @troughs_after(4).size and not @troughs_after(6).is_empty()
   spans_the_run
-    and timers.may_drift(@troughs.map(at => @trace.heights[at]), @cycle_lengths)
+    and timers.may_drift(@trace.heights_at(@troughs), @cycle_lengths)
     and F64(@trace.rise(lowest, highest)) <= 0.75 * timers.most_creep(@climbs)
 }
 
 // Whether the longest run's floor was clearly rising to the end. A shorter one may be warming up.
 pub fn could_hide_leak(views: [View]) -> Bool {
-  longest = views.max_by(view => view.seconds()) else return false
+  longest = views.max_by(view => view.trace.seconds()) else return false
   longest.has_blackout and longest.keeps_rising()
 }
 
@@ -76,7 +74,7 @@ fn View.keeps_rising(self) -> Bool {
     [2, 4, 6, 7].filter_map(eighths => { @troughs_after(eighths).min_by(at => @trace.heights[at]) })
 
   [early, middle, late, last] = lows else return false
-  @trace.rise(early, late) > percentile(@climbs, 95)
+  @trace.rise(early, late) > large(@climbs)
     and @pace(middle, late) > @pace(early, late) / 2
     and @pace(late, last) > @pace(early, late) / 4
 }

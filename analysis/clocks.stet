@@ -35,9 +35,9 @@ pub fn by_garbage(outlines: [Outline]) -> Progress? {
 // Goes by the calls of each group, apart from any that mostly ran at start-up. Unless the fit found
 // a leak, what came with those calls is taken for a cache.
 pub fn by_calls(outlines: [Outline], readings: [Reading], groups: [List<Size>]) -> List<Progress> {
-  longest = outlines.max_by(each => each.seconds()) else return []
+  longest = outlines.max_by(each => each.trace.seconds()) else return []
   at_start_up = outlines.map(each => {
-    end = each.trace.seconds().partition_point(age => age <= start_up_part * longest.seconds())
+    end = each.trace.clock().partition_point(age => age <= start_up_part * longest.trace.seconds())
     calls_over(readings[each.run.start..each.run.start + end], groups)
   })
 
@@ -57,7 +57,7 @@ pub fn by_calls(outlines: [Outline], readings: [Reading], groups: [List<Size>]) 
   found
 }
 
-fn seconds(outlines: [Outline]) -> F64 { math.sum_of(outlines, each => each.seconds()) }
+fn seconds(outlines: [Outline]) -> F64 { math.sum_of(outlines, each => each.trace.seconds()) }
 
 // How often each group ran, from the first of some readings to the last.
 fn calls_over(readings: [Reading], groups: [List<Size>]) -> List<F64> {

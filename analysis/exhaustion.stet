@@ -3,7 +3,7 @@
 
 import ./floor { Floor }
 import ./input { Level, Reading }
-import ./trace { Trace, percentile }
+import ./trace { Trace, cycle_lengths, find_longest, percentile }
 
 // A level counts as being at the limit from this many hundredths of it.
 const full_percent = 95
@@ -24,8 +24,8 @@ pub fn find(readings: [Reading], floors: [Floor], limit: Level) -> Exhaustion? {
   })
 
   if all.is_empty() { return none }
-  longest_run = try traces.map(each => each.age(each.size() - 1)).max_by(seconds => seconds)
-  cycle = percentile(traces.flat_map(each => floor.cycle_lengths(each.heights)), 50)
+  longest_run = traces[try find_longest(traces)].seconds()
+  cycle = percentile(traces.flat_map(each => cycle_lengths(each.troughs)), 50)
   peaks = all.filter(stay => not stay.ends_the_run).sorted_by(stay => -stay.seconds)
 
   var paces = List<F64?>()
@@ -75,7 +75,12 @@ data Approach { end: Size, top: Int, rise: Int, scatter: Int }
 fn Approach.new(trace: Trace, stay: Stay) -> Approach {
   end = stay.last - (stay.last - stay.first) / 4
   top = trace.lowest(end, stay.last + 1)
-  Approach { end, top, rise: top - trace.lowest(0, stay.last + 1), scatter: trace.scatter() }
+  Approach {
+    end,
+    top,
+    rise: top - trace.lowest(0, stay.last + 1),
+    scatter: trace.moves().scatter(),
+  }
 }
 
 // The steepest line to the last reading that's clearly below the top. It's from the later half of

@@ -2,6 +2,7 @@
 
 import ./input { Level, Reading }
 import ./runs { Run }
+import ./trace { cycle_lengths, troughs_in }
 
 // With this many cycles, their troughs are enough to follow the floor, however shallow they are.
 pub const many_cycles = 16
@@ -108,7 +109,7 @@ pub fn find(readings: [Reading], runs: [Run]) -> List<Floor> {
 fn draft(levels: [Level]) -> Draft {
   claim every low in result.lows { low < levels.size }
 
-  bottoms = troughs(levels)
+  bottoms = troughs_in(levels)
   has_cycles = is_cycling(levels, bottoms)
   candidates: List<Size> = if has_cycles { bottoms } else { List.filled_by(levels.size, i => i) }
   settled = candidates.map(at => levels[at])
@@ -131,28 +132,6 @@ fn draft(levels: [Level]) -> Draft {
     undercut: candidates.size - lows.size,
     has_fallen: has_fallen(settled),
   }
-}
-
-// Where each fall ended. A fall that's still under way at the last reading hasn't ended.
-pub fn troughs(levels: [Int]) -> List<Size> {
-  claim every at in result { at < levels.size }
-
-  var found = List<Size>(), fell_to: Size? = none
-  for i in 1..levels.size {
-    if levels[i] < levels[i - 1] {
-      fell_to = i
-    } else if (levels[i] > levels[i - 1] or i == levels.size - 1) and fell_to.take() is some(at) {
-      found.push(at)
-    }
-  }
-
-  found
-}
-
-// How many readings there were from each trough to the next.
-pub fn cycle_lengths(levels: [Int]) -> List<Int> {
-  bottoms = troughs(levels)
-  List.filled_by(max(0, bottoms.size - 1), i => bottoms[i + 1] - bottoms[i])
 }
 
 // A gauge that mostly just climbs, as a count of handles may, is its own floor. Its few dips would
@@ -220,11 +199,7 @@ fn stretches(levels: [Level]) -> List<Stretch> {
   })
 }
 
-pub fn widest_gap(lows: [Size]) -> Int {
-  var widest = 0
-  for i in 1..lows.size { widest = max(widest, lows[i] - lows[i - 1]) }
-  widest
-}
+pub fn widest_gap(lows: [Size]) -> Int { cycle_lengths(lows).max() else 0 }
 
 // Nothing has undercut a run's last low points, but perhaps only because the run ended first. So
 // they're dropped back to the end of the last long cycle, unless the next one is far overdue.

@@ -48,14 +48,14 @@ data Tail { start: Size, first: Int, last: Int, spread: Int }
 // The ends in which the floor stayed within its scatter for long enough.
 fn level_tails(shape: Outline) -> List<Tail> {
   size = shape.trace.size()
-  ages = shape.trace.seconds()
+  ages = shape.trace.clock()
 
   // A gauge that hardly ever dips is its own floor, and has no cycles to wait for.
-  troughs = floor.troughs(shape.trace.heights)
+  troughs = shape.trace.troughs
   latest = if troughs.size < many_cycles { size } else { troughs[troughs.size - level_cycles] }
   var tails = List<Tail>()
   for part in level_parts {
-    start = min(latest, ages.partition_point(age => age < (1 - part) * shape.seconds()))
+    start = min(latest, ages.partition_point(age => age < (1 - part) * shape.trace.seconds()))
     length = size - start
     if length < level_cycles { continue }
 

@@ -4,10 +4,9 @@
 // cycle. So this goes by all of the readings, and takes the lowest in each block of them. Short
 // blocks show a climb that has only just begun, and long ones see past minor collections and bumps.
 
-import ./floor
 import ./input { Reading }
 import ./runs { Run }
-import ./trace { Trace, percentile }
+import ./trace { Trace, cycle_lengths, find_longest, percentile }
 
 // The floor has to rise by this many times as much as it could by chance.
 const clear_margin = 1.5
@@ -19,16 +18,17 @@ const warm_up_leeway = 1.5
 const fewest_blocks = 6
 
 pub fn is_in_any(readings: [Reading], runs: [Run]) -> Bool {
-  all = runs.map(run => Gauge(Trace(readings, run)))
-  longest = all.find_max_by(each => each.trace.age(each.trace.size() - 1)) else return false
+  traces = runs.map(run => Trace(readings, run))
+  longest = find_longest(traces) else return false
+  scales = traces.map(each => Scale(each))
 
-  var width = all[longest].cycle
-  widest = max(width, all[longest].trace.size() / fewest_blocks)
+  var width = scales[longest].cycle
+  widest = max(width, traces[longest].size() / fewest_blocks)
   while width <= widest {
-    known = Blocks(all[longest], width)
-    for i, each in all {
-      if each.cycle > width or 3 * width > each.trace.size() { continue }
-      own = Blocks(each, width)
+    known = Blocks(traces[longest], scales[longest], width)
+    for i, each in traces {
+      if scales[i].cycle > width or 3 * width > each.size() { continue }
+      own = Blocks(each, scales[i], width)
       chance = clear_margin * F64(max(own.scatter, known.scatter))
       climb = own.last_climb() else continue
       if F64(climb.to - climb.from) <= chance { continue }
@@ -41,12 +41,16 @@ pub fn is_in_any(readings: [Reading], runs: [Run]) -> Bool {
   false
 }
 
-// One run, and how many readings its usual cycle has.
-data Gauge { trace: Trace, cycle: Int, scatter: Int, bottom: Int }
+// What a run's blocks of any width are measured by: the readings in its usual cycle, the scatter of
+// one reading, and its lowest height.
+data Scale { cycle: Int, scatter: Int, bottom: Int }
 
-fn Gauge.new(take trace: Trace) -> Gauge {
-  cycle = max(1, percentile(floor.cycle_lengths(trace.heights), 50))
-  Gauge { cycle, scatter: trace.scatter(), bottom: trace.lowest(0, trace.size()), trace }
+fn Scale.new(trace: Trace) -> Scale {
+  Scale {
+    cycle: max(1, percentile(cycle_lengths(trace.troughs), 50)),
+    scatter: trace.moves().scatter(),
+    bottom: trace.lowest(0, trace.size()),
+  }
 }
 
 data Blocks {
@@ -58,25 +62,26 @@ data Blocks {
   scatter: Int,
 }
 
-fn Blocks.new(gauge: Gauge, width: Int) -> Blocks {
-  size = gauge.trace.size()
+fn Blocks.new(trace: Trace, scale: Scale, width: Int) -> Blocks {
+  size = trace.size()
   starts: List<Size> = List.filled_by(size / width, i => size % width + i * width)
-  lows = starts.map(start => gauge.trace.lowest(start, start + width) - gauge.bottom)
-  ages = starts.map(start => gauge.trace.age(start))
+  lows = starts.map(start => trace.lowest(start, start + width) - scale.bottom)
+  ages = starts.map(start => trace.age(start))
 
   // Blocks that began elsewhere might have missed more collections, so these overlap. The first
   // quarter is left out as warm-up.
   var possible = List<Int>()
   for start in size / 4..=size - width by width.ceil_div(4) {
-    possible.push(gauge.trace.lowest(start, start + width))
+    possible.push(trace.lowest(start, start + width))
   }
 
-  Blocks { lows, ages, scatter: scatter_of(possible, gauge.scatter) }
+  Blocks { lows, ages, scatter: block_scatter(possible, scale.scatter) }
 }
 
-// What the lows have given back before, they may again. But a fall that dwarfs all the others is
-// the end of a bump, and only counts as three of them.
-fn scatter_of(lows: [Int], least: Int) -> Int {
+// The blocks' lows may scatter by more than `Moves.scatter`, which is the `least`, since what they
+// have given back before, they may again. But a fall that dwarfs all the others is the end of a
+// bump, and only counts as three of them.
+fn block_scatter(lows: [Int], least: Int) -> Int {
   deepest = deepest_fall(lows)
 
   // Several falls may lie between the highest and the lowest, and then there's a climb between

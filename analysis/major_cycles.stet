@@ -8,7 +8,7 @@ import ./floor { Floor }
 import ./input { Reading }
 import ./runs { Run }
 import ./steps
-import ./trace { Trace, is_moved, percentile }
+import ./trace { Trace, find_longest, is_moved, large, percentile }
 
 // Troughs are thinned to about this many, which smooths out noise and leaves long cycles plain.
 // Shorter cycles are merged, and the lowest of several is just as good a low point.
@@ -35,7 +35,8 @@ pub data MajorCycles {
   open_cycles: Map<Run, Size>,
 }
 
-// One run's troughs, and the lowest of each major cycle, as positions in its trace.
+// One run's troughs once they're thinned, and the lowest of each major cycle, as positions in its
+// trace.
 data Course { troughs: List<Size>, lows: List<Size> } where not lows.is_empty()
 
 fn Course.last_low(self) -> Size { @lows[@lows.size - 1] }
@@ -74,15 +75,10 @@ fn follow(traces: [Trace]) -> (List<Course>, Rise) {
   }
 
   // A short run may end before its first major collection, so the longest says what one looks like.
-  longest = traces.find_max_by(each => each.age(each.size() - 1)) else return ([], :stopped)
-  troughs = traces.map(each => floor.troughs(each.heights))
-  stride = max(1, troughs[longest].size.ceil_div(blocks_per_run))
-  blocks = List.filled_by(traces.size, i => {
-    steps.lowest_in_blocks(
-      troughs[i],
-      troughs[i].size.ceil_div(stride),
-      at => traces[i].heights[at],
-    )
+  longest = find_longest(traces) else return ([], :stopped)
+  stride = max(1, traces[longest].troughs.size.ceil_div(blocks_per_run))
+  blocks = traces.map(each => {
+    steps.lowest_in_blocks(each.troughs, each.troughs.size.ceil_div(stride), at => each.heights[at])
   })
 
   depths = List.filled_by(traces.size, i => typical_depth(traces[i], blocks[i]))
@@ -164,8 +160,9 @@ fn highest_trough(trace: Trace, course: Course, from: Size, to: Size) -> Size {
 
 // How far above the floor a trough can be. That's as far as the gauge climbs between two readings,
 // unless the troughs are far more even than that, as when readings are taken at each collection.
+// Unlike `Moves.scatter`, it goes by the climbs alone, and by the spread of the minor troughs.
 fn trough_scatter(trace: Trace, course: Course) -> Int {
-  climb = high_climb(trace, 0, trace.size())
+  climb = large(trace.moves().climbs)
 
   // The largest falls are the major collections.
   between = trace.changes(course.troughs).sorted()
@@ -174,22 +171,16 @@ fn trough_scatter(trace: Trace, course: Course) -> Int {
   if spread < climb / 10 { spread } else { climb }
 }
 
-// The most that the gauge usually climbs between two of the readings in `start..end`.
-fn high_climb(trace: Trace, start: Size, end: Size) -> Int {
-  positions: List<Size> = List.filled_by(end - start, i => start + i)
-  percentile(trace.changes(positions).filter(change => change > 0), 95)
-}
-
 // A leak slows down with the load, as a cache does when it's full. So a rise has only stopped if it
 // has by the load as well as by the time.
 fn late_rise(trace: Trace, course: Course, run_scatter: Int) -> Rise {
   // Only the last low point's scatter can feign a rise, and it's smaller under a light load.
   last = course.last_low()
   reach = max(least_reach, trace.size() / 16)
-  nearby = high_climb(trace, max(0, last - reach), min(last + reach, trace.size()))
+  nearby = large(trace.moves_in(max(0, last - reach), min(last + reach, trace.size())).climbs)
   scatter = min(run_scatter, nearby)
 
-  by_time = late_rise_by(trace.seconds(), trace, course, scatter)
+  by_time = late_rise_by(trace.clock(), trace, course, scatter)
   by_load = late_rise_by(trace.load(), trace, course, scatter)
   if Int(by_load) > Int(by_time) { by_load } else { by_time }
 }
@@ -203,7 +194,7 @@ fn late_rise_by(clock: [F64], trace: Trace, course: Course, scatter: Int) -> Ris
 
   // A long cycle may only be a stretch in which the troughs were level, and so never fell.
   last_quarter =
-    course.troughs.last_items(max(2, course.troughs.size / 4)).map(at => trace.heights[at]).sorted()
+    trace.heights_at(course.troughs.last_items(max(2, course.troughs.size / 4))).sorted()
   if last_quarter is [least, .., most] and most - least < risen / 4 { return :stopped }
 
   is_above_scatter = lows[..=middle].all(low => trace.rise(low, course.last_low()) > scatter)
@@ -222,7 +213,7 @@ fn late_rise_by(clock: [F64], trace: Trace, course: Course, scatter: Int) -> Ris
 // A shorter run may just have ended during its warm-up, so it has to rise twice as much as the
 // longest did at the same age.
 fn outgrows(trace: Trace, course: Course, longest: Trace, its_course: Course) -> Bool {
-  from = course.lows[low_nearest(trace.seconds(), course, 0.5) else return false]
+  from = course.lows[low_nearest(trace.clock(), course, 0.5) else return false]
   to = course.last_low()
   start = trace.age(from)
   end = trace.age(to)

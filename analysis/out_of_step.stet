@@ -6,7 +6,7 @@
 
 import ./floor { Floor }
 import ./input { Reading }
-import ./trace { Trace, percentile }
+import ./trace { Moves, Trace, large, percentile }
 
 const fewest_troughs = 16
 
@@ -19,35 +19,29 @@ pub data Settled {
 
 // This is none unless each run keeps coming back to its floor, or is too short to show that.
 pub fn find(readings: [Reading], floors: [Floor]) -> Settled? {
-  sawtooths = floors.map(each => Sawtooth(Trace(readings, each.run)))
-  longest = try sawtooths.max_by(each => each.trace.size())
-  known = try longest.plateau()
+  traces = floors.map(each => Trace(readings, each.run))
+
+  // Everything here counts readings and not time, so the longest run is the one with the most.
+  longest = try traces.max_by(each => each.size())
+  known = try find_plateau(longest)
 
   var has_warmed_up = false
-  for each in sawtooths {
-    is_overdue = each.trace.size() - (each.troughs.last() else 0) > 2 * known.cycle
+  for each in traces {
+    is_overdue = each.size() - (each.troughs.last() else 0) > 2 * known.cycle
     if is_overdue { return none }
-    if each.plateau() is some(own) {
+    if find_plateau(each) is some(own) {
       if own.start > 0 { has_warmed_up = true }
-    } else if not each.is_cut_short(longest, known) {
+    } else if not is_cut_short(each, longest, known) {
       return none
     }
   }
 
   with_troughs = List.filled_by(floors.size, i => {
-    lows: List<Size> = sawtooths[i].troughs.map(at => floors[i].run.start + at)
+    lows: List<Size> = traces[i].troughs.map(at => floors[i].run.start + at)
     if lows.is_empty() { floors[i] } else { Floor { ..floors[i], low_points: lows } }
   })
 
   Settled { floors: with_troughs, has_warmed_up }
-}
-
-// One run, and the positions of its troughs.
-data Sawtooth { trace: Trace, troughs: List<Size> }
-
-fn Sawtooth.new(take trace: Trace) -> Sawtooth {
-  troughs = floor.troughs(trace.heights)
-  Sawtooth { trace, troughs }
 }
 
 // The part of a run that follows its warm-up.
@@ -62,29 +56,29 @@ data Plateau {
 }
 
 // This is none unless the troughs are out of step, and keep coming back to one floor.
-fn Sawtooth.plateau(self) -> Plateau? {
-  size = @trace.size()
-  heights = @trace.heights
+fn find_plateau(trace: Trace) -> Plateau? {
+  size = trace.size()
+  heights = trace.heights
 
   // Everything is measured against the end, since that's where a leak would show.
   late = size * 3 / 4
-  slope = Slope(@trace, late)
-  late_bottom = try @troughs.filter(at => at >= late).map(at => heights[at]).min()
+  slope = Slope(trace.moves_in(late, size))
+  late_bottom = try trace.troughs.filter(at => at >= late).map(at => heights[at]).min()
 
   // A rise that's both small and slow may be the start of a leak, and isn't taken for a warm-up.
-  last_below = @troughs.last_where(at => late_bottom - heights[at] > slope.slack())
+  last_below = trace.troughs.last_where(at => late_bottom - heights[at] > slope.slack())
   start: Size = last_below.map(at => at + 1) else 0
-  risen = late_bottom - (try @troughs.map(at => heights[at]).min())
+  risen = late_bottom - (try trace.heights_at(trace.troughs).min())
   longest_warm_up = if risen > slope.usual { size / 2 } else { size / 8 }
   if start > longest_warm_up { return none }
 
-  troughs = @troughs.filter(at => at >= start)
-  if troughs.size < fewest_troughs or not slope.shows_in(@trace, troughs) { return none }
+  troughs = trace.troughs.filter(at => at >= start)
+  if troughs.size < fewest_troughs or not slope.shows_in(trace, troughs) { return none }
 
-  bottom = try troughs.map(at => heights[at]).min()
+  bottom = try trace.heights_at(troughs).min()
   cycle = (troughs[troughs.size - 1] - troughs[0]).ceil_div(troughs.size - 1)
   plateau = Plateau { start, bottom, risen, slope, cycle }
-  if plateau.holds(@trace, troughs) { plateau } else { none }
+  if plateau.holds(trace, troughs) { plateau } else { none }
 }
 
 // Whether the troughs come back to the floor in each quarter, and stray no further than the timers
@@ -116,19 +110,21 @@ fn intervals_before(trace: Trace, at: Size) -> F64 {
 }
 
 // Whether this looks like the beginning of the longest run, and has risen no further than that had.
-fn Sawtooth.is_cut_short(self, longest: Sawtooth, known: Plateau) -> Bool {
-  if @trace.size() > longest.trace.size() / 2 { return false }
-  if @troughs.size >= fewest_troughs and not known.slope.shows_in(@trace, @troughs) { return false }
-
-  var risen = 0, lowest = Int.max_value()
-  for at in @troughs {
-    lowest = min(lowest, @trace.heights[at])
-    risen = max(risen, @trace.heights[at] - lowest)
+fn is_cut_short(trace: Trace, longest: Trace, known: Plateau) -> Bool {
+  if trace.size() > longest.size() / 2 { return false }
+  if trace.troughs.size >= fewest_troughs and not known.slope.shows_in(trace, trace.troughs) {
+    return false
   }
 
-  last = @troughs.last() else return true
+  var risen = 0, lowest = Int.max_value()
+  for at in trace.troughs {
+    lowest = min(lowest, trace.heights[at])
+    risen = max(risen, trace.heights[at] - lowest)
+  }
+
+  last = trace.troughs.last() else return true
   same_age = longest.troughs[longest.troughs.partition_point(at => at < last)]
-  still_to_rise = max(0, known.bottom - longest.trace.heights[same_age])
+  still_to_rise = max(0, known.bottom - longest.heights[same_age])
   known.slope.explains(risen - max(0, known.risen - still_to_rise))
 }
 
@@ -136,13 +132,10 @@ fn Sawtooth.is_cut_short(self, longest: Sawtooth, known: Plateau) -> Bool {
 // unless collections come so often that the readings see the cycles run backward.
 data Slope { usual: Int, steepest: Int, is_backward: Bool }
 
-fn Slope.new(trace: Trace, from: Size) -> Slope {
-  changes = trace.changes(List.filled_by(trace.size() - from, i => from + i))
-  climbs = changes.filter(change => change > 0)
-  falls = changes.filter(change => change < 0).map(change => -change)
-  is_backward = falls.size > climbs.size
-  moves = if is_backward { falls } else { climbs }
-  Slope { usual: percentile(moves, 50), steepest: percentile(moves, 95), is_backward }
+fn Slope.new(moves: Moves) -> Slope {
+  is_backward = moves.falls.size > moves.climbs.size
+  along = if is_backward { moves.falls } else { moves.climbs }
+  Slope { usual: percentile(along, 50), steepest: large(along), is_backward }
 }
 
 // Troughs that are this close count as being on the same floor.

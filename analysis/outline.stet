@@ -7,7 +7,7 @@ import ./floor { Floor, many_cycles }
 import ./input { Reading }
 import ./runs { Run }
 import ./steps
-import ./trace { Trace, percentile }
+import ./trace { Trace, large, percentile }
 
 // More lows than this would cost time and add little.
 const most_lows = 256
@@ -29,8 +29,6 @@ pub data Outline {
   // How much garbage had been collected by each reading.
   freed: List<F64>,
 }
-
-pub fn Outline.seconds(self) -> F64 { @trace.age(@trace.size() - 1) }
 
 // For each low, the previous one or the run's start, and itself, as positions in all the readings.
 pub fn Outline.legs(self) -> List<(Size, Size)> {
@@ -54,14 +52,14 @@ pub fn find(readings: [Reading], floors: [Floor], runaways: [Run]) -> List<Outli
 fn Outline.new(readings: [Reading], known: Floor, is_runaway: Bool) -> Outline {
   run = known.run
   trace = Trace(readings, run)
-  troughs = floor.troughs(trace.heights)
+  troughs = trace.troughs
   freed = if troughs.size < many_cycles { List.filled(trace.size(), 0.0) } else { trace.freed() }
 
   // Troughs scatter less in a quiet end than they did when half of the work had been done.
   half_done = freed.find_where(so_far => so_far > freed[freed.size - 1] / 2) else trace.size()
   start = min(half_done, trace.size() / 2)
   late = troughs.last_items(max(2 * fewest_troughs, troughs.count(at => at >= start)))
-  scatter = scatter_from(start, trace, late)
+  scatter = late_scatter(trace, start, late)
   low_points: List<Size> = known.low_points.map(low => low - run.start)
   bottoms = major_lows(trace, troughs, scatter) else without_bumps(troughs, low_points)
 
@@ -134,21 +132,18 @@ fn climb_over(trace: Trace, troughs: [Size]) -> Int {
   trace.rise(troughs[0], troughs[troughs.size - 1])
 }
 
-// A trough may be read as long after its collection as the readings are apart. The troughs show how
-// much that matters, unless they're on a timer, whose drift can cancel a leak as evenly as it
-// comes.
-fn scatter_from(start: Size, trace: Trace, late: [Size]) -> F64 {
-  changes = trace.changes(List.filled_by(trace.size() - start, i => start + i))
-  climbs = changes.filter(change => change > 0)
-  climb = if climbs.size > 1 { percentile(climbs, 95) } else { 0 }
+// The scatter of the troughs from `start` on, of which `late` has the last. Unlike `Moves.scatter`,
+// this is less if the troughs are more even than that, unless they're on a timer, whose drift can
+// cancel a leak as evenly as it comes.
+fn late_scatter(trace: Trace, start: Size, late: [Size]) -> F64 {
+  moves = trace.moves_in(start, trace.size())
 
   // Levels are whole numbers, so even one that never moved may have gained nearly 1.
-  if late.size < fewest_troughs { return F64(climb) + 1 }
+  if moves.climbs.size <= 1 { return 1 }
+  if late.size < fewest_troughs { return F64(large(moves.climbs)) + 1 }
 
-  // What's never given back isn't garbage, and doesn't scatter the troughs.
-  fall = percentile(changes.filter(change => change < 0).map(change => -change), 95)
-  garbage = F64(min(climb, fall))
-  seen = 3 * floor.typical_bend(late.map(at => trace.heights[at]))
+  garbage = F64(moves.scatter())
+  seen = 3 * floor.typical_bend(trace.heights_at(late))
   (if timing(late) is :uneven { min(garbage, seen) } else { garbage }) + 1
 }
 
@@ -169,7 +164,7 @@ fn timing(troughs: [Size]) -> Timing {
 // as the usual one.
 pub fn runaways(readings: [Reading], floors: [Floor]) -> List<Run> {
   sawtooths = floors.map(each => {
-    troughs = floor.troughs(Trace(readings, each.run).heights)
+    troughs = Trace(readings, each.run).troughs
     lows: List<Size> = troughs.map(at => each.run.start + at)
     Floor { ..each, low_points: if lows.is_empty() { [each.run.start] } else { lows } }
   })

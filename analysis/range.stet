@@ -80,7 +80,8 @@ fn is_bounded(judgment: Judgment, outlines: [Outline], runaways: [Run]) -> Bool 
 
 data Bounds { least: F64, most: F64 }
 
-// The longest run speaks for them all, except for one that was clearly rising faster.
+// The longest run speaks for them all, except for one that was clearly rising faster. Here that's
+// the one that got furthest by the clock, which may count work and not time.
 fn per_second(outlines: [Outline], progress: Progress, leak: F64) -> Bounds? {
   longest = try progress.find_max_by(clock => clock[clock.size - 1] - clock[0])
   known = try stretch.ending(outlines[longest], progress[longest], leak)

@@ -5,14 +5,16 @@
 // them, though never by more than the gauge climbs between two readings. They also rise if the
 // readings get further apart.
 
-import ./floor
 import ./growth { Growth }
 import ./input { Reading }
 import ./model { sum_at }
-import ./trace { Trace, percentile }
+import ./trace { Trace, large, percentile }
 
 // A pace of readings has to last for most of this many, which a blackout's gap doesn't.
 const gaps_per_pace = 9
+
+// A fit can overstate the creep, by carrying it back through a warm-up.
+const creep_margin = 1.5
 
 // Whether most of the growth could be that creep, which has nothing to do with the operations.
 pub fn could_feign(growth: Growth, readings: [Reading]) -> Bool {
@@ -47,7 +49,7 @@ fn Schedule.new(trace: Trace) -> Schedule {
 }
 
 fn Schedule.may_drift(self, trace: Trace) -> Bool {
-  troughs = floor.troughs(trace.heights)
+  troughs = trace.troughs
   if troughs.size < 2 or @fastest == 0 { return false }
 
   // Far slower readings may miss whole cycles, and lift the troughs even if there's no timer.
@@ -55,7 +57,7 @@ fn Schedule.may_drift(self, trace: Trace) -> Bool {
 
   // Keeping step at one pace says nothing about another.
   has_one_pace = @slowest == @fastest and @gaps.all(gap => gap % @fastest == 0)
-  if has_one_pace and keeps_step(troughs.map(at => trace.heights[at])) { return false }
+  if has_one_pace and keeps_step(trace.heights_at(troughs)) { return false }
 
   // Each collection came in the gap before its trough. On a timer, one length then fits all the
   // cycles. The longest and the shortest are ignored, since a collection may have been missed.
@@ -71,32 +73,31 @@ fn Schedule.may_drift(self, trace: Trace) -> Bool {
 
 // Whether some of the run's low points could seem to gain this much, just from when they were read.
 fn Schedule.could_lift(self, trace: Trace, lows: [Size], gained: F64) -> Bool {
-  changes = trace.changes(List.filled_by(trace.size(), i => i))
-  if gained <= most_creep(changes) { return true }
+  moves = trace.moves()
+  if gained <= most_creep(moves.climbs) { return true }
   if @slowest == @fastest { return false }
 
   // The slowest readings leave the most room for creep, up to the height of a cycle. Only the
   // fastest show how steeply the gauge climbs, since slower ones may each be in another cycle.
   var climbs = List<Int>()
-  for i, change in changes {
-    if change > 0 and 0 < @gaps[i] <= @fastest + @fastest / 2 { climbs.push(change) }
+  for i, gap in @gaps {
+    change = trace.rise(i, i + 1)
+    if change > 0 and 0 < gap <= @fastest + @fastest / 2 { climbs.push(change) }
   }
 
-  tallest = most_creep(climbs) + most_creep([-percentile(changes, 0)])
+  tallest = most_creep(climbs) + creep_margin * F64(percentile(moves.falls, 100))
   if gained > min(most_creep(climbs) * F64(@slowest) / F64(@fastest), tallest) { return false }
 
   // Less than that is still real if a low point is higher than its own gap can account for.
-  steepest = F64(percentile(climbs, 95)) / F64(@fastest)
+  steepest = F64(large(climbs)) / F64(@fastest)
   lowest = lows.min_by(at => trace.heights[at]) else return true
   lows.all(at => {
     at <= lowest or F64(trace.rise(lowest, at)) <= steepest * F64(@gaps[at - 1] + @fastest / 2)
   })
 }
 
-// A fit can overstate the creep, by carrying it back through a warm-up.
-pub fn most_creep(changes: [Int]) -> F64 {
-  1.5 * F64(percentile(changes.filter(change => change > 0), 50))
-}
+// How far the troughs could seem to creep, given the climbs from one reading to the next.
+pub fn most_creep(climbs: [Int]) -> F64 { creep_margin * F64(percentile(climbs, 50)) }
 
 // The same for readings at one pace. Takes the troughs' levels, and how many readings each cycle
 // had.

@@ -1,22 +1,61 @@
-// One run's readings, with nothing that would place them against another run's.
+// One run's readings, with nothing that would place them against another run's, and the measures
+// that are taken of them.
 
 import ./input { Reading }
 import ./runs { Run }
 
-// For each reading, how far it's above the run's first, and how long after.
-pub data Trace { heights: List<Int>, ages: List<Duration> }
+pub type Trace {
+  // For each reading, how far it's above the run's first, and how long after.
+  pub readonly heights: List<Int>,
+  pub readonly ages: List<Duration>,
+  // The positions at which each fall ended.
+  pub readonly troughs: List<Size>,
+}
+  claim every at in @troughs { at < @heights.size }
 
 pub fn Trace.new(readings: [Reading], run: Run) -> Trace {
   own = readings[run.start..run.end]
-  Trace {
-    heights: own.map(reading => reading.level - own[0].level),
-    ages: own.map(reading => reading.at - own[0].at),
+  heights = own.map(reading => reading.level - own[0].level)
+  Trace { troughs: troughs_in(heights), heights, ages: own.map(reading => reading.at - own[0].at) }
+}
+
+// Where each fall ended. A fall that's still under way at the last reading hasn't ended.
+pub fn troughs_in(heights: [Int]) -> List<Size> {
+  claim every at in result { at < heights.size }
+
+  var found = List<Size>(), fell_to: Size? = none
+  for i in 1..heights.size {
+    if heights[i] < heights[i - 1] {
+      fell_to = i
+    } else if (heights[i] > heights[i - 1] or i == heights.size - 1)
+        and fell_to.take() is some(at) {
+      found.push(at)
+    }
   }
+
+  found
+}
+
+// How many readings there were from each of some troughs or low points to the next.
+pub fn cycle_lengths(lows: [Size]) -> List<Int> {
+  List.filled_by(max(0, lows.size - 1), i => lows[i + 1] - lows[i])
 }
 
 pub fn Trace.size(self) -> Size { @heights.size }
 
+// The seconds from the run's first reading to one of the others, or to each.
+pub fn Trace.age(self, at: Size) -> F64 { @ages[at].float_seconds() }
+pub fn Trace.clock(self) -> List<F64> { @ages.map(age => age.float_seconds()) }
+
+// How long the run lasted.
+pub fn Trace.seconds(self) -> F64 { @age(@size() - 1) }
+
+// Which of some runs lasted longest.
+pub fn find_longest(traces: [Trace]) -> Size? { traces.find_max_by(each => each.seconds()) }
+
 pub fn Trace.rise(self, from: Size, to: Size) -> Int { @heights[to] - @heights[from] }
+
+pub fn Trace.heights_at(self, positions: [Size]) -> List<Int> { positions.map(at => @heights[at]) }
 
 // The rise from each of some readings to the next.
 pub fn Trace.changes(self, positions: [Size]) -> List<Int> {
@@ -28,19 +67,32 @@ pub fn Trace.lowest(self, start: Size, end: Size) -> Int {
   @heights[start..end].min() else panic("a stretch has readings")
 }
 
-// How far a reading can miss the floor by. That's what the gauge climbs between two of them, but
-// for what it never gives back.
-pub fn Trace.scatter(self) -> Int {
-  changes = @changes(List.filled_by(@size(), i => i))
-  climbs = changes.filter(change => change > 0)
-  falls = changes.filter(change => change < 0).map(change => -change)
-  min(percentile(climbs, 95), percentile(falls, 95))
+// How far the gauge went up from one reading to the next each time that it did, and how far down.
+pub data Moves { climbs: List<Int>, falls: List<Int> }
+
+// Its moves among the readings in `start..end`.
+pub fn Trace.moves_in(self, start: Size, end: Size) -> Moves {
+  var climbs = List<Int>(), falls = List<Int>()
+  for at in start + 1..end {
+    change = @rise(at - 1, at)
+    if change > 0 { climbs.push(change) } else if change < 0 { falls.push(-change) }
+  }
+
+  Moves { climbs, falls }
 }
 
-// The seconds since the run's first reading.
-pub fn Trace.age(self, at: Size) -> F64 { @ages[at].float_seconds() }
+pub fn Trace.moves(self) -> Moves { @moves_in(0, @size()) }
 
-pub fn Trace.seconds(self) -> List<F64> { @ages.map(age => age.float_seconds()) }
+// How far a reading can miss the floor by. That's what the gauge climbs between two of them, but
+// for what it never gives back.
+//
+// This goes by the moves alone, so it holds for any reading. `scatter` means the same everywhere,
+// but three modules know more about their own lows, and say how: outline.stet, major_cycles.stet
+// and late_climb.stet.
+pub fn Moves.scatter(self) -> Int { min(large(@climbs), large(@falls)) }
+
+// The size of a large move, though not of a rare one such as a spike's.
+pub fn large(moves: [Int]) -> Int { percentile(moves, 95) }
 
 // How much work had been done by each reading, going by how far the gauge had climbed in all. The
 // counts wouldn't do, since they may be missing, and don't say how heavy each operation is.
@@ -58,10 +110,12 @@ pub fn Trace.load(self) -> List<F64> {
 // How far the gauge had come down in all by each reading. Unlike the load, that leaves out a cache.
 // A rare fall, such as a spike's, only counts as much as a large ordinary one.
 pub fn Trace.freed(self) -> List<F64> {
-  falls = List.filled_by(@size() - 1, i => max(0, @rise(i + 1, i)))
-  ordinary = percentile(falls.filter(fall => fall > 0), 95)
+  ordinary = large(@moves().falls)
   var totals: List<F64> = [0]
-  for i, fall in falls { totals.push(totals[i] + F64(min(fall, ordinary))) }
+  for i in 1..@size() {
+    totals.push(totals[i - 1] + F64(@rise(i, i - 1).clamp(0, ordinary)))
+  }
+
   totals
 }
 
