@@ -4,14 +4,13 @@
 // than the one before. The cycles around it seem uneven, too. So this only goes by the troughs
 // whose falls were seen.
 
-import ./input { Reading }
-import ./runs { Run }
+import ./floor { Floor }
 import ./timers
-import ./trace { Trace, cycle_lengths, large, troughs_in }
+import ./trace { Trace, cycle_lengths, find_longest, large, troughs_in }
 
 // What one run shows between its blackouts.
 pub type View {
-  trace: Trace,
+  trace: Frozen<Trace>,
   has_blackout: Bool = false,
   // The troughs whose falls were seen, which aren't all of the trace's.
   troughs: List<Size> = [],
@@ -22,10 +21,10 @@ pub type View {
 }
 
 // `positions` says where each of the kept readings is in the caller's list.
-pub fn View.new(kept: [Reading], positions: [Size], run: Run) -> View {
-  var view = View { trace: Trace(kept, run) }
+pub fn View.new(floor: Floor, positions: [Size]) -> View {
+  var view = View { trace: floor.trace }
   all: List<Size> = List.filled_by(view.trace.size(), at => at)
-  for unbroken in all.chunks_by(at => positions[run.start + at] - at) {
+  for unbroken in all.chunks_by(at => positions[floor.run.start + at] - at) {
     if unbroken.size < all.size { view.has_blackout = true }
     (start, end) = (unbroken[0], unbroken[0] + unbroken.size)
     seen = troughs_in(view.trace.heights[start..end])
@@ -37,6 +36,10 @@ pub fn View.new(kept: [Reading], positions: [Size], run: Run) -> View {
   view
 }
 
+fn longest_of(views: [View]) -> read View? {
+  views[try find_longest(views.map(view => view.trace))]
+}
+
 // The troughs that come after some eighths of the run's readings.
 fn View.troughs_after(self, eighths: Int) -> List<Size> {
   @troughs.filter(at => at * 8 >= @trace.size() * eighths)
@@ -44,7 +47,7 @@ fn View.troughs_after(self, eighths: Int) -> List<Size> {
 
 // Whether the troughs only crept as two timers would take them. A shorter run may have too few.
 pub fn could_feign_leak(views: [View]) -> Bool {
-  longest = views.max_by(view => view.trace.seconds()) else return false
+  longest = longest_of(views) else return false
   views.any(view => view.has_blackout)
     and longest.only_creeps()
     and views.all(view => view.troughs.size < 3 or view.only_creeps())
@@ -64,7 +67,7 @@ fn View.only_creeps(self) -> Bool {
 
 // Whether the longest run's floor was clearly rising to the end. A shorter one may be warming up.
 pub fn could_hide_leak(views: [View]) -> Bool {
-  longest = views.max_by(view => view.trace.seconds()) else return false
+  longest = longest_of(views) else return false
   longest.has_blackout and longest.keeps_rising()
 }
 

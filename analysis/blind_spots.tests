@@ -1,3 +1,6 @@
+import ./input { Reading }
+import ./runs { Run }
+
 // One run on a timer, which leaks `leak` a minute and misses `missed` readings in each hour.
 fn view_of(minutes: Size, leak: Int, missed: Int) -> View {
   all: List<Size> = List.filled_by(minutes, m => m)
@@ -6,7 +9,7 @@ fn view_of(minutes: Size, leak: Int, missed: Int) -> View {
     Reading { at: Moment.epoch() + 1m * m, level: leak * m + 1000 * (60 * m % 907), counts: [] }
   })
 
-  View(kept, positions, Run { start: 0, end: kept.size })
+  View(floor.find(kept, [Run { start: 0, end: kept.size }])[0], positions)
 }
 
 test "only a blackout can feign a leak" {

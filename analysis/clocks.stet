@@ -4,6 +4,7 @@ import math
 import ./input { Reading }
 import ./outline { Outline }
 import ./pace { Pace }
+import ./trace { find_longest }
 
 // Start-up is this part of the longest run.
 const start_up_part = 0.125
@@ -35,7 +36,7 @@ pub fn by_garbage(outlines: [Outline]) -> Progress? {
 // Goes by the calls of each group, apart from any that mostly ran at start-up. Unless the fit found
 // a leak, what came with those calls is taken for a cache.
 pub fn by_calls(outlines: [Outline], readings: [Reading], groups: [List<Size>]) -> List<Progress> {
-  longest = outlines.max_by(each => each.trace.seconds()) else return []
+  longest = outlines[find_longest(outlines.map(each => each.trace)) else return []]
   at_start_up = outlines.map(each => {
     end = each.trace.clock().partition_point(age => age <= start_up_part * longest.trace.seconds())
     calls_over(readings[each.run.start..each.run.start + end], groups)

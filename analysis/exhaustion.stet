@@ -18,7 +18,7 @@ data Stay { run: Size, first: Size, last: Size, seconds: F64, ends_the_run: Bool
 
 // This is none unless some run's floor rose to the limit.
 pub fn find(readings: [Reading], floors: [Floor], limit: Level) -> Exhaustion? {
-  traces = floors.map(each => Trace(readings, each.run))
+  traces = floor.traces_of(floors)
   all = List.filled_by(floors.size, i => i).flat_map(i => {
     stays(readings[floors[i].run.start..floors[i].run.end], i, limit)
   })

@@ -1,8 +1,8 @@
 // Finds the floor of each run: the readings that show what the gauge never gave back.
 
-import ./input { Level, Reading }
+import ./input { Reading }
 import ./runs { Run }
-import ./trace { cycle_lengths, troughs_in }
+import ./trace { Trace, cycle_lengths }
 
 // With this many cycles, their troughs are enough to follow the floor, however shallow they are.
 pub const many_cycles = 16
@@ -12,19 +12,27 @@ const falling_stretches = 8
 
 pub data Floor {
   run: Run,
+  trace: Frozen<Trace>,
   // Positions in the list of readings, in order.
   low_points: List<Size>,
   // How many more there would have been, if the gauge hadn't gone lower afterward.
   undercut: Int,
   // Whether the gauge came down, and never settled higher again in the second half.
   has_fallen: Bool,
-} where not low_points.is_empty()
+} where not low_points.is_empty() and trace.size() == run.end - run.start
 
 pub spec fn Floor.is_within_run(self) -> Bool {
   every low in @low_points { @run.start <= low < @run.end }
 }
 
 pub fn Floor.last_low(self) -> Size { @low_points[@low_points.size - 1] }
+
+// The same floor with other low points, which are given as positions in its trace.
+pub fn Floor.with_lows(self, lows: [Size]) -> Floor {
+  Floor { ..self, low_points: lows.map(low => @run.start + low) }
+}
+
+pub fn traces_of(floors: [Floor]) -> List<Frozen<Trace>> { floors.map(floor => floor.trace) }
 
 // How far the gauge got above a low point, in a stretch of `length` readings that began there.
 pub data Climb { from: Size, length: Int, height: Int }
@@ -79,7 +87,8 @@ pub fn find(readings: [Reading], runs: [Run]) -> List<Floor> {
   claim result.size == runs.size and every i, floor in result { floor.run == runs[i] }
   claim every floor in result { floor.is_within_run() }
 
-  drafts = runs.map(run => draft(readings[run.start..run.end].map(reading => reading.level)))
+  traces = runs.map(run => Frozen.of(Trace(readings, run)))
+  drafts = traces.map(each => draft(each))
 
   // A short run may end before its first collection, so the other runs say how long one can take.
   longest_excursion = drafts.map(each => each.longest_excursion).max() else 0
@@ -97,6 +106,7 @@ pub fn find(readings: [Reading], runs: [Run]) -> List<Floor> {
     lows = without_unfinished_cycle(drafts[i].lows, run.end - run.start, cycle)
     floors.push(Floor {
       run,
+      trace: traces[i],
       low_points: lows.map(low => run.start + low),
       undercut: drafts[i].undercut,
       has_fallen: drafts[i].has_fallen,
@@ -106,13 +116,17 @@ pub fn find(readings: [Reading], runs: [Run]) -> List<Floor> {
   floors
 }
 
-fn draft(levels: [Level]) -> Draft {
-  claim every low in result.lows { low < levels.size }
+fn draft(trace: Trace) -> Draft {
+  claim every low in result.lows { low < trace.size() }
 
-  bottoms = troughs_in(levels)
-  has_cycles = is_cycling(levels, bottoms)
-  candidates: List<Size> = if has_cycles { bottoms } else { List.filled_by(levels.size, i => i) }
-  settled = candidates.map(at => levels[at])
+  has_cycles = is_cycling(trace)
+  candidates: List<Size> = if has_cycles {
+    trace.troughs
+  } else {
+    List.filled_by(trace.size(), i => i)
+  }
+
+  settled = trace.heights_at(candidates)
   is_kept = never_undercut(settled)
 
   var lows = List<Size>(), longest_excursion = 0
@@ -136,41 +150,42 @@ fn draft(levels: [Level]) -> Draft {
 
 // A gauge that mostly just climbs, as a count of handles may, is its own floor. Its few dips would
 // give too few low points.
-fn is_cycling(levels: [Level], bottoms: [Size]) -> Bool {
-  [first, .., last] = bottoms else return false
-  if (last - first) * 3 < levels.size { return false }
+fn is_cycling(trace: Trace) -> Bool {
+  [first, .., last] = trace.troughs else return false
+  if (last - first) * 3 < trace.size() { return false }
+  if trace.troughs.size >= many_cycles { return true }
 
   var gained = 0.0, given_back = 0.0
-  for i in 1..levels.size {
-    change = F64(levels[i] - levels[i - 1])
+  for i in 1..trace.size() {
+    change = F64(trace.rise(i - 1, i))
     if change > 0 { gained += change } else { given_back -= change }
   }
 
-  bottoms.size >= many_cycles or given_back >= gained / 10
+  given_back >= gained / 10
 }
 
-// Says which levels the gauge never went far below afterward. This drops the troughs of minor
+// Says which heights the gauge never went far below afterward. This drops the troughs of minor
 // collections, which climb until a major one clears them. Dips of the size of the noise don't
-// count, since keeping only the levels that are never undercut would turn noise into a rise.
-fn never_undercut(levels: [Level]) -> List<Bool> {
-  allowance = 4 * typical_bend(levels)  // For normal noise, this is over six standard deviations.
-  var is_kept = List.filled(levels.size, true), lowest_later = Int.max_value()
-  for i, level in reverse levels {
-    lowest_later = min(lowest_later, level)
+// count, since keeping only the heights that are never undercut would turn noise into a rise.
+fn never_undercut(heights: [Int]) -> List<Bool> {
+  allowance = 4 * typical_bend(heights)  // For normal noise, this is over six standard deviations.
+  var is_kept = List.filled(heights.size, true), lowest_later = Int.max_value()
+  for i, height in reverse heights {
+    lowest_later = min(lowest_later, height)
 
     // The start of a climb that's dropped goes with it, though it's within the allowance.
-    leads_up = level > lowest_later and not is_kept[i + 1] and i > 0 and levels[i - 1] < level
-    is_kept[i] = F64(level - lowest_later) <= allowance and not leads_up
+    leads_up = height > lowest_later and not is_kept[i + 1] and i > 0 and heights[i - 1] < height
+    is_kept[i] = F64(height - lowest_later) <= allowance and not leads_up
   }
 
   is_kept
 }
 
 // The median change of slope, which measures noise and ignores both a trend and rare collections.
-pub fn typical_bend(levels: [Int]) -> F64 {
-  if levels.size < 3 { return 0 }
-  var bends = List.filled_by(levels.size - 2, i => {
-    (F64(levels[i + 2] - levels[i + 1]) - F64(levels[i + 1] - levels[i])).abs()
+pub fn typical_bend(heights: [Int]) -> F64 {
+  if heights.size < 3 { return 0 }
+  var bends = List.filled_by(heights.size - 2, i => {
+    (F64(heights[i + 2] - heights[i + 1]) - F64(heights[i + 1] - heights[i])).abs()
   })
 
   bends.sort_by(bend => bend)
@@ -179,22 +194,22 @@ pub fn typical_bend(levels: [Int]) -> F64 {
 
 // The two ends alone don't show a fall, since start-up may have a spike, and a crash leaves a low
 // reading.
-fn has_fallen(levels: [Level]) -> Bool {
-  late = stretches(levels[levels.size / 2..])
+fn has_fallen(heights: [Int]) -> Bool {
+  late = stretches(heights[heights.size / 2..])
   if any i in 1..late.size { late[i].top > late[i - 1].top } { return false }
 
   // After a warm-up the gauge may never get back to where it began, so a long fall will do instead.
-  levels.last() == levels.min()
+  heights.last() == heights.min()
     or (late.size == falling_stretches
       and every i in 1..late.size { late[i].bottom < late[i - 1].bottom })
 }
 
-data Stretch { bottom: Level, top: Level }
+data Stretch { bottom: Int, top: Int }
 
-fn stretches(levels: [Level]) -> List<Stretch> {
-  count = min(falling_stretches, levels.size)
+fn stretches(heights: [Int]) -> List<Stretch> {
+  count = min(falling_stretches, heights.size)
   List.filled_by(count, i => {
-    own = levels[i * levels.size / count..(i + 1) * levels.size / count].sorted()
+    own = heights[i * heights.size / count..(i + 1) * heights.size / count].sorted()
     Stretch { bottom: own[0], top: own[own.size - 1] }
   })
 }

@@ -5,6 +5,7 @@ import ./input { Level, Reading }
 import ./least_squares { System }
 import ./model { clear_evidence }
 import ./pace { Leakage, Pace }
+import ./trace { find_longest }
 
 // Both times count from the last reading, and suppose the test's average workload and no restart.
 // If the leak has sped up, they go by its latest pace.
@@ -23,7 +24,7 @@ pub fn until(
   floors: [Floor],
 ) -> Forecast {
   last = floors.last() else panic("a rate was measured in some run")
-  longest = floors.max_by(floor => age(readings, floor, floor.run.end - 1)) else last
+  longest = floors[find_longest(floor.traces_of(floors)) else panic("there is a last run")]
 
   // A process that was just restarted hasn't yet warmed up or shown its peaks, but an older one
   // has.

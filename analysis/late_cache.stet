@@ -16,7 +16,7 @@ const level_parts = [0.2, 0.25, 0.3, 0.4]
 
 // The runs that some of the growth was measured in, though their floors have stopped rising.
 pub fn filled_runs(growth: Growth, readings: [Reading], floors: [Floor]) -> Set<Run> {
-  level = outline.find(readings, floors, []).filter(each => not level_tails(each).is_empty())
+  level = outline.find(floors, []).filter(each => not level_tails(each).is_empty())
   if level.is_empty() { return Set() }
 
   outlines = Map.of(level, each => (each.run, each))

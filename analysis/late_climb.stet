@@ -4,8 +4,6 @@
 // cycle. So this goes by all of the readings, and takes the lowest in each block of them. Short
 // blocks show a climb that has only just begun, and long ones see past minor collections and bumps.
 
-import ./input { Reading }
-import ./runs { Run }
 import ./trace { Trace, cycle_lengths, find_longest, percentile }
 
 // The floor has to rise by this many times as much as it could by chance.
@@ -17,8 +15,7 @@ const warm_up_leeway = 1.5
 // The longest run is divided into at least this many blocks, unless it has fewer cycles.
 const fewest_blocks = 6
 
-pub fn is_in_any(readings: [Reading], runs: [Run]) -> Bool {
-  traces = runs.map(run => Trace(readings, run))
+pub fn is_in_any(traces: [Frozen<Trace>]) -> Bool {
   longest = find_longest(traces) else return false
   scales = traces.map(each => Scale(each))
 

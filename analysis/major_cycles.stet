@@ -42,33 +42,30 @@ data Course { troughs: List<Size>, lows: List<Size> } where not lows.is_empty()
 fn Course.last_low(self) -> Size { @lows[@lows.size - 1] }
 
 // Runs are compared by their traces, so only by how far each rose or fell within itself.
-pub fn find(readings: [Reading], floors: [Floor]) -> MajorCycles {
+pub fn find(floors: [Floor]) -> MajorCycles {
   claim every major in result.floors {
     major.is_within_run() and any each in floors { each.run == major.run }
   }
 
-  traces = floors.map(each => Trace(readings, each.run))
+  traces = floor.traces_of(floors)
   (courses, rise) = follow(traces)
-  majors = List.filled_by(floors.size, i => {
-    Floor { ..floors[i], low_points: courses[i].lows.map(low => floors[i].run.start + low) }
-  })
-
+  majors = List.filled_by(floors.size, i => floors[i].with_lows(courses[i].lows))
   open = List.filled_by(floors.size, i => i).filter(i => ends_mid_cycle(traces[i], courses[i]))
   open_cycles = Map.of(open, i => (majors[i].run, majors[i].last_low()))
   MajorCycles { floors: majors, rise, open_cycles }
 }
 
 // No jump at a restart, in level or in time, can change what's found.
-pub proof fn ignores_jumps(a: [Reading], b: [Reading], floors: [Floor]) {
-  require every each in floors { is_moved(a, b, each.run) }
-  claim if find(a, floors) returns one {
-    if find(b, floors) returns other { one == other }
+pub proof fn ignores_jumps(a: [Reading], b: [Reading], runs: [Run]) {
+  require every run in runs { is_moved(a, b, run) }
+  claim if find(floor.find(a, runs)) returns one {
+    if find(floor.find(b, runs)) returns other { one == other }
   }
 
-  prove floors.map(each => Trace(a, each.run)) == floors.map(each => Trace(b, each.run))
+  prove runs.map(run => Frozen.of(Trace(a, run))) == runs.map(run => Frozen.of(Trace(b, run)))
 }
 
-fn follow(traces: [Trace]) -> (List<Course>, Rise) {
+fn follow(traces: [Frozen<Trace>]) -> (List<Course>, Rise) {
   claim result.0.size == traces.size
   claim every i, course in result.0 {
     every low in course.lows { low == 0 or low < traces[i].size() }

@@ -5,7 +5,6 @@
 // fits nothing, and asks whether the troughs keep coming back down to one floor.
 
 import ./floor { Floor }
-import ./input { Reading }
 import ./trace { Moves, Trace, large, percentile }
 
 const fewest_troughs = 16
@@ -18,8 +17,8 @@ pub data Settled {
 }
 
 // This is none unless each run keeps coming back to its floor, or is too short to show that.
-pub fn find(readings: [Reading], floors: [Floor]) -> Settled? {
-  traces = floors.map(each => Trace(readings, each.run))
+pub fn find(floors: [Floor]) -> Settled? {
+  traces = floor.traces_of(floors)
 
   // Everything here counts readings and not time, so the longest run is the one with the most.
   longest = try traces.max_by(each => each.size())
@@ -36,9 +35,8 @@ pub fn find(readings: [Reading], floors: [Floor]) -> Settled? {
     }
   }
 
-  with_troughs = List.filled_by(floors.size, i => {
-    lows: List<Size> = traces[i].troughs.map(at => floors[i].run.start + at)
-    if lows.is_empty() { floors[i] } else { Floor { ..floors[i], low_points: lows } }
+  with_troughs = floors.map(each => {
+    if each.trace.troughs.is_empty() { each } else { each.with_lows(each.trace.troughs) }
   })
 
   Settled { floors: with_troughs, has_warmed_up }

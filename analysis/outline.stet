@@ -17,7 +17,7 @@ const fewest_troughs = 8
 
 pub data Outline {
   run: Run,
-  trace: Trace,
+  trace: Frozen<Trace>,
   // Positions in the trace, in order.
   lows: List<Size>,
   // How far one of them may be above the floor.
@@ -43,15 +43,15 @@ pub fn Outline.rise_around(self, from_age: F64, to_age: F64) -> F64 {
 }
 
 // One outline for each run that took any time.
-pub fn find(readings: [Reading], floors: [Floor], runaways: [Run]) -> List<Outline> {
+pub fn find(floors: [Floor], runaways: [Run]) -> List<Outline> {
   floors
-    .map(each => Outline(readings, each, runaways.has(each.run)))
+    .map(each => Outline(each, runaways.has(each.run)))
     .filter(each => takes_time(each.trace, each.lows))
 }
 
-fn Outline.new(readings: [Reading], known: Floor, is_runaway: Bool) -> Outline {
+fn Outline.new(known: Floor, is_runaway: Bool) -> Outline {
   run = known.run
-  trace = Trace(readings, run)
+  trace = known.trace
   troughs = trace.troughs
   freed = if troughs.size < many_cycles { List.filled(trace.size(), 0.0) } else { trace.freed() }
 
@@ -164,9 +164,7 @@ fn timing(troughs: [Size]) -> Timing {
 // as the usual one.
 pub fn runaways(readings: [Reading], floors: [Floor]) -> List<Run> {
   sawtooths = floors.map(each => {
-    troughs = Trace(readings, each.run).troughs
-    lows: List<Size> = troughs.map(at => each.run.start + at)
-    Floor { ..each, low_points: if lows.is_empty() { [each.run.start] } else { lows } }
+    each.with_lows(if each.trace.troughs.is_empty() { [0] } else { each.trace.troughs })
   })
 
   cycles = sawtooths.flat_map(each => each.cycles(readings))

@@ -28,7 +28,7 @@ pub fn find(
   claim if judgment.trend is not :growing(_) { result.least == 0 }
 
   runaways = outline.runaways(readings, judgment.floors)
-  outlines = outline.find(readings, judgment.floors, runaways)
+  outlines = outline.find(judgment.floors, runaways)
   if judgment.measured() is :growing(_) {
     found = of_leak(readings, outlines, leakage, judgment.exhaustion?.pace else 0)
 

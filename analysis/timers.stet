@@ -5,8 +5,8 @@
 // them, though never by more than the gauge climbs between two readings. They also rise if the
 // readings get further apart.
 
+import ./floor { Floor }
 import ./growth { Growth }
-import ./input { Reading }
 import ./model { sum_at }
 import ./trace { Trace, large, percentile }
 
@@ -17,12 +17,13 @@ const gaps_per_pace = 9
 const creep_margin = 1.5
 
 // Whether most of the growth could be that creep, which has nothing to do with the operations.
-pub fn could_feign(growth: Growth, readings: [Reading]) -> Bool {
+pub fn could_feign(growth: Growth, floors: [Floor]) -> Bool {
+  traces = Map.of(floors, each => (each.run, each.trace))
   leaked = growth.leaked()
   var feigned = 0.0
   for own in growth.model.runs() {
     first = growth.model.steps[own[0]]
-    trace = Trace(readings, first.run)
+    trace = traces.get(first.run) else panic("each run has a floor")
     ends = [first.from] + own.map(step => growth.model.steps[step].to)
     lows: List<Size> = ends.map(at => at - first.run.start)
     gained = sum_at(leaked, own)

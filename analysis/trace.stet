@@ -1,5 +1,5 @@
 // One run's readings, with nothing that would place them against another run's, and the measures
-// that are taken of them.
+// that are taken of them. floor.find makes each trace once, and all the later steps share it.
 
 import ./input { Reading }
 import ./runs { Run }
@@ -48,10 +48,11 @@ pub fn Trace.age(self, at: Size) -> F64 { @ages[at].float_seconds() }
 pub fn Trace.clock(self) -> List<F64> { @ages.map(age => age.float_seconds()) }
 
 // How long the run lasted.
-pub fn Trace.seconds(self) -> F64 { @age(@size() - 1) }
+fn Trace.length(self) -> Duration { @ages[@size() - 1] }
+pub fn Trace.seconds(self) -> F64 { @length().float_seconds() }
 
 // Which of some runs lasted longest.
-pub fn find_longest(traces: [Trace]) -> Size? { traces.find_max_by(each => each.seconds()) }
+pub fn find_longest(traces: [Frozen<Trace>]) -> Size? { traces.find_max_by(each => each.length()) }
 
 pub fn Trace.rise(self, from: Size, to: Size) -> Int { @heights[to] - @heights[from] }
 

@@ -45,7 +45,7 @@ pub fn estimate(
 
   model = Model(groups, fine)
   findings = look_for_growth(readings, floors, groups, model, evidence_needed)
-  leaks = findings.filter(each => not each.is_one_off() and not timers.could_feign(each, readings))
+  leaks = findings.filter(each => not each.is_one_off() and not timers.could_feign(each, floors))
   if leaks.max_by(each => each.evidence) is some(clearest) { return :growing(clearest) }
 
   if not findings.is_empty() { return :undecided(:unclear_growth) }

@@ -64,13 +64,13 @@ pub fn judge(
   judgment = drop_false_rises(judgment, readings, floors, groups)
 
   // 4. Two timers may make a pass of filling or undecided. Only this and step 1 give a pass.
-  judgment = allow_for_timers(judgment, readings)
+  judgment = allow_for_timers(judgment)
 
   // 5. A climb at the end of a run makes a pass undecided.
   judgment = check_endings(judgment, readings)
 
   // 6. Blackouts make a leak or a pass undecided, if they could have brought it about.
-  judgment = check_blackouts(judgment, readings, positions)
+  judgment = check_blackouts(judgment, positions)
 
   // 7. A floor that rose to the limit makes anything undecided, but for a leak whose way there can
   // be measured.
@@ -86,7 +86,7 @@ fn fit_low_points(readings: [Reading], floors: [Floor], groups: [List<Size>]) ->
 // The major cycles may show a leak that the low points hid, and while they rise, nothing passes.
 // They may also show that a seeming leak is only minor troughs, which a major collection clears.
 fn check_major_cycles(take first: Judgment, readings: [Reading], groups: [List<Size>]) -> Judgment {
-  majors = major_cycles.find(readings, first.floors)
+  majors = major_cycles.find(first.floors)
   if first.trend is :growing(found) {
     is_minor = found.is_mostly_after(majors.open_cycles) or found.is_undone(readings, majors.floors)
     if not is_minor { return first }
@@ -160,9 +160,9 @@ fn rises_only_in(runs: Set<Run>, fitted: [Step]) -> Bool {
 }
 
 // Troughs that wander with two timers leave the fit in doubt, but may still show a level floor.
-fn allow_for_timers(take judgment: Judgment, readings: [Reading]) -> Judgment {
+fn allow_for_timers(take judgment: Judgment) -> Judgment {
   if judgment.trend is not :filling | :undecided(_) { return judgment }
-  settled = out_of_step.find(readings, judgment.floors) else return judgment
+  settled = out_of_step.find(judgment.floors) else return judgment
   Judgment {
     trend: if settled.has_warmed_up { :leveled_off } else { :steady },
     floors: settled.floors,
@@ -174,7 +174,7 @@ fn check_endings(take judgment: Judgment, readings: [Reading]) -> Judgment {
   if not judgment.trend.passes() { return judgment }
   if not outline.runaways(readings, judgment.floors).is_empty() {
     judgment.trend = :undecided(:unfinished_cycle)
-  } else if late_climb.is_in_any(readings, judgment.floors.map(floor => floor.run)) {
+  } else if late_climb.is_in_any(floor.traces_of(judgment.floors)) {
     judgment.trend = :undecided(:still_climbing)
   }
 
@@ -182,9 +182,9 @@ fn check_endings(take judgment: Judgment, readings: [Reading]) -> Judgment {
 }
 
 // Growth that points to an operation is real, whatever the blackouts hid.
-fn check_blackouts(take judgment: Judgment, readings: [Reading], positions: [Size]?) -> Judgment {
+fn check_blackouts(take judgment: Judgment, positions: [Size]?) -> Judgment {
   kept_at = positions else return judgment
-  views = judgment.floors.map(floor => View(readings, kept_at, floor.run))
+  views = judgment.floors.map(floor => View(floor, kept_at))
   is_in_doubt = match judgment.trend {
     :growing(growth) =>
       blind_spots.could_feign_leak(views) and not blame.points_to_operations(growth)
