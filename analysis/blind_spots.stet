@@ -1,23 +1,23 @@
-// Says whether a verdict could be down to what the blackouts hid.
+// Looks at a run between its blackouts, and says whether they could have hidden a leak. Whether
+// they could have feigned one is up to timers/withdraw_leak.stet.
 //
 // The reading after a blackout may be anywhere in its cycle, and looks like a trough if it's lower
 // than the one before. The cycles around it seem uneven, too. So this only goes by the troughs
 // whose falls were seen.
 
 import ./floor { Floor }
-import ./timers
 import ./trace { Trace, cycle_lengths, find_longest, large, troughs_in }
 
 // What one run shows between its blackouts.
 pub type View {
-  trace: Frozen<Trace>,
-  has_blackout: Bool = false,
+  pub readonly trace: Frozen<Trace>,
+  pub readonly has_blackout: Bool = false,
   // The troughs whose falls were seen, which aren't all of the trace's.
-  troughs: List<Size> = [],
+  pub readonly troughs: List<Size> = [],
   // How many readings each whole cycle had.
-  cycle_lengths: List<Int> = [],
+  pub readonly cycle_lengths: List<Int> = [],
   // The climbs from one reading to the next, but for those across a blackout.
-  climbs: List<Int> = [],
+  pub readonly climbs: List<Int> = [],
 }
 
 // `positions` says where each of the kept readings is in the caller's list.
@@ -36,33 +36,13 @@ pub fn View.new(floor: Floor, positions: [Size]) -> View {
   view
 }
 
-fn longest_of(views: [View]) -> read View? {
+pub fn longest_of(views: [View]) -> read View? {
   views[try find_longest(views.map(view => view.trace))]
 }
 
 // The troughs that come after some eighths of the run's readings.
-fn View.troughs_after(self, eighths: Int) -> List<Size> {
+pub fn View.troughs_after(self, eighths: Int) -> List<Size> {
   @troughs.filter(at => at * 8 >= @trace.size() * eighths)
-}
-
-// Whether the troughs only crept as two timers would take them. A shorter run may have too few.
-pub fn could_feign_leak(views: [View]) -> Bool {
-  longest = longest_of(views) else return false
-  views.any(view => view.has_blackout)
-    and longest.only_creeps()
-    and views.all(view => view.troughs.size < 3 or view.only_creeps())
-}
-
-// The first quarter is left out as warm-up, and so is a quarter of what two timers could feign.
-fn View.only_creeps(self) -> Bool {
-  settled = @troughs_after(2)
-  [lowest, .., highest] = settled.sorted_by(at => @trace.heights[at]) else return false
-
-  // A few dips that are close together say nothing about the rest of a climb.
-  spans_the_run = settled.size > @troughs_after(4).size and not @troughs_after(6).is_empty()
-  spans_the_run
-    and timers.may_drift(@trace.heights_at(@troughs), @cycle_lengths)
-    and F64(@trace.rise(lowest, highest)) <= 0.75 * timers.most_creep(@climbs)
 }
 
 // Whether the longest run's floor was clearly rising to the end. A shorter one may be warming up.

@@ -1,5 +1,6 @@
 import ./input { Reading }
 import ./runs { Run }
+import ./timers/withdraw_leak { could_feign_in_blackouts }
 
 // One run on a timer, which leaks `leak` a minute and misses `missed` readings in each hour.
 fn view_of(minutes: Size, leak: Int, missed: Int) -> View {
@@ -13,13 +14,13 @@ fn view_of(minutes: Size, leak: Int, missed: Int) -> View {
 }
 
 test "only a blackout can feign a leak" {
-  expect could_feign_leak([view_of(1440, 0, 5)])
-  expect not could_feign_leak([view_of(1440, 0, 0)])
+  expect could_feign_in_blackouts([view_of(1440, 0, 5)])
+  expect not could_feign_in_blackouts([view_of(1440, 0, 0)])
 }
 
 test "a level run with blackouts doesn't excuse another's leak" {
-  expect could_feign_leak([view_of(1440, 0, 5), view_of(each(10, 600), 0, 0)])
-  expect not could_feign_leak([view_of(1440, 0, 5), view_of(600, 400, 0)])
+  expect could_feign_in_blackouts([view_of(1440, 0, 5), view_of(each(10, 600), 0, 0)])
+  expect not could_feign_in_blackouts([view_of(1440, 0, 5), view_of(600, 400, 0)])
 }
 
 test "only a blackout in the longest run can hide a leak" {

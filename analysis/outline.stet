@@ -7,6 +7,7 @@ import ./floor { Floor, many_cycles }
 import ./input { Reading }
 import ./runs { Run }
 import ./steps
+import ./timers/timing
 import ./trace { Trace, large, percentile }
 
 // More lows than this would cost time and add little.
@@ -71,7 +72,7 @@ fn Outline.new(known: Floor, is_runaway: Bool) -> Outline {
     trace,
     lows,
     scatter,
-    is_out_of_step: timing(late) is :out_of_step,
+    is_out_of_step: timing.of(late) is :out_of_step,
     sightings: max(troughs.size, low_points.size),
     freed,
   }
@@ -144,20 +145,7 @@ fn late_scatter(trace: Trace, start: Size, late: [Size]) -> F64 {
 
   garbage = F64(moves.scatter())
   seen = 3 * floor.typical_bend(trace.heights_at(late))
-  (if timing(late) is :uneven { min(garbage, seen) } else { garbage }) + 1
-}
-
-type Timing = uneven | in_step | out_of_step
-
-// Each cycle is compared with the next, since the timer may go by a load that changes.
-fn timing(troughs: [Size]) -> Timing {
-  if troughs.size < fewest_troughs { return :uneven }
-  differences = List.filled_by(troughs.size - 2, i => {
-    (troughs[i + 2] - 2 * troughs[i + 1] + troughs[i]).abs()
-  })
-
-  if percentile(differences, 80) > 1 { return :uneven }
-  if differences.all(difference => difference == 0) { :in_step } else { :out_of_step }
+  (if timing.of(late) is :uneven { min(garbage, seen) } else { garbage }) + 1
 }
 
 // The runs that end in a climb with no dips, which is twice as long as any cycle and twice as high

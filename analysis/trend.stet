@@ -7,7 +7,7 @@ import ./growth { Growth }
 import ./input { Reading }
 import ./model { Model, clear_evidence, slight_evidence, sum_at }
 import ./steps { Step }
-import ./timers
+import ./timers/withdraw_leak
 import ./trace { percentile }
 
 pub const fewest_steps = 4
@@ -45,7 +45,10 @@ pub fn estimate(
 
   model = Model(groups, fine)
   findings = look_for_growth(readings, floors, groups, model, evidence_needed)
-  leaks = findings.filter(each => not each.is_one_off() and not timers.could_feign(each, floors))
+
+  // Growth is no leak if it came in one step, or if two timers could have feigned it.
+  leaks =
+    findings.filter(each => not each.is_one_off() and not withdraw_leak.could_feign(each, floors))
   if leaks.max_by(each => each.evidence) is some(clearest) { return :growing(clearest) }
 
   if not findings.is_empty() { return :undecided(:unclear_growth) }

@@ -11,7 +11,8 @@ import ./late_cache
 import ./late_climb
 import ./major_cycles
 import ./model { Model, clear_evidence, slight_evidence }
-import ./out_of_step
+import ./timers/grant_pass
+import ./timers/withdraw_leak
 import ./outline
 import ./runs { Run }
 import ./steps { Step }
@@ -162,7 +163,7 @@ fn rises_only_in(runs: Set<Run>, fitted: [Step]) -> Bool {
 // Troughs that wander with two timers leave the fit in doubt, but may still show a level floor.
 fn allow_for_timers(take judgment: Judgment) -> Judgment {
   if judgment.trend is not :filling | :undecided(_) { return judgment }
-  settled = out_of_step.find(judgment.floors) else return judgment
+  settled = grant_pass.find(judgment.floors) else return judgment
   Judgment {
     trend: if settled.has_warmed_up { :leveled_off } else { :steady },
     floors: settled.floors,
@@ -187,7 +188,7 @@ fn check_blackouts(take judgment: Judgment, positions: [Size]?) -> Judgment {
   views = judgment.floors.map(floor => View(floor, kept_at))
   is_in_doubt = match judgment.trend {
     :growing(growth) =>
-      blind_spots.could_feign_leak(views) and not blame.points_to_operations(growth)
+      withdraw_leak.could_feign_in_blackouts(views) and not blame.points_to_operations(growth)
     :steady | :leveled_off => blind_spots.could_hide_leak(views)
     :filling | :undecided(_) => false
   }

@@ -1,11 +1,12 @@
-// Recognizes a floor that stays put while the readings are out of step with timed collections.
+// Grants a pass to a floor that stays put while its readings and collections are on two timers.
 //
-// Each trough is then above the floor by whatever the gauge climbed before it was read. That goes
-// in a pattern, which undercuts most of the low points and which no fit takes for noise. So this
-// fits nothing, and asks whether the troughs keep coming back down to one floor.
+// Each trough is then above the floor by whatever the gauge climbed before it was read, as
+// timing.stet explains. That goes in a pattern, which undercuts most of the low points and which no
+// fit takes for noise. So this fits nothing, and asks whether the troughs keep coming back down to
+// one floor.
 
-import ./floor { Floor }
-import ./trace { Moves, Trace, large, percentile }
+import ../floor { Floor }
+import ../trace { Moves, Trace, large, percentile }
 
 const fewest_troughs = 16
 
