@@ -37,10 +37,6 @@ pub fn traces_of(floors: [Floor]) -> List<Frozen<Trace>> { floors.map(floor => f
 // How far the gauge got above a low point, in a stretch of `length` readings that began there.
 pub data Climb { from: Size, length: Int, height: Int }
 
-pub fn Climb.dwarfs(self, longest_cycle: Int, usual_height: Int) -> Bool {
-  @length > 2 * longest_cycle and @height / 2 > usual_height
-}
-
 // The climb to the peak of each cycle, from one low point to the next.
 pub fn Floor.cycles(self, readings: [Reading]) -> List<Climb> {
   List.filled_by(@low_points.size - 1, i => {

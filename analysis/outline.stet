@@ -4,7 +4,6 @@
 // leave out troughs that crept down with two timers, and either could hide a leak.
 
 import ./floor { Floor, many_cycles }
-import ./input { Reading }
 import ./runs { Run }
 import ./steps
 import ./timers/timing
@@ -146,19 +145,4 @@ fn late_scatter(trace: Trace, start: Size, late: [Size]) -> F64 {
   garbage = F64(moves.scatter())
   seen = 3 * floor.typical_bend(trace.heights_at(late))
   (if timing.of(late) is :uneven { min(garbage, seen) } else { garbage }) + 1
-}
-
-// The runs that end in a climb with no dips, which is twice as long as any cycle and twice as high
-// as the usual one.
-pub fn runaways(readings: [Reading], floors: [Floor]) -> List<Run> {
-  sawtooths = floors.map(each => {
-    each.with_lows(if each.trace.troughs.is_empty() { [0] } else { each.trace.troughs })
-  })
-
-  cycles = sawtooths.flat_map(each => each.cycles(readings))
-  longest = cycles.map(cycle => cycle.length).max() else return []
-  usual_height = percentile(cycles.map(cycle => cycle.height), 50)
-  sawtooths
-    .filter(each => each.last_climb(readings).dwarfs(longest, usual_height))
-    .map(each => each.run)
 }

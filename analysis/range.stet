@@ -4,6 +4,7 @@ import ./clocks { Progress }
 import ./input { Reading }
 import ./outline { Outline }
 import ./pace { Leakage }
+import ./runaway
 import ./runs { Run }
 import ./stretch
 import ./trend { fewest_steps }
@@ -27,7 +28,7 @@ pub fn find(
 ) -> Range {
   claim if judgment.trend is not :growing(_) { result.least == 0 }
 
-  runaways = outline.runaways(readings, judgment.floors)
+  runaways = runaway.after_troughs(readings, judgment.floors)
   outlines = outline.find(judgment.floors, runaways)
   if judgment.measured() is :growing(_) {
     found = of_leak(readings, outlines, leakage, judgment.exhaustion?.pace else 0)

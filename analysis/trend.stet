@@ -6,9 +6,9 @@ import ./floor { Floor }
 import ./growth { Growth }
 import ./input { Reading }
 import ./model { Model, clear_evidence, slight_evidence, sum_at }
+import ./runaway
 import ./steps { Step }
 import ./timers/withdraw_leak
-import ./trace { percentile }
 
 pub const fewest_steps = 4
 
@@ -137,11 +137,5 @@ fn has_long_unfinished_cycles(readings: [Reading], floors: [Floor]) -> Bool {
 
   // A falling floor has too few low points to show its cycles.
   if is_falling(readings, floors) { return floors.any(floor => floor.ends_highest(readings)) }
-
-  finished = floors.flat_map(floor => floor.cycles(readings))
-  longest = finished.map(cycle => cycle.length).max() else return false
-
-  // The highest cycle is no guide, since start-up may have a spike.
-  usual_height = percentile(finished.map(cycle => cycle.height), 50)
-  climbs.any(climb => climb.dwarfs(longest, usual_height))
+  not runaway.after_low_points(readings, floors).is_empty()
 }

@@ -13,7 +13,7 @@ import ./major_cycles
 import ./model { Model, clear_evidence, slight_evidence }
 import ./timers/grant_pass
 import ./timers/withdraw_leak
-import ./outline
+import ./runaway
 import ./runs { Run }
 import ./steps { Step }
 import ./trend { Trend }
@@ -173,7 +173,7 @@ fn allow_for_timers(take judgment: Judgment) -> Judgment {
 // However level the low points were, nothing passes if some run was climbing when it ended.
 fn check_endings(take judgment: Judgment, readings: [Reading]) -> Judgment {
   if not judgment.trend.passes() { return judgment }
-  if not outline.runaways(readings, judgment.floors).is_empty() {
+  if not runaway.after_troughs(readings, judgment.floors).is_empty() {
     judgment.trend = :undecided(:unfinished_cycle)
   } else if late_climb.is_in_any(floor.traces_of(judgment.floors)) {
     judgment.trend = :undecided(:still_climbing)
