@@ -82,8 +82,8 @@ pub data Report {
   // Operations that always ran in the same proportion share a group. Any other that ran is alone.
   groups: List<List<Text>>,
   range: Range = Range {},
-  // How soon after the last kept reading the peaks could reach the limit, if the floor gained the
-  // most. This is none if there's no limit or no most.
+  // How soon the peaks could reach the limit, if the floor gained the most. It counts from the last
+  // reading that's in no blackout or shutdown, and is none if there's no limit or no most.
   safe_time: Duration? = none,
   // The time from each run's first reading to its last.
   run_lengths: List<Duration> = [],
@@ -145,8 +145,8 @@ pub fn analyze(
 
   // A gauge that returns to its floor is never called a leak.
   claim if succeeds and result.verdict is :leak(_) {
-    judged_runs = runs.without_shutdowns(readings, result.runs)
-    any run in judged_runs { not cycles.counts_as_level(readings, judged_runs, run) }
+    live_runs = runs.without_shutdowns(readings, result.runs)
+    any run in live_runs { not cycles.counts_as_level(readings, live_runs, run) }
   }
 
   // Nor does a run that returns to its floor add to a leak in another.

@@ -15,19 +15,19 @@ fn report_on(
   input.check_readings(readings, operations.size)
 
   whole_runs = runs.split(readings, restarts)
-  lives = runs.without_shutdowns(readings, whole_runs)
-  prove every i, run in lives { run.spans_no_restart(readings, restarts) } by {
+  live_runs = runs.without_shutdowns(readings, whole_runs)
+  prove every i, run in live_runs { run.spans_no_restart(readings, restarts) } by {
     runs.shorter_is_unbroken(whole_runs[i], run, readings, restarts)
   }
 
-  counted = runs.counted(lives)
+  counted = runs.counted(live_runs)
   counts = input.counts_at(readings, counted, operations.size)
   alike = groups.find(counts)
   names = groups.named(alike, operations)
-  proof groups.named_rightly(alike, names, counts, counted, operations, readings, lives)
-  judgment = verdict.judge(readings, floor.find(readings, lives), alike, limit, positions)
-  prove floor.find(readings, lives).map(each => each.run) == lives
-  leakage = Leakage(judgment.measured(), readings, lives)
+  proof groups.named_rightly(alike, names, counts, counted, operations, readings, live_runs)
+  judgment = verdict.judge(readings, floor.find(readings, live_runs), alike, limit, positions)
+  prove floor.find(readings, live_runs).map(each => each.run) == live_runs
+  leakage = Leakage(judgment.measured(), readings, live_runs)
   gaining = range.find(readings, judgment, leakage, alike)
   Report {
     verdict: match judgment.trend {
@@ -44,7 +44,7 @@ fn report_on(
     range: gaining,
     safe_time: forecast.safe_time(limit, gaining.most, leakage, readings, judgment.floors),
     run_lengths: whole_runs.map(run => run.length(readings)),
-    uptimes: lives.map(run => run.length(readings)),
+    uptimes: live_runs.map(run => run.length(readings)),
   }
 }
 

@@ -29,7 +29,8 @@ pub type Outcome =
 
 pub data Budget { per_hour: F64, outcome: Outcome }
 
-pub fn outcome(range: Range, per_hour: F64, run_lengths: [Duration]) -> Outcome {
+// `uptimes` has the length of each run without its shutdown.
+pub fn outcome(range: Range, per_hour: F64, uptimes: [Duration]) -> Outcome {
   claim (result is :within) == (range.most is some(most) and most <= per_hour)
   claim (result is :over) == (range.least > per_hour)
 
@@ -40,12 +41,12 @@ pub fn outcome(range: Range, per_hour: F64, run_lengths: [Duration]) -> Outcome 
   // The range is taken to close in on the best guess, in proportion to the longest run's length.
   far_end = if per_hour >= range.best_guess { most } else { range.least }
   narrowing = (far_end - range.best_guess) / (per_hour - range.best_guess)
-  :unsettled(time_to_narrow(narrowing, run_lengths))
+  :unsettled(time_to_narrow(narrowing, uptimes))
 }
 
-fn time_to_narrow(narrowing: F64, run_lengths: [Duration]) -> Duration? {
-  longest = (try run_lengths.max()).float_seconds()
-  seconds = time_margin * narrowing * longest - (try run_lengths.last()).float_seconds()
-  so_far = math.sum_of(run_lengths, length => length.float_seconds())
+fn time_to_narrow(narrowing: F64, uptimes: [Duration]) -> Duration? {
+  longest = (try uptimes.max()).float_seconds()
+  seconds = time_margin * narrowing * longest - (try uptimes.last()).float_seconds()
+  so_far = math.sum_of(uptimes, length => length.float_seconds())
   if seconds <= longest_extension * so_far { max(1us, forecast.duration(seconds)) } else { none }
 }

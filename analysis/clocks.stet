@@ -39,12 +39,12 @@ pub fn by_calls(outlines: [Outline], readings: [Reading], groups: [List<Size>]) 
   longest = outlines[find_longest(outlines.map(each => each.trace)) else return []]
   at_start_up = outlines.map(each => {
     end = each.trace.clock().partition_point(age => age <= start_up_part * longest.trace.seconds())
-    calls_over(readings[each.run.start..each.run.start + end], groups)
+    group_calls(readings[each.run.start..each.run.start + end], groups)
   })
 
-  in_all = outlines.map(each => calls_over(readings[each.run.start..each.run.end], groups))
+  in_all = outlines.map(each => group_calls(readings[each.run.start..each.run.end], groups))
   in_legs = outlines.map(each => {
-    each.legs().map(((from, to)) => calls_over(readings[from..=to], groups))
+    each.legs().map(((from, to)) => group_calls(readings[from..=to], groups))
   })
 
   var found = List<Progress>()
@@ -61,7 +61,7 @@ pub fn by_calls(outlines: [Outline], readings: [Reading], groups: [List<Size>]) 
 fn seconds(outlines: [Outline]) -> F64 { math.sum_of(outlines, each => each.trace.seconds()) }
 
 // How often each group ran, from the first of some readings to the last.
-fn calls_over(readings: [Reading], groups: [List<Size>]) -> List<F64> {
+fn group_calls(readings: [Reading], groups: [List<Size>]) -> List<F64> {
   var calls = List.filled(groups.size, 0.0)
   for reading in readings[1..] {
     for i, group in groups { calls[i] += F64(reading.counts[group[0]]) }

@@ -55,10 +55,10 @@ spec fn has_no_cycle(run: [Reading]) -> Bool {
 
 // Whether a run is no evidence of a leak. Either it keeps its floor, or it has had no cycle yet,
 // and a run that's at least as long cycles on its floor.
-pub spec fn counts_as_level(readings: [Reading], runs: [Run], run: Run) -> Bool {
+pub spec fn counts_as_level(readings: [Reading], live_runs: [Run], run: Run) -> Bool {
   own = readings_of(readings, run)
   keeps_its_floor(own)
-    or (has_no_cycle(own) and any other in runs {
+    or (has_no_cycle(own) and any other in live_runs {
       others = readings_of(readings, other)
       others.size >= own.size and keeps_its_floor(others) and not only_falls(others)
     })
@@ -69,17 +69,19 @@ spec fn readings_of(readings: [Reading], run: Run) -> [Reading] {
 }
 
 // The runs in which a leak may be measured.
-pub fn runs_that_may_leak(readings: [Reading], runs: [Run]) -> Set<Run> {
-  require every run in runs { run.end <= readings.size }
-  claim every run in result { runs.has(run) and not counts_as_level(readings, runs, run) }
+pub fn runs_that_may_leak(readings: [Reading], live_runs: [Run]) -> Set<Run> {
+  require every run in live_runs { run.end <= readings.size }
+  claim every run in result {
+    live_runs.has(run) and not counts_as_level(readings, live_runs, run)
+  }
 
   var unsettled = List<Run>(), longest_cycling = 0
-  for i, run in runs {
+  for i, run in live_runs {
     invariant every each in unsettled {
-      runs.has(each) and not keeps_its_floor(readings_of(readings, each))
+      live_runs.has(each) and not keeps_its_floor(readings_of(readings, each))
     }
 
-    invariant every other in runs[..i] {
+    invariant every other in live_runs[..i] {
       others = readings_of(readings, other)
       if keeps_its_floor(others) and not only_falls(others) { others.size <= longest_cycling }
     }

@@ -7,8 +7,8 @@ import ./trace { Trace, cycle_lengths }
 // With this many cycles, their troughs are enough to follow the floor, however shallow they are.
 pub const many_cycles = 16
 
-// A fall is followed over this many stretches, which smooths out noise.
-const falling_stretches = 8
+// A fall is followed over this many bands, which smooths out noise.
+const falling_bands = 8
 
 pub data Floor {
   run: Run,
@@ -79,11 +79,11 @@ data Draft {
   has_fallen: Bool,
 }
 
-pub fn find(readings: [Reading], runs: [Run]) -> List<Floor> {
-  claim result.size == runs.size and every i, floor in result { floor.run == runs[i] }
+pub fn find(readings: [Reading], live_runs: [Run]) -> List<Floor> {
+  claim result.size == live_runs.size and every i, floor in result { floor.run == live_runs[i] }
   claim every floor in result { floor.is_within_run() }
 
-  traces = runs.map(run => Frozen.of(Trace(readings, run)))
+  traces = live_runs.map(run => Frozen.of(Trace(readings, run)))
   drafts = traces.map(each => draft(each))
 
   // A short run may end before its first collection, so the other runs say how long one can take.
@@ -92,7 +92,7 @@ pub fn find(readings: [Reading], runs: [Run]) -> List<Floor> {
     drafts.filter(each => each.has_cycles).map(each => widest_gap(each.lows)).max() else 0
 
   var floors = List<Floor>()
-  for i, run in runs {
+  for i, run in live_runs {
     cycle = if drafts[i].has_cycles {
       longest_excursion
     } else {
@@ -191,22 +191,23 @@ pub fn typical_bend(heights: [Int]) -> F64 {
 // The two ends alone don't show a fall, since start-up may have a spike, and a crash leaves a low
 // reading.
 fn has_fallen(heights: [Int]) -> Bool {
-  late = stretches(heights[heights.size / 2..])
+  late = bands(heights[heights.size / 2..])
   if any i in 1..late.size { late[i].top > late[i - 1].top } { return false }
 
   // After a warm-up the gauge may never get back to where it began, so a long fall will do instead.
   heights.last() == heights.min()
-    or (late.size == falling_stretches
+    or (late.size == falling_bands
       and every i in 1..late.size { late[i].bottom < late[i - 1].bottom })
 }
 
-data Stretch { bottom: Int, top: Int }
+// The lowest and the highest of some heights in a row.
+data Band { bottom: Int, top: Int }
 
-fn stretches(heights: [Int]) -> List<Stretch> {
-  count = min(falling_stretches, heights.size)
+fn bands(heights: [Int]) -> List<Band> {
+  count = min(falling_bands, heights.size)
   List.filled_by(count, i => {
     own = heights[i * heights.size / count..(i + 1) * heights.size / count].sorted()
-    Stretch { bottom: own[0], top: own[own.size - 1] }
+    Band { bottom: own[0], top: own[own.size - 1] }
   })
 }
 

@@ -7,8 +7,8 @@ import ./model { clear_evidence }
 import ./pace { Leakage, Pace }
 import ./trace { find_longest }
 
-// Both times count from the last reading, and suppose the test's average workload and no restart.
-// If the leak has sped up, they go by its latest pace.
+// Both times count from the last reading that's in no blackout or shutdown, and suppose the test's
+// average workload and no restart. If the leak has sped up, they go by its latest pace.
 pub data Forecast {
   // Until the peaks reach the limit. A resource with a hard limit, such as handles, runs out then.
   peaks_reach_limit: Duration,
@@ -37,7 +37,8 @@ pub fn until(
   }
 }
 
-// How soon the peaks could reach the limit if the floor gained the most.
+// How soon the peaks could reach the limit if the floor gained the most. It counts as a forecast
+// does, so from before any shutdown.
 pub fn safe_time(
   limit: Level?,
   most_per_hour: F64?,

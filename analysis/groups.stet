@@ -14,14 +14,14 @@ pub spec fn ever_ran(counts: [Count]) -> Bool {
   any count in counts { count > 0 }
 }
 
-spec fn ran(readings: [Reading], runs: [Run], a: Int) -> Bool {
-  any i in 0..readings.size { is_counted(runs, i) and readings[i].count(a) > 0 }
+spec fn ran(readings: [Reading], live_runs: [Run], a: Int) -> Bool {
+  any i in 0..readings.size { is_counted(live_runs, i) and readings[i].count(a) > 0 }
 }
 
-spec fn ran_in_proportion(readings: [Reading], runs: [Run], a: Int, b: Int) -> Bool {
+spec fn ran_in_proportion(readings: [Reading], live_runs: [Run], a: Int, b: Int) -> Bool {
   every i in 0..readings.size {
     every j in 0..readings.size {
-      if is_counted(runs, i) and is_counted(runs, j) {
+      if is_counted(live_runs, i) and is_counted(live_runs, j) {
         readings[i].count(a) * readings[j].count(b) == readings[j].count(a) * readings[i].count(b)
       }
     }
@@ -29,13 +29,19 @@ spec fn ran_in_proportion(readings: [Reading], runs: [Run], a: Int, b: Int) -> B
 }
 
 // Whether some names are of one operation, and all those that always ran in proportion to it.
-pub spec fn is_whole(names: [Text], operations: [Text], readings: [Reading], runs: [Run]) -> Bool {
+pub spec fn is_whole(
+  names: [Text],
+  operations: [Text],
+  readings: [Reading],
+  live_runs: [Run],
+) -> Bool {
   not names.is_empty()
     and (every name in names { operations.has(name) })
     and every a, name in operations {
       if names.has(name) {
         every b, other in operations {
-          names.has(other) == (ran(readings, runs, b) and ran_in_proportion(readings, runs, a, b))
+          names.has(other)
+            == (ran(readings, live_runs, b) and ran_in_proportion(readings, live_runs, a, b))
         }
       }
     }
@@ -46,12 +52,12 @@ pub spec fn is_grouping(
   groups: [List<Text>],
   operations: [Text],
   readings: [Reading],
-  runs: [Run],
+  live_runs: [Run],
 ) -> Bool {
   (every a, name in operations {
-    ran(readings, runs, a) == any group in groups { group.has(name) }
+    ran(readings, live_runs, a) == any group in groups { group.has(name) }
   })
-    and (every group in groups { is_whole(group, operations, readings, runs) })
+    and (every group in groups { is_whole(group, operations, readings, live_runs) })
     and every later in 0..groups.size {
       every earlier in 0..later {
         every name in groups[earlier] { not groups[later].has(name) }
@@ -71,10 +77,10 @@ pub proof fn named_rightly(
   positions: [Size],
   operations: [Text],
   readings: [Reading],
-  runs: [Run],
+  live_runs: [Run],
 ) {
   require input.are_distinct(operations), counts.size == operations.size
-  require every at: Size { positions.has(at) == is_counted(runs, at) }
+  require every at: Size { positions.has(at) == is_counted(live_runs, at) }
   require every at in positions { at < readings.size }
   require every operation, own in counts {
     own.size == positions.size
@@ -88,12 +94,12 @@ pub proof fn named_rightly(
   require every group in groups { not group.is_empty() and is_class(counts, group) }
   require are_disjoint(groups)
   require names == groups.map(group => group.map(operation => operations[operation]))
-  claim is_grouping(names, operations, readings, runs)
+  claim is_grouping(names, operations, readings, live_runs)
 
-  prove every a in 0..counts.size { ever_ran(counts[a]) == ran(readings, runs, a) }
+  prove every a in 0..counts.size { ever_ran(counts[a]) == ran(readings, live_runs, a) }
   prove every a in 0..counts.size {
     every b in 0..counts.size {
-      is_proportional(counts[a], counts[b]) == ran_in_proportion(readings, runs, a, b)
+      is_proportional(counts[a], counts[b]) == ran_in_proportion(readings, live_runs, a, b)
     }
   }
 

@@ -130,26 +130,26 @@ fn simplest_fit(model: Model, warm_ups: [Size], full: Fit) -> Fit {
 
 // The steps that hold the last quarter of the supposed leak: what the fit says leaked and warmed up
 // in them, and how far the floor rose apart from that warm-up.
-data Ending { leak: F64, warm_up: F64, rise: F64 }
+data LastQuarter { leak: F64, warm_up: F64, rise: F64 }
 
-fn Growth.ending(self) -> Ending {
+fn Growth.last_quarter(self) -> LastQuarter {
   leaked = @leaked()
-  late = @model.last_quarter(leaked)
-  warm_up = sum_at(@model.rises_from(@fit, @warm_ups), late)
-  Ending { leak: sum_at(leaked, late), warm_up, rise: sum_at(@model.rises, late) - warm_up }
+  own = @model.last_quarter_steps(leaked)
+  warm_up = sum_at(@model.rises_from(@fit, @warm_ups), own)
+  LastQuarter { leak: sum_at(leaked, own), warm_up, rise: sum_at(@model.rises, own) - warm_up }
 }
 
 // How many times faster than the fit the leak had become by the end, or 1 if that isn't clear.
 pub fn Growth.speed_up(self) -> F64 {
-  ending = @ending()
-  if ending.rise - @model.jitter() > 1.1 * ending.leak { ending.rise / ending.leak } else { 1 }
+  late = @last_quarter()
+  if late.rise - @model.jitter() > 1.1 * late.leak { late.rise / late.leak } else { 1 }
 }
 
 // A cache that starts to fill midway has no curve, and fits as a leak. So at the end, the floor has
 // to rise much as the fit says, and more from the leak than from warm-up.
 fn lasts_to_the_end(growth: Growth) -> Bool {
-  ending = growth.ending()
-  ending.leak > ending.warm_up and ending.rise + growth.model.jitter() > ending.leak / 3
+  late = growth.last_quarter()
+  late.leak > late.warm_up and late.rise + growth.model.jitter() > late.leak / 3
 }
 
 // A reading seldom comes just as a collection ends, so troughs scatter above the true floor, and

@@ -27,9 +27,9 @@ pub fn is_in_any(traces: [Frozen<Trace>]) -> Bool {
       if scales[i].cycle > width or 3 * width > each.size() { continue }
       own = Blocks(each, scales[i], width)
       chance = clear_margin * F64(max(own.scatter, known.scatter))
-      climb = own.last_climb() else continue
-      if F64(climb.to - climb.from) <= chance { continue }
-      if i == longest or F64(climb.beyond_warm_up(known)) > chance { return true }
+      rise = own.final_rise() else continue
+      if F64(rise.to - rise.from) <= chance { continue }
+      if i == longest or F64(rise.beyond_warm_up(known)) > chance { return true }
     }
 
     width += width.ceil_div(4)
@@ -104,20 +104,20 @@ fn deepest_fall(lows: [Int]) -> Fall {
 }
 
 // From one block's low to the last block's, and the ages at which those blocks began.
-data Climb { from: Int, to: Int, from_age: F64, to_age: F64 }
+data FinalRise { from: Int, to: Int, from_age: F64, to_age: F64 }
 
-// The climb in the last fifth of the run, or none unless the last blocks rose with little slowing.
+// The rise in the last fifth of the run, or none unless the last blocks rose with little slowing.
 // A thousandth of the whole rise is only the tail of a cache.
-fn Blocks.last_climb(self) -> Climb? {
+fn Blocks.final_rise(self) -> FinalRise? {
   [.., a, b, c] = @lows else return none
   late = @lows.size - max(3, @lows.size / 5)
   base = late + (@lows[late..].find_min_by(low => low) else panic("there are three blocks"))
   if b <= a or c - b <= (b - a) / 2 or c - @lows[base] <= c / 1000 { return none }
-  Climb { from: @lows[base], to: c, from_age: @ages[base], to_age: @ages[@ages.size - 1] }
+  FinalRise { from: @lows[base], to: c, from_age: @ages[base], to_age: @ages[@ages.size - 1] }
 }
 
 // A shorter run may warm up as the longest did, and somewhat faster or slower.
-fn Climb.beyond_warm_up(self, longest: Blocks) -> Int {
+fn FinalRise.beyond_warm_up(self, longest: Blocks) -> Int {
   @to
     - longest.risen_by(@to_age * warm_up_leeway)
     + max(0, longest.risen_by(@from_age / warm_up_leeway) - @from)

@@ -56,13 +56,14 @@ pub fn find(floors: [Floor]) -> MajorCycles {
 }
 
 // No jump at a restart, in level or in time, can change what's found.
-pub proof fn ignores_jumps(a: [Reading], b: [Reading], runs: [Run]) {
-  require every run in runs { is_moved(a, b, run) }
-  claim if find(floor.find(a, runs)) returns one {
-    if find(floor.find(b, runs)) returns other { one == other }
+pub proof fn ignores_jumps(a: [Reading], b: [Reading], live_runs: [Run]) {
+  require every run in live_runs { is_moved(a, b, run) }
+  claim if find(floor.find(a, live_runs)) returns one {
+    if find(floor.find(b, live_runs)) returns other { one == other }
   }
 
-  prove runs.map(run => Frozen.of(Trace(a, run))) == runs.map(run => Frozen.of(Trace(b, run)))
+  prove live_runs.map(run => Frozen.of(Trace(a, run)))
+    == live_runs.map(run => Frozen.of(Trace(b, run)))
 }
 
 fn follow(traces: [Frozen<Trace>]) -> (List<Course>, Rise) {

@@ -14,7 +14,7 @@ import ./warm_up
 const drift_ratios = [1000.0, 3, 0.5, 0.1, 0.02, 0.004, 0.0008, 0.0001, 0]
 
 // Less drift is only believed if it fits this much better, in twice the log of the likelihood.
-const drift_margin = 4.0
+const likelihood_margin = 4.0
 
 // Two levels of `Model.evidence`. Chance seldom gives the first, and hardly ever the second.
 pub const slight_evidence = 6.0
@@ -130,7 +130,7 @@ pub fn Model.jitter(self) -> F64 {
 }
 
 // The positions of the steps that hold the last quarter of each run's total of some amount.
-pub fn Model.last_quarter(self, amounts: [F64]) -> List<Size> {
+pub fn Model.last_quarter_steps(self, amounts: [F64]) -> List<Size> {
   var late = List<Size>()
   for run in @runs() {
     var left = sum_at(amounts, run) / 4
@@ -191,6 +191,6 @@ fn likeliest(mixes: [Noise], columns: [Size], step_count: Size) -> Noise {
 
   var chosen = misfits.find_min_by(misfit => misfit) else panic("some mixes are always tried")
   least = misfits[chosen]
-  while chosen > 0 and misfits[chosen - 1] <= least + drift_margin { chosen -= 1 }
+  while chosen > 0 and misfits[chosen - 1] <= least + likelihood_margin { chosen -= 1 }
   mixes[chosen]
 }

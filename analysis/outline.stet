@@ -13,7 +13,7 @@ import ./trace { Trace, large, percentile }
 const most_lows = 256
 
 // Fewer troughs than this don't show how widely they scatter.
-const fewest_troughs = 8
+const fewest_for_scatter = 8
 
 pub data Outline {
   run: Run,
@@ -58,12 +58,12 @@ fn Outline.new(known: Floor, is_runaway: Bool) -> Outline {
   // Troughs scatter less in a quiet end than they did when half of the work had been done.
   half_done = freed.find_where(so_far => so_far > freed[freed.size - 1] / 2) else trace.size()
   start = min(half_done, trace.size() / 2)
-  late = troughs.last_items(max(2 * fewest_troughs, troughs.count(at => at >= start)))
+  late = troughs.last_items(max(2 * fewest_for_scatter, troughs.count(at => at >= start)))
   scatter = late_scatter(trace, start, late)
   low_points: List<Size> = known.low_points.map(low => low - run.start)
   bottoms = major_lows(trace, troughs, scatter) else without_bumps(troughs, low_points)
 
-  var lows = thinned(trace, bottoms, most_lows)
+  var lows = lowest_few(trace, bottoms, most_lows)
   if is_runaway { lows.push_unique(trace.size() - 1) }
   if not takes_time(trace, lows) { lows = [0, trace.size() - 1] }
   Outline {
@@ -81,7 +81,8 @@ fn takes_time(trace: Trace, lows: [Size]) -> Bool {
   lows is [first, .., last] and trace.age(first) < trace.age(last)
 }
 
-fn thinned(trace: Trace, lows: [Size], most: Size) -> List<Size> {
+// At most so many of the lows, each the lowest in its block.
+fn lowest_few(trace: Trace, lows: [Size], most: Size) -> List<Size> {
   steps.lowest_in_blocks(lows, min(lows.size, most), at => trace.heights[at])
 }
 
@@ -111,7 +112,7 @@ fn major_lows(trace: Trace, troughs: [Size], scatter: F64) -> List<Size>? {
   if cycles.size < 2 or not stands_out { return none }
 
   finished = cycles[..cycles.size - 1]
-  lows = cycles.flat_map(cycle => thinned(trace, cycle, 1))
+  lows = cycles.flat_map(cycle => lowest_few(trace, cycle, 1))
 
   // Minor troughs climb all through a cycle, where those between two spikes stay on the floor.
   climbing = finished.count(cycle => {
@@ -125,7 +126,7 @@ fn major_lows(trace: Trace, troughs: [Size], scatter: F64) -> List<Size>? {
   usual_climb = percentile(finished.map(cycle => climb_over(trace, cycle)), 50)
   is_overdue = finished.all(cycle => open.size > 2 * cycle.size)
     or F64(climb_over(trace, open)) > 1.5 * F64(usual_climb) + scatter
-  if is_overdue { lows[..finished.size] + thinned(trace, open, 16) } else { lows }
+  if is_overdue { lows[..finished.size] + lowest_few(trace, open, 16) } else { lows }
 }
 
 fn climb_over(trace: Trace, troughs: [Size]) -> Int {
@@ -140,7 +141,7 @@ fn late_scatter(trace: Trace, start: Size, late: [Size]) -> F64 {
 
   // Levels are whole numbers, so even one that never moved may have gained nearly 1.
   if moves.climbs.size <= 1 { return 1 }
-  if late.size < fewest_troughs { return F64(large(moves.climbs)) + 1 }
+  if late.size < fewest_for_scatter { return F64(large(moves.climbs)) + 1 }
 
   garbage = F64(moves.scatter())
   seen = 3 * floor.typical_bend(trace.heights_at(late))

@@ -9,16 +9,16 @@ import ./trend { Trend }
 // What leaks for each second, and for each call of some operations.
 pub type Pace { per_second: F64, per_call: List<(Size, F64)> }
 
-pub fn Pace.new(growth: Growth, readings: [Reading], lives: [Run]) -> Pace {
+pub fn Pace.new(growth: Growth, readings: [Reading], live_runs: [Run]) -> Pace {
   model = growth.model
   fitted_seconds = model.total(model.time())
-  all_seconds = runs.seconds(readings, lives)
+  all_seconds = runs.seconds(readings, live_runs)
   var per_second = growth.fit.weights[model.time()], per_call = List<(Size, F64)>()
   for column, operation in model.counted {
     cost = growth.fit.weights[column]
     if cost == 0 { continue }
     fitted_rate = model.total(column) / fitted_seconds
-    calls = math.sum_of(lives, run => calls_over(readings[run.start..run.end], operation))
+    calls = math.sum_of(live_runs, run => operation_calls(readings[run.start..run.end], operation))
 
     // An operation may have got its cost by chance, and a burst of it elsewhere would multiply
     // that. So its part of the leak is then taken to go on as it was measured.
@@ -36,10 +36,10 @@ pub fn Pace.new(growth: Growth, readings: [Reading], lives: [Run]) -> Pace {
 pub fn Pace.leaked_over(self, readings: [Reading]) -> F64 {
   [first, .., last] = readings else return 0
   @per_second * (last.at - first.at).float_seconds()
-    + math.sum_of(@per_call, ((operation, cost)) => cost * calls_over(readings, operation))
+    + math.sum_of(@per_call, ((operation, cost)) => cost * operation_calls(readings, operation))
 }
 
-fn calls_over(readings: [Reading], operation: Size) -> F64 {
+fn operation_calls(readings: [Reading], operation: Size) -> F64 {
   math.sum_of(readings[1..], reading => F64(reading.counts[operation]))
 }
 
@@ -52,12 +52,12 @@ pub data Leakage {
   latest: F64,
 }
 
-pub fn Leakage.new(trend: Trend, readings: [Reading], lives: [Run]) -> Leakage {
+pub fn Leakage.new(trend: Trend, readings: [Reading], live_runs: [Run]) -> Leakage {
   :growing(growth) = trend
     else return Leakage { pace: Pace { per_second: 0, per_call: [] }, average: 0, latest: 0 }
 
-  pace = Pace(growth, readings, lives)
-  average = math.sum_of(lives, run => pace.leaked_over(readings[run.start..run.end]))
-    / runs.seconds(readings, lives)
+  pace = Pace(growth, readings, live_runs)
+  average = math.sum_of(live_runs, run => pace.leaked_over(readings[run.start..run.end]))
+    / runs.seconds(readings, live_runs)
   Leakage { pace, average, latest: average * growth.speed_up() }
 }

@@ -87,6 +87,7 @@ pub fn Run.without_shutdown(self, readings: [Reading]) -> Run {
   if has_exited { Run { start: @start, end } } else { self }
 }
 
+// These are called live runs everywhere. Only a report's `runs` and `run_lengths` go by whole ones.
 pub fn without_shutdowns(readings: [Reading], runs: [Run]) -> List<Run> {
   runs.map(run => run.without_shutdown(readings))
 }
@@ -109,18 +110,18 @@ pub fn Run.length(self, readings: [Reading]) -> Duration {
 
 // Whether a reading's counts are used. Those of a run's first reading aren't, since some of that
 // work was done before the restart, and nothing says how much.
-pub spec fn is_counted(runs: [Run], at: Int) -> Bool {
-  any run in runs { run.start < at < run.end }
+pub spec fn is_counted(live_runs: [Run], at: Int) -> Bool {
+  any run in live_runs { run.start < at < run.end }
 }
 
-pub fn counted(runs: [Run]) -> List<Size> {
-  claim every at: Size { result.has(at) == is_counted(runs, at) }
+pub fn counted(live_runs: [Run]) -> List<Size> {
+  claim every at: Size { result.has(at) == is_counted(live_runs, at) }
 
   var positions = List<Size>()
-  for i, run in runs {
+  for i, run in live_runs {
     for next in run.start + 1..run.end {
       invariant every at: Size {
-        positions.has(at) == (is_counted(runs[..i], at) or run.start < at < next)
+        positions.has(at) == (is_counted(live_runs[..i], at) or run.start < at < next)
       }
 
       positions.push(next)
@@ -131,6 +132,6 @@ pub fn counted(runs: [Run]) -> List<Size> {
 }
 
 // The time that the runs cover, without the gaps between them.
-pub fn seconds(readings: [Reading], runs: [Run]) -> F64 {
-  math.sum_of(runs, run => run.length(readings).float_seconds())
+pub fn seconds(readings: [Reading], live_runs: [Run]) -> F64 {
+  math.sum_of(live_runs, run => run.length(readings).float_seconds())
 }

@@ -4,8 +4,8 @@ import ./floor { Floor }
 import ./input { Reading }
 import ./runs { Run }
 
-// However many runs there are, each keeps enough steps to show whether its rise slows down.
-const fewest_blocks = 16
+// However many runs there are, each keeps enough low points to show whether its rise slows down.
+const fewest_lows = 16
 
 // What happened from one low point to a later one of the same run. The fit is given these and no
 // readings, and only this module can make one.
@@ -73,17 +73,17 @@ pub fn join(readings: [Reading], floors: [Floor], wanted: Size) -> List<Step> {
   stride = max(1, floors.sum(floor => floor.low_points.size) / wanted)
   var steps = List<Step>()
   for floor in floors {
-    lows = thinned(readings, floor.low_points, stride)
+    lows = lowest_in_strides(readings, floor.low_points, stride)
     for i in 1..lows.size { steps.push(Step(readings, floor.run, lows[i - 1], lows[i])) }
   }
 
   steps
 }
 
-fn thinned(readings: [Reading], lows: [Size], stride: Int) -> List<Size> {
+fn lowest_in_strides(readings: [Reading], lows: [Size], stride: Int) -> List<Size> {
   claim every low in result { lows.has(low) }
 
-  blocks = min(lows.size, max(fewest_blocks, lows.size / stride))
+  blocks = min(lows.size, max(fewest_lows, lows.size / stride))
 
   // Low points may crowd into the warm-up. Then one block would hold all of the rest of the run,
   // and its lowest would make the run seem to end while it was still rising.

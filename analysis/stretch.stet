@@ -3,7 +3,7 @@
 import ./outline { Outline }
 
 // The standard deviations of drift that are allowed for. Two would do if its size were known.
-const drift_margin = 3.0
+const drift_deviations = 3.0
 
 // From one of a run's lows to its last.
 pub data Stretch {
@@ -87,7 +87,7 @@ fn stretches(outline: Outline, clock: [F64], leak: F64, first: Size) -> List<Str
       ticks,
       rise: -heights[i],
       expected: leak * ticks,
-      doubt: outline.scatter + drift_margin * drift * F64(last - first - i).sqrt(),
+      doubt: outline.scatter + drift_deviations * drift * F64(last - first - i).sqrt(),
       fall,
     }
   })
@@ -99,8 +99,8 @@ fn stretches(outline: Outline, clock: [F64], leak: F64, first: Size) -> List<Str
 fn drift_per_step(outline: Outline, heights: [F64], clock: [F64]) -> F64 {
   reach = heights.size / 8
   if reach == 0 { return 0 }
-  far = typical_bend(heights, clock, reach)
-  near = typical_bend(heights, clock, 1)
+  far = typical_offset(heights, clock, reach)
+  near = typical_offset(heights, clock, 1)
 
   // Noise alone makes one this many times the other about once in a hundred.
   by_chance = (4.5 / F64(heights.size).sqrt()).exp()
@@ -112,7 +112,7 @@ fn drift_per_step(outline: Outline, heights: [F64], clock: [F64]) -> F64 {
 }
 
 // How far a low usually is from the line between those that are `reach` places to each side.
-fn typical_bend(heights: [F64], clock: [F64], reach: Int) -> F64 {
+fn typical_offset(heights: [F64], clock: [F64], reach: Int) -> F64 {
   found = List.filled_by(heights.size - 2 * reach, from => {
     middle = from + reach
     to = middle + reach
@@ -123,7 +123,7 @@ fn typical_bend(heights: [F64], clock: [F64], reach: Int) -> F64 {
 
   // Those around a corner are many enough to move the median.
   rough = median(found)
-  median(found.filter(bend => bend <= 5 * rough))
+  median(found.filter(offset => offset <= 5 * rough))
 }
 
 fn median(amounts: [F64]) -> F64 { amounts.sorted_by(amount => amount)[amounts.size / 2] }

@@ -103,7 +103,7 @@ fn look_for_growth(
 
 // Describes a floor that shows no clear leak.
 fn without_leak(model: Model) -> Trend {
-  late = model.last_quarter(model.seconds())
+  late = model.last_quarter_steps(model.seconds())
   rise = math.sum(model.rises)
   late_rise = sum_at(model.rises, late)
   jitter = model.jitter()

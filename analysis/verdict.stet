@@ -148,16 +148,16 @@ fn drop_false_rises(
 }
 
 // Whether some step rose, and none did in a run that counts as level.
-pub spec fn is_true_rise(fitted: [Step], readings: [Reading], runs: [Run]) -> Bool {
+pub spec fn is_true_rise(fitted: [Step], readings: [Reading], live_runs: [Run]) -> Bool {
   (any step in fitted { step.rise > 0 }) and every step in fitted {
     if step.rise > 0 {
-      runs.has(step.run) and not cycles.counts_as_level(readings, runs, step.run)
+      live_runs.has(step.run) and not cycles.counts_as_level(readings, live_runs, step.run)
     }
   }
 }
 
-fn rises_only_in(runs: Set<Run>, fitted: [Step]) -> Bool {
-  fitted.any(step => step.rise > 0) and fitted.all(step => step.rise <= 0 or runs.has(step.run))
+fn rises_only_in(allowed: Set<Run>, fitted: [Step]) -> Bool {
+  fitted.any(step => step.rise > 0) and fitted.all(step => step.rise <= 0 or allowed.has(step.run))
 }
 
 // Troughs that wander with two timers leave the fit in doubt, but may still show a level floor.

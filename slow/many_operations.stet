@@ -1,5 +1,5 @@
 // Times the analysis of 400 operations. It's kept out of test/, since a busy machine could fail it.
-// Build it with `stet build slow/many_operations.stet`, and run tmp/main.
+// Build it with `stet build slow/many_operations.stet`, and run tmp/many_operations.
 import leakfinder { Count, Reading }
 import random
 

@@ -1,4 +1,4 @@
-// Compares blackouts with deleting their readings by hand, as the ticket words it.
+// Compares blackouts with deleting their readings by hand.
 import leakfinder { Count, Range, Reading, Run, analyze, analyze_with_blackouts }
 import random
 import ./helpers { blackouts, minute, passes, stuck }

@@ -47,7 +47,7 @@ test "nor does it pass if the operation that leaks goes on" {
   expect_used_up(analyze(["download", "upload"], readings, limit: 4096), 470)
 }
 
-test "a leak that has only just reached the limit is measured as before" {
+test "a leak that has only just reached the limit has the range that it would without one" {
   found = analyze([], gauge(capped(500)), limit: 4096)
   expect found.verdict is :leak(_) and found.range == analyze([], gauge(capped(500))).range
 }

@@ -117,10 +117,10 @@ test "any shutdowns give the report that deleting their readings would" (seed: u
 
   // The runs and the count of readings left out still go by the whole list.
   kept = readings.filter(reading => not during.any(each => each.from <= reading.at <= each.to))
-  lives = kept.group_by(reading => restarts.count(restart => restart < reading.at)).values()
+  by_run = kept.group_by(reading => restarts.count(restart => restart < reading.at)).values()
   expect whole.left_out == readings.size - kept.size
-  expect whole.runs.map(run => readings[run.end - 1]) == lives.map(life => life[life.size - 1])
-  expect whole.run_lengths == lives.map(life => life[life.size - 1].at - life[0].at)
+  expect whole.runs.map(run => readings[run.end - 1]) == by_run.map(own => own[own.size - 1])
+  expect whole.run_lengths == by_run.map(own => own[own.size - 1].at - own[0].at)
 
   expected = analyze_with_blackouts(["a", "b"], alive, during, restarts, limit: 5000)
   expect is_judged_alike(whole, expected) and whole.groups == expected.groups

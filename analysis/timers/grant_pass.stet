@@ -8,7 +8,7 @@
 import ../floor { Floor }
 import ../trace { Moves, Trace, large, percentile }
 
-const fewest_troughs = 16
+const fewest_for_plateau = 16
 
 pub data Settled {
   // Each run's floor, with all of its troughs as its low points.
@@ -72,7 +72,7 @@ fn find_plateau(trace: Trace) -> Plateau? {
   if start > longest_warm_up { return none }
 
   troughs = trace.troughs.filter(at => at >= start)
-  if troughs.size < fewest_troughs or not slope.shows_in(trace, troughs) { return none }
+  if troughs.size < fewest_for_plateau or not slope.shows_in(trace, troughs) { return none }
 
   bottom = try trace.heights_at(troughs).min()
   cycle = (troughs[troughs.size - 1] - troughs[0]).ceil_div(troughs.size - 1)
@@ -111,7 +111,7 @@ fn intervals_before(trace: Trace, at: Size) -> F64 {
 // Whether this looks like the beginning of the longest run, and has risen no further than that had.
 fn is_cut_short(trace: Trace, longest: Trace, known: Plateau) -> Bool {
   if trace.size() > longest.size() / 2 { return false }
-  if trace.troughs.size >= fewest_troughs and not known.slope.shows_in(trace, trace.troughs) {
+  if trace.troughs.size >= fewest_for_plateau and not known.slope.shows_in(trace, trace.troughs) {
     return false
   }
 

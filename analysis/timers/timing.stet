@@ -14,14 +14,14 @@ import ../trace { Trace, cycle_lengths, percentile }
 const gaps_per_pace = 9
 
 // Fewer troughs than this could be evenly spaced by chance.
-const fewest_timed_troughs = 8
+const fewest_for_timing = 8
 
 pub type Timing = uneven | in_step | out_of_step
 
 // How some troughs are timed, for the range. Unlike the tests for drift below, this compares each
 // cycle with the next, since the timer may go by a load that changes.
 pub fn of(troughs: [Size]) -> Timing {
-  if troughs.size < fewest_timed_troughs { return :uneven }
+  if troughs.size < fewest_for_timing { return :uneven }
   lengths = cycle_lengths(troughs)
   differences = List.filled_by(lengths.size - 1, i => (lengths[i + 1] - lengths[i]).abs())
   if percentile(differences, 80) > 1 { return :uneven }
