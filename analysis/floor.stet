@@ -2,7 +2,7 @@
 
 import ./input { Reading }
 import ./runs { Run }
-import ./trace { Trace, cycle_lengths }
+import ./trace { Trace, cycle_lengths, is_moved }
 
 // With this many cycles, their troughs are enough to follow the floor, however shallow they are.
 pub const many_cycles = 16
@@ -23,6 +23,11 @@ pub data Floor {
 
 pub spec fn Floor.is_within_run(self) -> Bool {
   every low in @low_points { @run.start <= low < @run.end }
+}
+
+// Whether all of its low points are in the run of one of some floors.
+pub spec fn Floor.is_in_any(self, floors: [Floor]) -> Bool {
+  @is_within_run() and any each in floors { each.run == @run }
 }
 
 pub fn Floor.last_low(self) -> Size { @low_points[@low_points.size - 1] }
@@ -83,7 +88,29 @@ pub fn find(readings: [Reading], live_runs: [Run]) -> List<Floor> {
   claim result.size == live_runs.size and every i, floor in result { floor.run == live_runs[i] }
   claim every floor in result { floor.is_within_run() }
 
-  traces = live_runs.map(run => Frozen.of(Trace(readings, run)))
+  from_traces(live_runs, live_runs.map(run => Frozen.of(Trace(readings, run))))
+}
+
+// No jump at a restart, in level or in time, can change the floors.
+pub proof fn ignores_jumps(a: [Reading], b: [Reading], live_runs: [Run]) {
+  require every run in live_runs { is_moved(a, b, run) }
+  claim if find(a, live_runs) returns one {
+    if find(b, live_runs) returns other { identical(one, other) }
+  }
+
+  prove every run in live_runs {
+    if Trace(a, run) returns one {
+      if Trace(b, run) returns other { identical(one, other) }
+    }
+  } by {
+    trace.ignores_moves(a, b, run)
+  }
+}
+
+fn from_traces(live_runs: [Run], traces: [Frozen<Trace>]) -> List<Floor> {
+  claim result.size == live_runs.size and every i, floor in result { floor.run == live_runs[i] }
+  claim every floor in result { floor.is_within_run() }
+
   drafts = traces.map(each => draft(each))
 
   // A short run may end before its first collection, so the other runs say how long one can take.

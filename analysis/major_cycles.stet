@@ -43,9 +43,7 @@ fn Course.last_low(self) -> Size { @lows[@lows.size - 1] }
 
 // Runs are compared by their traces, so only by how far each rose or fell within itself.
 pub fn find(floors: [Floor]) -> MajorCycles {
-  claim every major in result.floors {
-    major.is_within_run() and any each in floors { each.run == major.run }
-  }
+  claim every major in result.floors { major.is_in_any(floors) }
 
   traces = floor.traces_of(floors)
   (courses, rise) = follow(traces)
@@ -62,8 +60,7 @@ pub proof fn ignores_jumps(a: [Reading], b: [Reading], live_runs: [Run]) {
     if find(floor.find(b, live_runs)) returns other { one == other }
   }
 
-  prove live_runs.map(run => Frozen.of(Trace(a, run)))
-    == live_runs.map(run => Frozen.of(Trace(b, run)))
+  floor.ignores_jumps(a, b, live_runs)
 }
 
 fn follow(traces: [Frozen<Trace>]) -> (List<Course>, Rise) {

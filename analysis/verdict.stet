@@ -80,6 +80,7 @@ pub fn judge(
 
 fn fit_low_points(readings: [Reading], floors: [Floor], groups: [List<Size>]) -> Judgment {
   proved require every floor in floors { floor.is_within_run() }
+  claim result.floors == floors
 
   Judgment { trend: trend.estimate(readings, floors, groups, clear_evidence), floors }
 }
@@ -87,6 +88,12 @@ fn fit_low_points(readings: [Reading], floors: [Floor], groups: [List<Size>]) ->
 // The major cycles may show a leak that the low points hid, and while they rise, nothing passes.
 // They may also show that a seeming leak is only minor troughs, which a major collection clears.
 fn check_major_cycles(take first: Judgment, readings: [Reading], groups: [List<Size>]) -> Judgment {
+  proved require every floor in first.floors { floor.is_within_run() }
+  claim every floor in result.floors { floor.is_in_any(old first.floors) }
+  claim before Model.new(_, fitted) {
+    every step in fitted { step.is_measured_on(readings, old first.floors) }
+  }
+
   majors = major_cycles.find(first.floors)
   if first.trend is :growing(found) {
     is_minor = found.is_mostly_after(majors.open_cycles) or found.is_undone(readings, majors.floors)
@@ -114,8 +121,13 @@ fn drop_false_rises(
   first_floors: [Floor],
   groups: [List<Size>],
 ) -> Judgment {
-  proved require every floor in judgment.floors {
-    floor.is_within_run() and any first in first_floors { first.run == floor.run }
+  proved require every floor in judgment.floors { floor.is_in_any(first_floors) }
+  claim before Model.new(_, fitted) {
+    every step in fitted { step.is_measured_on(readings, first_floors) }
+  }
+
+  claim if result.trend is :growing(found) {
+    is_true_rise(found.model.steps, readings, first_floors.map(floor => floor.run))
   }
 
   :growing(growth) = judgment.trend else return judgment
@@ -160,8 +172,15 @@ fn rises_only_in(allowed: Set<Run>, fitted: [Step]) -> Bool {
   fitted.any(step => step.rise > 0) and fitted.all(step => step.rise <= 0 or allowed.has(step.run))
 }
 
+// Whether this is only a leak if the earlier judgment was the same one.
+spec fn Judgment.adds_no_leak_to(self, earlier: Judgment) -> Bool {
+  @trend is not :growing(_) or identical(@trend, earlier.trend)
+}
+
 // Troughs that wander with two timers leave the fit in doubt, but may still show a level floor.
 fn allow_for_timers(take judgment: Judgment) -> Judgment {
+  claim result.adds_no_leak_to(old judgment)
+
   if judgment.trend is not :filling | :undecided(_) { return judgment }
   settled = grant_pass.find(judgment.floors) else return judgment
   Judgment {
@@ -172,6 +191,8 @@ fn allow_for_timers(take judgment: Judgment) -> Judgment {
 
 // However level the low points were, nothing passes if some run was climbing when it ended.
 fn check_endings(take judgment: Judgment, readings: [Reading]) -> Judgment {
+  claim result.adds_no_leak_to(old judgment)
+
   if not judgment.trend.passes() { return judgment }
   if not runaway.after_troughs(readings, judgment.floors).is_empty() {
     judgment.trend = :undecided(:unfinished_cycle)
@@ -184,6 +205,8 @@ fn check_endings(take judgment: Judgment, readings: [Reading]) -> Judgment {
 
 // Growth that points to an operation is real, whatever the blackouts hid.
 fn check_blackouts(take judgment: Judgment, positions: [Size]?) -> Judgment {
+  claim result.adds_no_leak_to(old judgment)
+
   kept_at = positions else return judgment
   views = judgment.floors.map(floor => View(floor, kept_at))
   is_in_doubt = match judgment.trend {
@@ -202,6 +225,8 @@ fn check_blackouts(take judgment: Judgment, positions: [Size]?) -> Judgment {
 
 // A floor at the limit can't rise any further, so its stopping there shows nothing.
 fn check_limit(take judgment: Judgment, readings: [Reading], limit: Level?) -> Judgment {
+  claim result.adds_no_leak_to(old judgment)
+
   level = limit else return judgment
   found = exhaustion.find(readings, judgment.floors, level) else return judgment
   if judgment.trend is :growing(_) and found.pace is not none {
