@@ -102,8 +102,6 @@ pub proof fn ignores_jumps(a: [Reading], b: [Reading], live_runs: [Run]) {
     if Trace(a, run) returns one {
       if Trace(b, run) returns other { identical(one, other) }
     }
-  } by {
-    trace.ignores_moves(a, b, run)
   }
 }
 

@@ -129,13 +129,6 @@ pub spec fn is_moved(a: [Reading], b: [Reading], run: Run) -> Bool {
   }
 }
 
-pub proof fn ignores_moves(a: [Reading], b: [Reading], run: Run) {
-  require is_moved(a, b, run)
-  claim if Trace(a, run) returns one {
-    if Trace(b, run) returns other { identical(one, other) }
-  }
-}
-
 pub fn percentile(amounts: [Int], percent: Int) -> Int {
   if amounts.is_empty() { 0 } else { amounts.sorted()[(amounts.size - 1) * percent / 100] }
 }
