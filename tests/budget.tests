@@ -1,7 +1,5 @@
-import leakfinder { BadBudget, Outcome, Report, analyze }
-import ./helpers { gauge, handles_report, heaps, leak_in, minute, most_in, outcome, timer }
-
-fn report(levels: [Int]) -> Report { analyze([], gauge(levels)) }
+import leakfinder { BadBudget, Outcome, analyze }
+import ./helpers { gauge, handles_report, heaps, leak_in, minute, most_in, outcome, report, timer }
 
 test "a leak is over a small budget, and within a large one" {
   found = handles_report()

@@ -1,7 +1,5 @@
-import leakfinder { Reading, Verdict, analyze }
-import ./helpers { gauge, is_within, leak_in, minute, operations, whole, with_restart }
-
-fn verdict(levels: [Int]) -> Verdict { analyze([], gauge(levels)).verdict }
+import leakfinder { Reading, analyze }
+import ./helpers { gauge, is_within, leak_in, minute, operations, verdict, whole, with_restart }
 
 test "peaks may grow as high as a level can go" {
   levels = List.filled_by(124, i => if i % 2 == 0 { 1 } else { Int.max_value() >> (61 - i / 2) })

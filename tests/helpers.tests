@@ -8,14 +8,21 @@ pub fn gauge(levels: [Int]) -> List<Reading> {
   List.filled_by(levels.size, i => Reading { at: minute(i), level: levels[i], counts: [] })
 }
 
+pub fn report(levels: [Int]) -> Report { analyze([], gauge(levels)) }
+
+pub fn verdict(levels: [Int]) -> Verdict { report(levels).verdict }
+
 // Adds a cache that fills in the first two hours.
 pub fn with_cache(levels: [Int]) -> List<Int> {
   List.filled_by(levels.size, m => levels[m] + min(2500 * m, 300_000))
 }
 
-pub fn with_restart(before: [Int], after: [Int]) -> Verdict {
-  analyze([], gauge(before + after), [minute(before.size) - 1s]).verdict
+// Two runs, with a restart that comes `early` before the second one's first reading.
+pub fn restarted(before: [Int], after: [Int], early: Duration = 30s) -> Report {
+  analyze([], gauge(before + after), [minute(before.size) - early])
 }
+
+pub fn with_restart(before: [Int], after: [Int]) -> Verdict { restarted(before, after, 1s).verdict }
 
 pub const operations: List<Text> = ["browse", "search", "checkout"]
 
@@ -118,13 +125,14 @@ pub fn holds(report: Report, per_hour: F64) -> Bool {
   report.range.most is some(most) and report.range.least <= per_hour <= most
 }
 
-// README.md's example, which leaks 484 handles an hour.
-pub fn handles() -> List<Reading> {
+// README.md's example, which leaks 484 handles an hour. `in_use` more are held after each minute of
+// a cycle.
+pub fn handles(minutes: Size = 240, in_use: Int = 40) -> List<Reading> {
   var readings = List<Reading>(), leaked = 0
-  for m in 0..240 {
+  for m in 0..minutes {
     uploads = m * m % 11
     leaked += 2 * uploads
-    level = leaked + 40 * (m % 6)
+    level = leaked + in_use * (m % 6)
     readings.push(Reading { at: minute(m), level, counts: [m * 7 % 31, uploads] })
   }
 

@@ -2,11 +2,9 @@
 import leakfinder { Verdict, analyze, analyze_with_blackouts }
 import random
 import ./helpers {
-  Garbage, blackouts, gauge, leak_in, most_in, outcome, passes, rounds_to, stuck, timer, with_cache,
-  with_restart,
+  Garbage, blackouts, gauge, leak_in, most_in, outcome, passes, rounds_to, stuck, timer, verdict,
+  with_cache, with_restart,
 }
-
-fn verdict(levels: [Int]) -> Verdict { analyze([], gauge(levels)).verdict }
 
 // Adds a leak of `pace` a minute, which begins at minute `onset`.
 fn leaking(levels: [Int], pace: Int, onset: Int) -> List<Int> {

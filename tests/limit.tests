@@ -1,8 +1,9 @@
 // Gauges that run into the limit that they were given.
-import leakfinder { Level, Reading, Report, analyze, analyze_with_blackouts }
+import leakfinder { Level, Report, analyze, analyze_with_blackouts }
 import random
 import ./helpers {
-  Garbage, blackouts, gauge, leak_in, minute, most_in, outcome, passes, rounds_to, stuck, timer,
+  Garbage, blackouts, gauge, handles, leak_in, minute, most_in, outcome, passes, rounds_to, stuck,
+  timer,
 }
 
 // Either the most covers the floor's pace before it stopped, or there's none.
@@ -33,17 +34,8 @@ test "nor does it pass if the process is then restarted" {
 }
 
 test "nor does it pass if the operation that leaks goes on" {
-  var readings = List<Reading>(), leaked = 0
-  for m in 0..1440 {
-    uploads = m * m % 11
-    leaked += 2 * uploads
-    readings.push(Reading {
-      at: minute(m),
-      level: min(4096, leaked),
-      counts: [m * 7 % 31, uploads],
-    })
-  }
-
+  var readings = handles(1440, in_use: 0)
+  for edit reading in readings { reading.level = min(4096, reading.level) }
   expect_used_up(analyze(["download", "upload"], readings, limit: 4096), 470)
 }
 

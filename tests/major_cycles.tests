@@ -1,10 +1,9 @@
-import leakfinder { Count, Reading, Verdict, analyze }
+import leakfinder { Verdict, analyze }
 import random
 import ./helpers {
-  gauge, is_within, leak_in, minute, operations, passes, traffic, whole, with_cache, with_restart,
+  gauge, is_within, leak_in, minute, operations, passes, traffic, verdict, whole, with_cache,
+  with_restart,
 }
-
-fn verdict(levels: [Int]) -> Verdict { analyze([], gauge(levels)).verdict }
 
 // A heap in kB that's read once a minute, and collected on a timer. Each minor collection leaves
 // 8,000 behind until the next major one. A reading is up to 42,000 above the trough before it.

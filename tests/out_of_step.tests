@@ -2,15 +2,13 @@
 import leakfinder { Reading, Verdict, analyze }
 import random
 import ./helpers {
-  gauge, is_within, minute, operations, passes, traffic, whole, with_cache, with_restart,
+  gauge, is_within, minute, operations, passes, traffic, verdict, whole, with_cache, with_restart,
 }
 
 // The gauge is read once a minute, is collected every `period` seconds, and leaks `leak` a minute.
 fn sawtooth(period: Int, leak: Int = 0, minutes: Size = 1440) -> List<Int> {
   List.filled_by(minutes, m => 200_000 + leak * m + 1000 * (60 * m % period))
 }
-
-fn verdict(levels: [Int]) -> Verdict { analyze([], gauge(levels)).verdict }
 
 test "troughs that wander above one floor are steady" {
   expect verdict(sawtooth(each(907, 347), minutes: each(1440, 2880))) is :steady

@@ -64,7 +64,7 @@ test "operations that the noise kept from being cleared are tried without the kn
 }
 
 // A count of handles, of which each call of the guilty operation leaves 50 open.
-fn handles(counts: [List<Count>], guilty: Size) -> List<Reading> {
+fn open_handles(counts: [List<Count>], guilty: Size) -> List<Reading> {
   var readings = List<Reading>(), open = 100
   for m, row in counts {
     open += 50 * row[guilty]
@@ -83,7 +83,7 @@ fn rare_pair(every_minutes: Int) -> List<List<Count>> {
 }
 
 test "a suspect that ran every two hours gets to run in its phase" {
-  plan = leak_in(analyze(operations, handles(rare_pair(120), 1))).plan else panic("two remain")
+  plan = leak_in(analyze(operations, open_handles(rare_pair(120), 1))).plan else panic("two remain")
   expect plan.phases[0].mix.last() is some(rate)
     and rate.operation == "search"
     and rate.per_minute * F64(plan.phase_length / 1m) >= 1
@@ -91,9 +91,9 @@ test "a suspect that ran every two hours gets to run in its phase" {
 
 test "following the plan finds the culprit, however rarely it ran" {
   guilty = each(1, 2)
-  first = analyze(operations, handles(rare_pair(each(5, 30, 120, 1440)), guilty))
+  first = analyze(operations, open_handles(rare_pair(each(5, 30, 120, 1440)), guilty))
   plan = leak_in(first).plan else panic("two suspects remain")
-  expect analyze(operations, handles(follow(plan), guilty)).verdict is :leak(leak)
+  expect analyze(operations, open_handles(follow(plan), guilty)).verdict is :leak(leak)
     and leak.culprits() is [culprit]
     and culprit.operations == [operations[guilty]]
     and culprit.standing == :confirmed

@@ -1,11 +1,8 @@
-import leakfinder { Range, Report, analyze }
+import leakfinder { Range, analyze }
 import random
 import ./helpers {
-  whole, gauge, heaps, holds, is_within, leak_in, minute, most_in, operations, passes, soak, timer,
-  traffic,
+  heaps, holds, is_within, leak_in, most_in, operations, report, soak, timer, traffic, whole,
 }
-
-fn report(levels: [Int]) -> Report { analyze([], gauge(levels)) }
 
 test "a pass says how large a leak it could have missed" {
   leak = each(0, 5)

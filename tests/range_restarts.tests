@@ -1,9 +1,5 @@
-import leakfinder { Report, analyze }
-import ./helpers { gauge, heaps, holds, is_within, minute, most_in, timer, with_cache }
-
-fn restarted(before: [Int], after: [Int]) -> Report {
-  analyze([], gauge(before + after), [minute(before.size) - 30s])
-}
+import leakfinder { analyze }
+import ./helpers { gauge, heaps, holds, is_within, most_in, restarted, timer, with_cache }
 
 test "a jump at a restart doesn't change the range" {
   day = timer(907)

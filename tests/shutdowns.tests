@@ -1,7 +1,9 @@
 // Gauges whose monitor goes on recording 0 once the process has exited.
 import leakfinder { Reading, Report, Run, analyze, analyze_with_blackouts }
 import random
-import ./helpers { blackouts, gauge, is_within, leak_in, minute, outcome, passes, rounds_to, timer }
+import ./helpers {
+  blackouts, gauge, is_within, leak_in, minute, outcome, passes, restarted, rounds_to, timer,
+}
 
 fn report(levels: [Int], zeros: Size) -> Report {
   analyze([], gauge(levels + List.filled(zeros, 0)), limit: 5_000_000)
@@ -48,16 +50,12 @@ test "on every timer, a shutdown changes nothing" {
   }
 }
 
-fn restarted(before: [Int], zeros: Size, after: [Int]) -> Report {
-  analyze([], gauge(before + List.filled(zeros, 0) + after), [minute(before.size + zeros) - 30s])
-}
-
 test "on every timer, a shutdown before a restart changes nothing" {
   set_time_limit(120s)
   for period in 180..=1800 {
     levels = timer(period, 400)
-    found = restarted(levels, zero_counts[period % 4], levels[..10])
-    expect is_judged_alike(found, restarted(levels, 0, levels[..10])) and not passes(found.verdict)
+    found = restarted(levels + List.filled(zero_counts[period % 4], 0), levels[..10])
+    expect is_judged_alike(found, restarted(levels, levels[..10])) and not passes(found.verdict)
   }
 }
 
