@@ -1,7 +1,8 @@
 // Gauges that are collected on a timer, and whose monitoring records 0 during some blackouts.
 import leakfinder { Report, analyze_with_blackouts }
 import ./helpers {
-  blackouts, gauge, heaps, minute, operations, outcome, passes, stuck, timer, traffic, with_cache,
+  blackouts, gauge, heaps, minute, operations, outcome, passes, stuck, timer, timer_periods,
+  traffic, with_cache,
 }
 
 fn report(levels: [Int], spans: [(Int, Int)]) -> Report {
@@ -10,7 +11,7 @@ fn report(levels: [Int], spans: [(Int, Int)]) -> Report {
 }
 
 fn on_all_timers(leak: Int, spans: [(Int, Int)]) -> List<Report> {
-  List.filled_by(1621, i => report(timer(180 + i, leak), spans))
+  timer_periods.map(period => report(timer(period, leak), spans))
 }
 
 const three_outages: List<(Int, Int)> = [(300, 309), (700, 729), (1200, 1200)]
@@ -21,7 +22,7 @@ test "with a few blackouts, most healthy gauges pass, and none is a leak" {
   expect found.all(each => each.left_out == 41 and each.verdict is not :leak(_))
   expect found.count(each => passes(each.verdict)) >= 1380
   expect found.count(each => outcome(each, 12_000) is :within) >= 1570
-  expect found[907 - 180].verdict is :steady
+  expect report(timer(907), three_outages).verdict is :steady
 }
 
 test "with a few blackouts, no leak of twice the budget passes or is within it" {

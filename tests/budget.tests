@@ -1,5 +1,8 @@
 import leakfinder { BadBudget, Outcome, analyze }
-import ./helpers { gauge, handles_report, heaps, leak_in, minute, most_in, outcome, report, timer }
+import ./helpers {
+  gauge, handles_report, heaps, leak_in, minute, most_in, outcome, report, timer, timer_periods,
+  with_runaway,
+}
 
 test "a leak is over a small budget, and within a large one" {
   found = handles_report()
@@ -34,8 +37,7 @@ test "a jump at a restart doesn't change the outcome" {
 }
 
 test "with no most, there's no estimate and no safe time" {
-  level = timer(907, 0, 1140)
-  runaway = level + List.filled_by(300, i => level[1139] + 60_000 * (i + 1))
+  runaway = with_runaway(timer(907, 0, 1140))
   found = analyze([], gauge(each(List<Int>(), List.filled(3, 100), runaway)), limit: 1_000_000_000)
   expect found.range.most is none and found.safe_time is none
   expect outcome(found, 1e9) is :unsettled(none)
@@ -55,7 +57,7 @@ test "a leak that began late isn't within a budget that only its average meets" 
 
 // The outcomes on all of the timers, and on all of the heaps.
 fn outcomes(leak: Int, budget: F64) -> (List<Outcome>, List<Outcome>) {
-  on_timers = List.filled_by(1621, i => outcome(report(timer(180 + i, leak)), budget))
+  on_timers = timer_periods.map(period => outcome(report(timer(period, leak)), budget))
   (on_timers, heaps.map(heap => outcome(report(heap.levels(leak)), budget)))
 }
 

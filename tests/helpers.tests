@@ -81,20 +81,38 @@ pub fn timer(period: Int, leak: Int = 0, minutes: Size = 1440) -> List<Int> {
   List.filled_by(minutes, m => 200_000 + leak * m + 1000 * (60 * m % period))
 }
 
-// A heap with a cache, in which one collection in every `minors` is a major one.
-pub data TimedHeap { period: Int, minors: Int }
+// Each whole number of seconds from 3 to 30 minutes, which makes 1,621 timers.
+pub const timer_periods: List<Int> = List.filled_by(1621, i => 180 + i)
+
+// Adds a climb with no dips, as if the collections had stopped.
+pub fn with_runaway(levels: [Int], minutes: Size = 300) -> List<Int> {
+  levels + List.filled_by(minutes, i => levels[levels.size - 1] + 60_000 * (i + 1))
+}
+
+// A heap in kB that's collected every `period` seconds. One collection in every `minors` is a major
+// one, and each other leaves 8,000 behind. A reading is up to 42,000 above the trough before it.
+pub data TimedHeap { period: Int, minors: Int, cache_size: Int = 0 }
+
+fn TimedHeap.garbage_at(self, seconds: Int) -> Int {
+  8000 * (seconds / @period % @minors) + 700 * (seconds % @period)
+}
 
 pub fn TimedHeap.level_at(self, seconds: Int) -> Int {
-  cache = min(2500 * seconds / 60, 300_000)
-  200_000 + cache + 8000 * (seconds / @period % @minors) + 700 * (seconds % @period)
+  200_000 + min(2500 * seconds / 60, @cache_size) + @garbage_at(seconds)
 }
 
 pub fn TimedHeap.levels(self, leak: Int, minutes: Size = 1440) -> List<Int> {
   List.filled_by(minutes, m => @level_at(60 * m) + leak * m)
 }
 
-pub const heaps: List<TimedHeap> =
-  List.filled_by(204, i => TimedHeap { period: 150 + 7 * (i / 4), minors: 15 + 5 * (i % 4) })
+// The levels of such a heap with no cache.
+pub fn timed_heap(leak: Int, period: Int, minors: Int, minutes: Size = 1440) -> List<Int> {
+  TimedHeap { period, minors }.levels(leak, minutes)
+}
+
+pub const heaps: List<TimedHeap> = List.filled_by(204, i => {
+  TimedHeap { period: 150 + 7 * (i / 4), minors: 15 + 5 * (i % 4), cache_size: 300_000 }
+})
 
 // What a healthy gauge holds above its floor. It climbs by up to 60,000 between two readings.
 pub type Garbage = nothing | noise | in_step | on_a_timer | uneven | with_minors
@@ -114,7 +132,7 @@ pub fn Garbage.draw(self, seed: Int, minutes: Size) -> List<Int> {
       :in_step => 60_000 * (m % (period / 60))
       :on_a_timer => 1000 * (60 * m % period)
       :uneven => 1000 * (60 * m - collected)
-      :with_minors => 8000 * (60 * m / period % 15) + 700 * (60 * m % period)
+      :with_minors => TimedHeap { period, minors: 15 }.garbage_at(60 * m)
     }
   })
 }

@@ -2,8 +2,8 @@
 import leakfinder { Report, analyze, analyze_with_blackouts }
 import random
 import ./helpers {
-  Garbage, blackouts, gauge, is_within, leak_in, minute, operations, stuck, traffic, outcome,
-  passes, timer,
+  Garbage, blackouts, gauge, is_within, leak_in, minute, operations, outcome, passes, stuck, timer,
+  timer_periods, traffic,
 }
 
 fn expect_no_leak(found: Report) {
@@ -22,15 +22,15 @@ test "a cache that has been full for the last six hours isn't a leak" {
 
 test "a cache that has been full for the last five hours is a leak on no timer" {
   set_time_limit(120s)
-  for period in 180..=1800 {
+  for period in timer_periods {
     expect_no_leak(analyze([], gauge(filling(timer(period), 12_500, 900, 1140))))
   }
 }
 
 test "the same rise is still a leak on most timers if it never stops, and passes on none" {
   set_time_limit(120s)
-  found = List.filled_by(1621, i => {
-    analyze([], gauge(filling(timer(180 + i), 12_500, 900, 1440))).verdict
+  found = timer_periods.map(period => {
+    analyze([], gauge(filling(timer(period), 12_500, 900, 1440))).verdict
   })
 
   expect found.count(each => each is :leak(_)) >= 1050 and not found.any(passes)

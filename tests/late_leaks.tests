@@ -2,8 +2,8 @@
 import leakfinder { Verdict, analyze, analyze_with_blackouts }
 import random
 import ./helpers {
-  Garbage, blackouts, gauge, leak_in, most_in, outcome, passes, rounds_to, stuck, timer, verdict,
-  with_cache, with_restart,
+  Garbage, blackouts, gauge, leak_in, most_in, outcome, passes, rounds_to, stuck, timed_heap, timer,
+  timer_periods, verdict, with_cache, with_restart, with_runaway,
 }
 
 // Adds a leak of `pace` a minute, which begins at minute `onset`.
@@ -13,7 +13,7 @@ fn leaking(levels: [Int], pace: Int, onset: Int) -> List<Int> {
 
 // The periods of the timers on which a verdict is a pass.
 fn passing_timers(judge: fn(Int) -> Verdict) -> List<Int> {
-  List.filled_by(1621, i => 180 + i).filter(period => passes(judge(period)))
+  timer_periods.filter(period => passes(judge(period)))
 }
 
 test "a floor that's still climbing keeps its most, and may be within a budget" {
@@ -37,10 +37,7 @@ test "a leak that begins late passes on no timer" {
 
 test "a gauge whose collections stop passes on no timer" {
   set_time_limit(120s)
-  expect passing_timers(period => {
-    level = timer(period, 0, 1200)
-    verdict(level + List.filled_by(240, i => level[1199] + 60_000 * (i + 1)))
-  }) == []
+  expect passing_timers(period => verdict(with_runaway(timer(period, 0, 1200), 240))) == []
 }
 
 test "a leak in a shorter run passes on no timer" {
@@ -49,16 +46,12 @@ test "a leak in a shorter run passes on no timer" {
   expect passing_timers(period => with_restart(timer(period), timer(period, pace, minutes))) == []
 }
 
-fn heap(period: Int) -> List<Int> {
-  List.filled_by(1440, m => 200_000 + 8000 * (60 * m / period % 25) + 700 * (60 * m % period))
-}
-
 test "a leak that begins late passes in no heap with minor collections" {
-  expect not passes(verdict(leaking(heap(each(150..=500)), 4000, 1300)))
+  expect not passes(verdict(leaking(timed_heap(0, each(150..=500), 25), 4000, 1300)))
 }
 
 test "most of those heaps pass without the leak, and none is a leak" {
-  found = List.filled_by(351, i => verdict(heap(150 + i)))
+  found = List.filled_by(351, i => verdict(timed_heap(0, 150 + i, 25)))
   expect found.count(passes) >= 200 and not found.any(each => each is :leak(_))
 }
 

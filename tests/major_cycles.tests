@@ -1,17 +1,8 @@
 import leakfinder { Verdict, analyze }
 import random
 import ./helpers {
-  gauge, is_within, leak_in, minute, operations, passes, traffic, verdict, whole, with_cache,
-  with_restart,
-}
-
-// A heap in kB that's read once a minute, and collected on a timer. Each minor collection leaves
-// 8,000 behind until the next major one. A reading is up to 42,000 above the trough before it.
-fn timed_heap(leak: Int, minor_seconds: Int, minors: Int, minutes: Size = 1440) -> List<Int> {
-  List.filled_by(minutes, m => {
-    collections = 60 * m / minor_seconds
-    200_000 + leak * m + 8000 * (collections % minors) + 700 * (60 * m % minor_seconds)
-  })
+  gauge, is_within, leak_in, minute, operations, passes, timed_heap, traffic, verdict, whole,
+  with_cache, with_restart,
 }
 
 test "a floor that triples over eight major cycles is a leak" {

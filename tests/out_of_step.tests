@@ -2,38 +2,34 @@
 import leakfinder { Reading, Verdict, analyze }
 import random
 import ./helpers {
-  gauge, is_within, minute, operations, passes, traffic, verdict, whole, with_cache, with_restart,
-}
-
-// The gauge is read once a minute, is collected every `period` seconds, and leaks `leak` a minute.
-fn sawtooth(period: Int, leak: Int = 0, minutes: Size = 1440) -> List<Int> {
-  List.filled_by(minutes, m => 200_000 + leak * m + 1000 * (60 * m % period))
+  gauge, is_within, minute, operations, passes, timer, timer_periods, traffic, verdict, whole,
+  with_cache, with_restart,
 }
 
 test "troughs that wander above one floor are steady" {
-  expect verdict(sawtooth(each(907, 347), minutes: each(1440, 2880))) is :steady
+  expect verdict(timer(each(907, 347), minutes: each(1440, 2880))) is :steady
 }
 
 test "troughs that keep stepping down to exactly one floor are steady" {
-  expect verdict(sawtooth(610)) is :steady
+  expect verdict(timer(610)) is :steady
 }
 
 test "troughs that wander above a filled cache have leveled off" {
-  expect verdict(with_cache(sawtooth(907))) is :leveled_off
+  expect verdict(with_cache(timer(907))) is :leveled_off
 }
 
 test "troughs that have only crept up are undecided" {
-  expect verdict(sawtooth(3599)) is :undecided(_)
+  expect verdict(timer(3599)) is :undecided(_)
 }
 
 test "a leak is found beneath wandering troughs, and a smaller one doesn't pass" {
-  expect verdict(sawtooth(907, 100)) is :leak(leak) and is_within(leak.per_hour, 10, of: 6000)
-  expect verdict(sawtooth(907, 50)) is :leak(_) | :undecided(_)
+  expect verdict(timer(907, 100)) is :leak(leak) and is_within(leak.per_hour, 10, of: 6000)
+  expect verdict(timer(907, 50)) is :leak(_) | :undecided(_)
 }
 
 // The verdicts for each whole period from 3 to 30 minutes.
 fn on_every_timer(leak: Int) -> List<Verdict> {
-  List.filled_by(1621, i => verdict(sawtooth(180 + i, leak)))
+  timer_periods.map(period => verdict(timer(period, leak)))
 }
 
 test "a level floor passes on nearly every timer, and is a leak on none" {
@@ -111,18 +107,18 @@ test "a gauge that keeps coming back to its floor passes, whatever the two timer
 }
 
 test "such a gauge passes if it's collected nearly as often as it's read, or more often" {
-  expect verdict(sawtooth(each(20..180))) is :steady
+  expect verdict(timer(each(20..180))) is :steady
 }
 
 test "such a gauge passes wherever it's restarted" {
-  levels = each(sawtooth(907), sawtooth(610), with_cache(sawtooth(347)))
+  levels = each(timer(907), timer(610), with_cache(timer(347)))
   other = levels[..each(1, 10, 40, 100, 300, 700, 1000, 1440)]
   expect passes(with_restart(levels, other)) and passes(with_restart(other, levels))
 }
 
 // On these timers the troughs repeat often, so their lows show nearly all of the rise.
 test "a floor that gains a quarter of a reading's climb in the second half never passes" {
-  levels = sawtooth(each(330, 610, 615, 620, 890))
+  levels = timer(each(330, 610, 615, 620, 890))
   power = each(1, 2, 4, 8)
   gain = each(16_000.0, 30_000.0, 60_000.0) / (1 - 0.5.powi(power))
   rising = List.filled_by(1440, m => levels[m] + m + whole(gain * (F64(m) / 1440).powi(power)))
@@ -143,18 +139,18 @@ test "a far smaller rise doesn't pass if the readings are taken at the collectio
 }
 
 test "wandering troughs don't excuse a climb at the end, or a leak in another run" {
-  healthy = sawtooth(907)
+  healthy = timer(907)
   runaway = List.filled_by(each(100, 400), m => 200_000 + 60_000 * m)
-  late_leak = sawtooth(907, 2000, 100)
+  late_leak = timer(907, 2000, 100)
   expect not passes(verdict(healthy + runaway)) and not passes(verdict(healthy + late_leak))
 
-  other = each(runaway, sawtooth(907, 1000, 300), sawtooth(907, 100, 1200))
+  other = each(runaway, timer(907, 1000, 300), timer(907, 100, 1200))
   expect not passes(with_restart(healthy, other)) and not passes(with_restart(other, healthy))
 }
 
 test "moving each run of wandering troughs by its own amount changes nothing" {
   shifts = each([1, 0], [0, 150_001], [150_001, 0], [0, 1 << 62])
-  readings = gauge(with_cache(sawtooth(907)) + with_cache(sawtooth(907, minutes: each(100, 1200))))
+  readings = gauge(with_cache(timer(907)) + with_cache(timer(907, minutes: each(100, 1200))))
   var moved = copy readings
   for i, edit reading in moved { reading.level += shifts[i / 1440] }
   restarts = [minute(1440) - 1s]
@@ -162,13 +158,13 @@ test "moving each run of wandering troughs by its own amount changes nothing" {
 }
 
 test "the low points of a gauge that passes this way are all of its troughs" {
-  expect analyze([], gauge(sawtooth(907))).low_points
+  expect analyze([], gauge(timer(907))).low_points
     == List.filled_by(95, i => (907 * (i + 1)).ceil_div(60))
 }
 
 test "wandering troughs pass at any scale, and need readings that take time" {
   scale = each(1, Int.max_value() / 907)
-  levels = sawtooth(907).map(level => (level - 200_000) / 1000 * scale)
+  levels = timer(907).map(level => (level - 200_000) / 1000 * scale)
   expect verdict(levels) is :steady
   at_once = levels.map(level => Reading { at: minute(0), level, counts: [] })
   expect analyze([], at_once).verdict is :undecided(_)

@@ -1,7 +1,8 @@
 import leakfinder { Range, analyze }
 import random
 import ./helpers {
-  heaps, holds, is_within, leak_in, most_in, operations, report, soak, timer, traffic, whole,
+  heaps, holds, is_within, leak_in, most_in, operations, report, soak, timer, timer_periods,
+  traffic, whole, with_runaway,
 }
 
 test "a pass says how large a leak it could have missed" {
@@ -28,17 +29,13 @@ test "a count that never moved may have gained less than one" {
 test "the range holds the true rate on timers" {
   set_time_limit(120s)
   leak = each(0, 20, 50, 100, 400)
-  found = List.filled_by(1621, i => report(timer(180 + i, leak)))
+  found = timer_periods.map(period => report(timer(period, leak)))
   expect found.count(each => holds(each, F64(60 * leak))) >= 1540
 }
 
 test "the range holds the true rate on heaps" {
   leak = each(0, 20, 50, 100, 400)
   expect heaps.count(heap => holds(report(heap.levels(leak)), F64(60 * leak))) >= 194
-}
-
-fn with_runaway(levels: [Int]) -> List<Int> {
-  levels + List.filled_by(300, i => levels[levels.size - 1] + 60_000 * (i + 1))
 }
 
 test "too little input has no most" {

@@ -1,14 +1,14 @@
 // Gauges that are read more often in one part of a run than in another.
 import leakfinder { Reading, Verdict, analyze }
 import random
-import ./helpers { gauge, minute, passes, timer }
+import ./helpers { gauge, minute, passes, timer, timer_periods }
 
 // From minute `from` until minute `to`, the gauge is only read in each `stride` minutes.
 data Thinning { stride: Int, from: Int, to: Int }
 
 fn Thinning.on_every_timer(self, leak: Int) -> List<Verdict> {
-  List.filled_by(1621, i => {
-    readings = gauge(timer(180 + i, leak)).filter(reading => {
+  timer_periods.map(period => {
+    readings = gauge(timer(period, leak)).filter(reading => {
       m = (reading.at - minute(0)) / 1m
       m % @stride == 0 or not (@from <= m < @to)
     })

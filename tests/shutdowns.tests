@@ -3,6 +3,7 @@ import leakfinder { Reading, Report, Run, analyze, analyze_with_blackouts }
 import random
 import ./helpers {
   blackouts, gauge, is_within, leak_in, minute, outcome, passes, restarted, rounds_to, timer,
+  timer_periods,
 }
 
 fn report(levels: [Int], zeros: Size) -> Report {
@@ -43,7 +44,7 @@ const zero_counts = [1, 2, 3, 30]
 test "on every timer, a shutdown changes nothing" {
   set_time_limit(120s)
   leak = each(0, 400)
-  for period in 180..=1800 {
+  for period in timer_periods {
     found = report(timer(period, leak), zero_counts[period % 4])
     expect is_judged_alike(found, report(timer(period, leak), 0))
     if leak > 0 { expect not passes(found.verdict) }
@@ -52,7 +53,7 @@ test "on every timer, a shutdown changes nothing" {
 
 test "on every timer, a shutdown before a restart changes nothing" {
   set_time_limit(120s)
-  for period in 180..=1800 {
+  for period in timer_periods {
     levels = timer(period, 400)
     found = restarted(levels + List.filled(zero_counts[period % 4], 0), levels[..10])
     expect is_judged_alike(found, restarted(levels, levels[..10])) and not passes(found.verdict)
